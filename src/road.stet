@@ -36,3 +36,16 @@ pub fn Road.work(self, weight: Kilograms, pace: Pace, shelter: Shelter) -> Joule
   force = drag_millinewtons * (100 - shelter) / 100 + slope_millinewtons
   max(force, 0) * furlong_mm / 1_000_000
 }
+
+// Slowing down or taking shelter never costs more.
+pub proof fn easier_costs_less(
+  road: Road,
+  weight: Kilograms,
+  fast: Pace,
+  less: Shelter,
+  slow: Pace,
+  more: Shelter,
+) {
+  require fast <= slow and less <= more
+  claim road.work(weight, slow, more) <= road.work(weight, fast, less)
+}

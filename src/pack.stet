@@ -1,0 +1,248 @@
+// How riders who are together cover one furlong: who works, how fast they go, who is sheltered, and
+// who is dropped. This module sees one pack at a time, so nobody outside it can give any shelter.
+import ./legs { Legs }
+import ./road { Joules, Kilograms, Pace, Road, Shelter, easier_costs_less, fastest_ms, slowest_ms }
+
+// `effort` is the percentage of his threshold that a rider offers, if he offers to work at all.
+pub table Job | effort: Int? {
+  wheels      | none
+  ease        | none
+  guard       | none
+  fetch       | none
+  tempo       | 84
+  push        | 104
+  attack      | 100  // and a fifth of a full burst for each furlong
+}
+
+const idle_effort = 68   // when nobody offers more
+const alone_effort = 92  // for a rider who has no wheel to follow
+const ease_limit = 88    // A rider who's easing lets the pack go rather than work harder.
+const largest_rotation = 8
+const echelon_size = 8  // the riders who fit across the road in a crosswind
+
+pub data Member {
+  weight: Kilograms,
+  legs: Legs,
+  job: Job = :wheels,
+  clock_ms: Size = 0,  // when he starts this furlong
+  team: Int = 0,
+  is_leader: Bool = false,
+}
+
+pub type Place = front | wheels | dropped
+pub data Move { place: Place, pace: Pace, shelter: Shelter, work: Joules }
+
+// The members who take turns in the wind, by position, and the pace that they set.
+pub data Rotation { crew: List<Int>, pace: Pace }
+
+fn Member.can_ride(self, road: Road, pace: Pace, shelter: Shelter) -> Bool {
+  @legs.can_spend(road.work(@weight, pace, shelter), pace)
+}
+
+// A rider who can afford a pace can afford a slower one, or the same one with more shelter.
+proof fn easier_is_affordable(
+  member: Member,
+  road: Road,
+  fast: Pace,
+  less: Shelter,
+  slow: Pace,
+  more: Shelter,
+) {
+  require fast <= slow and less <= more and member.can_ride(road, fast, less)
+  claim member.can_ride(road, slow, more)
+
+  easier_costs_less(road, member.weight, fast, less, slow, more)
+}
+
+// Finds his fastest pace within his energy, an effort, and some joules on top of that effort.
+fn Member.best_pace(self, road: Road, shelter: Shelter, effort: Int, extra: Int = 0) -> Pace {
+  require 0 <= effort <= 200 and 0 <= extra <= 100_000
+  claim @can_ride(road, result, shelter)
+
+  var too_fast = fastest_ms - 1
+  var best: Pace = slowest_ms
+  while best - too_fast > 1 {
+    invariant fastest_ms - 1 <= too_fast < best and @can_ride(road, best, shelter)
+
+    pace: Pace = (too_fast + best) / 2
+    work = road.work(@weight, pace, shelter)
+    if work <= @legs.steady_joules(pace) * effort / 100 + extra and @legs.can_spend(work, pace) {
+      best = pace
+    } else {
+      too_fast = pace
+    }
+  }
+
+  best
+}
+
+fn Member.offered_pace(self, road: Road, shelter: Shelter) -> Pace {
+  extra = if @job == :attack { @legs.full_burst / 5 } else { 0 }
+  @best_pace(road, shelter, @job.effort else idle_effort, extra)
+}
+
+table draft(pack_size: Int) -> Shelter {
+  2      => 26
+  3..=5  => 30
+  6..=11 => 34
+  else   => 38
+}
+
+// Each of the crew is in the wind for his share of the time.
+fn crew_shelter(pack_size: Int, crew_size: Int) -> Shelter {
+  require crew_size >= 1
+  claim if crew_size == 1 { result == 0 }
+
+  draft(pack_size) * (crew_size - 1) / crew_size
+}
+
+// The stronger half of a pack keeps it rolling, at a pace that each of them could hold alone.
+fn idle_rotation(pack: [Member], road: Road) -> Rotation {
+  if pack is [member] and member.job != :ease {
+    return Rotation {
+      crew: [0],
+      pace: member.best_pace(road, 0, member.job.effort else alone_effort),
+    }
+  }
+
+  paces = pack.map(member => member.best_pace(road, 0, idle_effort))
+  pace = paces.sorted()[pack.size / 2]
+  Rotation { crew: positions(pack).filter(at => paces[at] <= pace), pace }
+}
+
+fn positions(pack: [Member]) -> List<Int> { List.filled_by(pack.size, at => at) }
+
+// Tries the strongest volunteer alone, then the strongest two, and so on. A volunteer who would
+// only slow the others down sits in.
+pub fn choose_rotation(pack: [Member], road: Road) -> Rotation {
+  require pack.size > 0
+  claim every at in result.crew { 0 <= at < pack.size }
+
+  volunteers = positions(pack)
+    .filter(at => pack[at].job.effort is not none)
+    .map(at => (pack[at].offered_pace(road, 0), at))
+    .sorted()
+    .map(((_, at)) => at)
+  var best = idle_rotation(pack, road)
+  for size in 1..=min(volunteers.size, largest_rotation) {
+    crew = volunteers[..size]
+    shelter = crew_shelter(pack.size, size)
+    pace = crew.map(at => pack[at].offered_pace(road, shelter)).max() else panic("an empty crew")
+    if pace <= best.pace { best = Rotation { crew, pace } }
+  }
+
+  best
+}
+
+fn Member.guards(self, other: Member) -> Bool {
+  @job == :guard and other.job == :wheels and other.is_leader and other.team == @team
+}
+
+// The shelter that a member has for as long as he holds the pace.
+fn shelter_of(pack: [Member], road: Road, crew: [Int], at: Int) -> Shelter {
+  require 0 <= at < pack.size
+
+  member = pack[at]
+  if member.job == :fetch or not crew.any(other => other != at) { return 0 }
+
+  is_in_gutter = road.wind == :cross and pack.size > echelon_size
+  open = if crew.has(at) {
+    crew_shelter(pack.size, crew.size)
+  } else if is_in_gutter {
+    20
+  } else {
+    draft(pack.size)
+  }
+
+  if member.job == :guard { return open * 3 / 4 }
+  if not member.is_leader { return open }
+
+  cover = match pack.count(other => other.guards(member)) {
+    0 => 0
+    1 => 12
+    else => 18
+  }
+
+  open + if is_in_gutter { cover * 3 / 2 } else { cover }
+}
+
+fn Member.will_ride(self, road: Road, pace: Pace, shelter: Shelter) -> Bool {
+  is_too_hard = @job == :ease
+    and road.work(@weight, pace, shelter) > @legs.steady_joules(pace) * ease_limit / 100
+  not is_too_hard and @can_ride(road, pace, shelter)
+}
+
+// A rider who's a little off the crew's wheels closes up, and one who's ahead of them drifts back.
+fn closing_pace(pace: Pace, behind_ms: Int) -> Pace {
+  (pace - min(behind_ms, pace / 25)).clamp(fastest_ms, slowest_ms)
+}
+
+fn move_of(pack: [Member], road: Road, rotation: Rotation, crew_clock_ms: Size, at: Int) -> Move {
+  require 0 <= at < pack.size
+  claim is_paid_for(pack[at], road, result)
+  claim if result.shelter > 0 { rotation.crew.any(other => other != at) }
+  claim drops_if_unable(pack, road, rotation, at, result)
+
+  member = pack[at]
+  shelter = shelter_of(pack, road, rotation.crew, at)
+  if not member.will_ride(road, rotation.pace, shelter) {
+    pace = member.best_pace(road, 0, if member.job == :ease { idle_effort } else { 200 })
+    proof if pace <= rotation.pace {
+      easier_is_affordable(member, road, pace, 0, rotation.pace, shelter)
+    }
+
+    return Move { place: :dropped, pace, shelter: 0, work: road.work(member.weight, pace, 0) }
+  }
+
+  closing = closing_pace(rotation.pace, member.clock_ms - crew_clock_ms)
+  pace = if member.will_ride(road, closing, shelter) { closing } else { rotation.pace }
+  place: Place = if rotation.crew.has(at) { :front } else { :wheels }
+  Move { place, pace, shelter, work: road.work(member.weight, pace, shelter) }
+}
+
+pub spec fn is_paid_for(member: Member, road: Road, move: Move) -> Bool {
+  move.work == road.work(member.weight, move.pace, move.shelter)
+    and member.legs.can_spend(move.work, move.pace)
+}
+
+// A rider who can't afford the pack's pace loses time and shelter. One who can afford it is only
+// dropped if he's easing.
+spec fn drops_if_unable(
+  pack: [Member],
+  road: Road,
+  rotation: Rotation,
+  at: Int,
+  move: Move,
+) -> Bool {
+  if at < 0 or at >= pack.size { return false }
+  if pack[at].can_ride(road, rotation.pace, shelter_of(pack, road, rotation.crew, at)) {
+    move.place != :dropped or pack[at].job == :ease
+  } else {
+    move.place == :dropped and move.pace > rotation.pace and move.shelter == 0
+  }
+}
+
+// Works out how each member rides the next furlong.
+pub fn plan(pack: [Member], road: Road) -> List<Move> {
+  require pack.size > 0
+  claim result.size == pack.size
+
+  // Each rider is charged the true cost of his move, and has the energy for it.
+  claim every at, move in result { is_paid_for(pack[at], road, move) }
+
+  // Shelter comes from another member of this pack, who's taking turns in the wind.
+  claim every at, move in result {
+    if move.shelter > 0 {
+      choose_rotation(pack, road).crew.any(other => other != at and 0 <= other < pack.size)
+    }
+  }
+
+  claim every at, move in result {
+    drops_if_unable(pack, road, choose_rotation(pack, road), at, move)
+  }
+
+  rotation = choose_rotation(pack, road)
+  clocks = rotation.crew.map(at => pack[at].clock_ms).sorted()
+  crew_clock_ms = clocks[clocks.size / 2]
+  List.filled_by(pack.size, at => move_of(pack, road, rotation, crew_clock_ms, at))
+}

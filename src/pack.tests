@@ -1,0 +1,82 @@
+import ./legs { Watts }
+
+const flat = Road {}
+const climb = Road { grade: 80 }
+
+fn member(job: Job = :wheels, watts: Watts = 400, weight: Kilograms = 70) -> Member {
+  Member { weight, legs: Legs(watts, 20_000), job }
+}
+
+fn bunch(workers: Int, size: Int = 20) -> List<Member> {
+  List.filled_by(size, at => member(if at < workers { :push } else { :wheels }))
+}
+
+fn Member.emptied(self) -> Member {
+  var legs = copy @legs
+  legs.spend(legs.steady_joules(20_000) + legs.burst, 20_000)
+  Member { ..self, legs }
+}
+
+test "a rider alone has no shelter, whatever he's doing" {
+  [move] = plan([member(each(Job.all))], flat) else panic("one move")
+  expect move.place == :front and move.shelter == 0
+}
+
+test "the more who share the work, the faster the pack goes" {
+  paces = [0, 1, 2, 4, 8].map(workers => choose_rotation(bunch(workers), flat).pace)
+  expect paces.reversed().is_sorted() and Set.of(paces).size == 5
+}
+
+test "those in the wheels work less than the one who leads them" {
+  moves = plan(bunch(1), flat)
+  expect (moves[0].place, moves[0].shelter) == (:front, 0)
+  expect (moves[1].place, moves[1].shelter, moves[1].pace) == (:wheels, 38, moves[0].pace)
+  expect moves[1].work * 3 < moves[0].work * 2
+}
+
+test "a weak volunteer doesn't slow a strong one" {
+  pack = [member(:push, watts: 450), member(:push, watts: 300)]
+  expect choose_rotation(pack, climb).crew == [0]
+}
+
+test "a guard gives up some shelter to his own leader, and to nobody else's" {
+  var pack = bunch(1)
+  pack[1] = Member { ..member(:guard), team: 1 }
+  pack[2] = Member { ..member(), team: 1, is_leader: true }
+  pack[3] = Member { ..member(), team: 2, is_leader: true }
+  expect plan(pack, flat)[1..4].map(move => move.shelter) == [28, 50, 38]
+  expect plan(pack, Road { wind: :cross })[1..4].map(move => move.shelter) == [15, 38, 20]
+}
+
+test "a weak rider hangs on with his burst, and is dropped once it's gone" {
+  weak = member(watts: 330)
+  expect plan([member(:push), weak], climb)[1].place == :wheels
+  expect plan([member(:push), weak.emptied()], flat)[1].place == :wheels
+
+  moves = plan([member(:push), weak.emptied()], climb)
+  expect moves[1].place == :dropped and moves[1].pace > moves[0].pace
+}
+
+test "a rider who's easing lets a hard pace go" {
+  expect plan([member(:push), member(:ease)], climb)[1].place == :dropped
+  expect plan([member(:push), member(:ease)], flat)[1].place == :wheels
+}
+
+test "a rider who's off the back closes up" {
+  moves = plan([member(:tempo), Member { ..member(), clock_ms: 300 }], flat)
+  expect moves[1].pace == moves[0].pace - 300
+}
+
+test "whoever gives shelter stays with the pack" (first: Member, others: List<Member>, road: Road) {
+  pack = [first] + others
+  moves = plan(pack, road)
+  rotation = choose_rotation(pack, road)
+  expect rotation.crew.all(at => moves[at].place == :front)
+  for at, move in moves {
+    if move.shelter > 0 {
+      expect positions(pack).any(other => other != at and moves[other].place == :front)
+    }
+
+    if move.place == :dropped { expect move.pace > rotation.pace }
+  }
+}
