@@ -1,0 +1,24 @@
+// Races on made-up roads, for the tests of several modules.
+import random
+import ./race { Race }
+import ./road { Road }
+import ./roster { Rider }
+import ./route { Stage }
+
+pub const flat = Road {}
+pub const steep = Road { grade: 80 }
+
+pub fn riders() -> List<Rider> {
+  var rng = random.new(1)
+  roster.generate(edit rng)
+}
+
+// Each part is a number of miles, and the road for them.
+pub fn race_over(parts: [(Int, Road)]) -> Race {
+  miles = parts.flat_map(((length, road)) => List.filled(length, road))
+  Race(Stage { from: "Here", to: "There", terrain: :flat, miles }, riders())
+}
+
+pub fn ride(edit race: Race, miles: Int) {
+  for _ in 0..miles { race.ride_mile() }
+}

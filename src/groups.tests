@@ -1,0 +1,21 @@
+test "three seconds keeps contact, and any more splits the group" {
+  var clocks: Clocks = [10_000; field_size]
+  clocks[9] = 7_000
+  expect on_road(clocks).map(group => group.size) == [56]
+
+  clocks[9] = 6_999
+  clocks[2] = 60_000
+  groups = on_road(clocks)
+  expect groups.size == 3 and groups[0] == [9] and groups[2] == [2]
+  expect (find(groups, 9), find(groups, 0), find(groups, 2)) == (0, 1, 2)
+}
+
+test "everyone is in exactly one group, and the groups are apart" (seconds: [u8; field_size]) {
+  var clocks: Clocks = [0; field_size]
+  for id in 0..field_size { clocks[id] = Int(seconds[id]) * 1000 }
+  groups = on_road(clocks)
+  expect groups.flat_map(group => copy group).sorted() == List.filled_by(56, id => RiderId(id))
+  for at in 1..groups.size {
+    expect groups[at - 1].all(ahead => groups[at].all(id => clocks[id] > clocks[ahead] + 3_000))
+  }
+}
