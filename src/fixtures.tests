@@ -16,7 +16,7 @@ pub fn riders() -> List<Rider> {
 // Each part is a number of miles, and the road for them.
 pub fn race_over(parts: [(Int, Road)]) -> Race {
   miles = parts.flat_map(((length, road)) => List.filled(length, road))
-  Race(Stage { from: "Here", to: "There", terrain: :flat, miles }, riders())
+  Race(Stage { from: "Here", to: "There", terrain: :flat, miles }, riders(), roster.captains())
 }
 
 pub fn ride(edit race: Race, miles: Int) {

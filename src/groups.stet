@@ -17,7 +17,7 @@ pub spec fn is_unbroken(group: [RiderId], clocks: Clocks) -> Bool {
 pub fn on_road(clocks: Clocks) -> List<Group> {
   claim every group in result { group.size > 0 and is_unbroken(group, clocks) }
 
-  ids = List.filled_by(field_size, id => RiderId(id)).sorted_by(id => clocks[id])
+  ids = roster.everyone().sorted_by(id => clocks[id])
   var groups = List<Group>(), group: Group = [ids[0]]
   for at in 1..field_size {
     invariant group.size > 0 and group[group.size - 1] == ids[at - 1] and is_unbroken(group, clocks)

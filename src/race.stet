@@ -3,33 +3,45 @@
 import ./groups { Clocks, Group }
 import ./legs { Legs }
 import ./pack { Job, Member, Move }
-import ./road { Kilograms, Road, furlongs_per_mile }
-import ./roster { Rider, RiderId, field_size, team_of }
+import ./road { Kilograms, Road, climbing_grade, furlongs_per_mile }
+import ./roster { Rider, RiderId, everyone, field_size, team_of }
 import ./route { Stage }
 
-const pocket_size = 2  // in rations
+pub const pocket_size = 2  // in rations
+pub const finale_miles = 15
+const attack_furlongs = 3
+const fetch_furlongs = 8
 
-pub type Order = sit | lead | push | ease
+pub type Order = sit | mark | guard | lead | push | attack | fetch | ease
+
+// What a rider will do when his attack or his errand is over.
+pub data Resumption { order: Order, in_furlongs: Int }
+pub data Delivery { carrier: RiderId, fed: List<RiderId> }
 
 pub data Racer {
   weight: Kilograms,
   legs: Legs,
   clock_ms: Size = 0,
   order: Order = :sit,
+  resumes: Resumption? = none,
   rations: Size = pocket_size,
   last_move: Move? = none,
 }
 
 pub type Race {
   pub readonly stage: Stage,
-  pub readonly racers: List<Racer>,  // by id
+  pub readonly racers: List<Racer>,        // by id
+  pub readonly leaders: List<RiderId>,     // by team
+  pub readonly contenders: List<RiderId>,  // those who might win the tour
   pub readonly furlongs_done: Size = 0,
+  pub readonly deliveries: List<Delivery> = [],
 }
 
-pub fn Race.new(take stage: Stage, riders: [Rider]) -> Race {
+pub fn Race.new(take stage: Stage, riders: [Rider], take contenders: List<RiderId>) -> Race {
   require riders.size == field_size
 
-  Race { stage, racers: riders.map(rider => Racer { weight: rider.weight, legs: rider.legs }) }
+  racers = riders.map(rider => Racer { weight: rider.weight, legs: rider.legs })
+  Race { stage, racers, leaders: roster.captains(), contenders }
 }
 
 pub fn Race.mile(self) -> Int { @furlongs_done / furlongs_per_mile }
@@ -51,40 +63,116 @@ pub fn Race.groups(self) -> List<Group> {
   groups.on_road(clocks)
 }
 
-pub fn Race.give(edit self, id: RiderId, order: Order) { @racers[id].order = order }
+pub fn Race.is_leader(self, id: RiderId) -> Bool { @leaders[team_of(id)] == id }
+pub fn Race.make_leader(edit self, id: RiderId) { @leaders[team_of(id)] = id }
 
-table job_for(order: Order) -> Job {
-  :sit  => :wheels
-  :lead => :tempo
-  :push => :push
-  :ease => :ease
+// Returns the position of the group with the most contenders, or the first such group.
+pub fn Race.find_favorites(self, on_road: [Group]) -> Int {
+  on_road.find_max_by(
+    group => (group.count(id => @contenders.has(id)), -@racers[group[0]].clock_ms)
+  ) else panic("there's always a group")
 }
 
-fn Race.member(self, id: RiderId, job: Job) -> Member {
-  racer = @racers[id]
-  Member {
-    weight: racer.weight,
-    legs: racer.legs,
-    job,
-    clock_ms: racer.clock_ms,
-    team: team_of(id),
+// The order that he's on, or that he'll go back to after his attack or his errand.
+pub fn Racer.standing_order(self) -> Order { @resumes?.order else @order }
+
+pub fn Race.give(edit self, id: RiderId, order: Order) {
+  follow_through: Order = if @miles_to_go() <= finale_miles { :push } else { :lead }
+  edit racer = @racers[id]
+  if racer.order == order { return }
+
+  racer.resumes = match order {
+    :attack => Resumption { order: follow_through, in_furlongs: attack_furlongs }
+    :fetch => Resumption { order: racer.standing_order(), in_furlongs: fetch_furlongs }
+    :sit | :mark | :guard | :lead | :push | :ease => none
   }
+
+  racer.order = order
+}
+
+// A guard who is up the road from his leader sits up until the leader reaches him.
+fn Race.wait_for_leaders(edit self) {
+  on_road = @groups()
+  for id in everyone() {
+    leader = @leaders[team_of(id)]
+    if @racers[id].order == :guard and groups.find(on_road, id) < groups.find(on_road, leader) {
+      @racers[id].clock_ms = @racers[leader].clock_ms
+    }
+  }
+}
+
+// What a rider's order comes to just now. `is_chasing` says that his group is behind the favorites.
+fn Race.job_of(self, id: RiderId, group: [RiderId], is_chasing: Bool) -> Job {
+  racer = @racers[id]
+  match racer.order {
+    :sit => :wheels
+    :lead => :tempo
+    :push => :push
+    :ease => :ease
+    :fetch => :fetch
+    :attack => :attack
+    :mark => {
+      is_towed = @road().grade < climbing_grade
+        and group.any(other => team_of(other) == team_of(id) and @racers[other].order == :guard)
+      if is_chasing and not is_towed { :push } else { :wheels }
+    }
+    :guard if @is_leader(id) => :wheels
+    :guard if not group.has(@leaders[team_of(id)]) => :ease
+    :guard if is_chasing => :push
+    :guard => if racer.legs.burst_percent() >= 50 { :guard } else { :wheels }
+  }
+}
+
+// Attackers leave their group, and so does anyone who's marking a contender among them.
+fn Race.jumps(self, id: RiderId, group: [RiderId]) -> Bool {
+  @racers[id].order == :attack
+    or (@racers[id].order == :mark and group.any(other => {
+      @racers[other].order == :attack and @contenders.has(other) and team_of(other) != team_of(id)
+    }))
 }
 
 // This is the only place where riders move, and where they spend energy.
-fn Race.ride_together(edit self, ids: [RiderId], members: [Member]) {
-  require ids.size == members.size and members.size > 0
+fn Race.ride_together(edit self, ids: [RiderId], is_chasing: Bool) {
+  if ids.is_empty() { return }
+
+  members = ids.map(id => Member {
+    weight: @racers[id].weight,
+    legs: @racers[id].legs,
+    job: @job_of(id, ids, is_chasing),
+    clock_ms: @racers[id].clock_ms,
+    team: team_of(id),
+    is_leader: @is_leader(id),
+  })
 
   moves = pack.plan(members, @road())
   for at, id in ids {
-    move = moves[at]
     var legs = copy members[at].legs
-    legs.spend(move.work, move.pace)
+    legs.spend(moves[at].work, moves[at].pace)
     edit racer = @racers[id]
     racer.legs = legs
-    racer.clock_ms += move.pace
-    racer.last_move = move
+    racer.clock_ms += moves[at].pace
+    racer.last_move = moves[at]
   }
+}
+
+// The food reaches only the teammates who are in the carrier's group.
+fn Race.hand_out_food(edit self, carrier: RiderId) {
+  on_road = @groups()
+  fed = on_road[groups.find(on_road, carrier)].filter(id => team_of(id) == team_of(carrier))
+  for id in fed { @racers[id].rations = pocket_size }
+  @deliveries.push(Delivery { carrier, fed })
+}
+
+fn Race.count_down(edit self, id: RiderId) {
+  resumption = @racers[id].resumes else return
+  if resumption.in_furlongs > 1 {
+    @racers[id].resumes = Resumption { ..resumption, in_furlongs: resumption.in_furlongs - 1 }
+    return
+  }
+
+  if @racers[id].order == :fetch { @hand_out_food(id) }
+  @racers[id].order = resumption.order
+  @racers[id].resumes = none
 }
 
 fn Racer.eat_if_there_is_room(edit self) {
@@ -97,11 +185,20 @@ fn Racer.eat_if_there_is_room(edit self) {
 pub fn Race.ride_furlong(edit self) {
   require not @is_over()
 
-  for group in @groups() {
-    @ride_together(group, group.map(id => @member(id, job_for(@racers[id].order))))
+  @wait_for_leaders()
+  on_road = @groups()
+  favorites = @find_favorites(on_road)
+  for place, group in on_road {
+    jumpers = group.filter(id => @jumps(id, group))
+    @ride_together(jumpers, is_chasing: false)
+    @ride_together(group.filter(id => not jumpers.has(id)), is_chasing: place > favorites)
   }
 
-  for edit racer in @racers { racer.eat_if_there_is_room() }
+  for id in everyone() {
+    @count_down(id)
+    @racers[id].eat_if_there_is_room()
+  }
+
   @furlongs_done += 1
 }
 

@@ -5,6 +5,8 @@ const captain = 0
 const climber = 1
 const engine = 4
 const sprinter = 6
+const rival_captain = 7
+const rival_climber = 8
 
 fn Race.group_of(self, id: RiderId) -> Int { groups.find(@groups(), id) }
 
@@ -42,4 +44,94 @@ test "riders eat what they carry, and then go hungry" {
   ride(edit race, 80)
   expect race.racers[engine].rations == 0 and race.racers[engine].legs.is_hungry()
   expect not race.racers[captain].legs.is_hungry()
+}
+
+test "an attack opens a gap, costs burst, and carries on as a ride off the front" {
+  var race = race_over([(each(10, 30), flat)])
+  race.give(engine, :attack)
+  for _ in 0..3 { race.ride_furlong() }
+  expect race.groups()[0] == [engine]
+  expect race.racers[engine].legs.burst_percent() == 40
+  expect race.racers[engine].order == if race.miles_to_go() == 10 { :push } else { :lead }
+}
+
+test "a marker goes with a contender's attack, and lets a helper go" {
+  attacker: RiderId = each(rival_captain, rival_climber)
+  var race = race_over([(5, steep)])
+  race.give(captain, :mark)
+  race.give(attacker, :attack)
+  ride(edit race, 1)
+  expect race.group_of(attacker) == 0
+  expect race.group_of(captain) == if attacker == rival_captain { 0 } else { 1 }
+}
+
+test "a guard takes on fatigue to spare his leader" {
+  var bare = race_over([(40, flat)])
+  bare.give(rival_climber, :push)
+  var guarded = copy bare
+  guarded.give(engine, :guard)
+  ride(edit bare, 40)
+  ride(edit guarded, 40)
+  expect guarded.racers[captain].legs.fatigue * 3 < bare.racers[captain].legs.fatigue * 2
+  expect guarded.racers[engine].legs.fatigue > bare.racers[engine].legs.fatigue
+}
+
+test "guards wait for a dropped leader, and tow him back" {
+  var race = race_over([(1, steep), (20, flat)])
+  race.make_leader(sprinter)
+  race.give(sprinter, :ease)
+  race.give(rival_climber, :push)
+  ride(edit race, 1)
+  expect race.group_of(sprinter) > race.group_of(engine)
+
+  race.give(rival_climber, :sit)
+  race.give(sprinter, :sit)
+  race.give(engine, :guard)
+  race.ride_furlong()
+  expect race.group_of(engine) == race.group_of(sprinter)
+
+  ride(edit race, 15)
+  expect race.group_of(sprinter) == race.group_of(rival_captain)
+}
+
+test "food takes a mile in the wind, and reaches only teammates in the same group" {
+  var race = race_over([(30, flat)])
+  for edit racer in race.racers { racer.rations = 0 }
+  race.give(climber, :attack)
+  race.give(engine, :guard)
+  race.give(engine, :fetch)
+  for _ in 0..7 { race.ride_furlong() }
+  expect race.racers[engine].last_move?.shelter == 0 and race.racers[captain].rations == 0
+
+  race.ride_furlong()
+  expect race.racers[..8].map(racer => racer.rations) == [2, 0, 2, 2, 2, 2, 2, 0]
+  expect race.racers[engine].order == :guard
+}
+
+// Any rider may get any order at any furlong, on any road. The groups are worked out afresh here.
+test "shelter only ever comes from the same group" (turns: List<(RiderId, Order, u8)>, road: Road) {
+  var race = race_over([(12, road)])
+  for (id, order, furlongs) in turns.first_items(24) {
+    race.give(id, order)
+    for _ in 0..furlongs % 5 {
+      race.wait_for_leaders()
+      before = race.racers.map(racer => racer.clock_ms)
+      race.ride_furlong()
+      expect_fair_moves(before, race.racers.filter_map(racer => racer.last_move))
+      expect everyone()
+        .all(at => race.racers[at].last_move?.pace == race.racers[at].clock_ms - before[at])
+    }
+  }
+}
+
+fn expect_fair_moves(clocks: [Size], moves: [Move]) {
+  // A group ends at a rider who has nobody within three seconds behind him.
+  tails = clocks.filter(tail => not clocks.any(clock => tail < clock <= tail + 3_000))
+  group_numbers = clocks.map(clock => Set.of(tails.filter(tail => tail < clock)).size)
+  for id, move in moves {
+    if move.shelter == 0 { continue }
+    expect everyone().any(other => {
+      other != id and group_numbers[other] == group_numbers[id] and moves[other].place == :front
+    })
+  }
 }

@@ -2,6 +2,7 @@
 // time.
 
 pub const furlongs_per_mile = 8
+pub const climbing_grade = 30  // From here up, weight matters more than wind.
 const furlong_mm = 201_168
 const bike_kg = 8
 const rolling_resistance = 4  // in thousandths of the weight, like a grade

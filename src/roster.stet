@@ -49,6 +49,9 @@ const rival_names: List<Text> = [
 
 pub fn team_of(id: RiderId) -> TeamId { id / team_size }
 
+pub fn everyone() -> List<RiderId> { List.filled_by(field_size, id => RiderId(id)) }
+pub fn captains() -> List<RiderId> { everyone().filter(id => line_up[id % team_size] == :captain) }
+
 // The captain comes first.
 pub fn members_of(team: TeamId) -> List<RiderId> {
   List.filled_by(team_size, at => RiderId(team * team_size + at))
@@ -66,15 +69,15 @@ pub fn generate(edit rng: Rng) -> List<Rider> {
   claim result.size == field_size
 
   // The player's captain is good, but two others are better, so he needs his team to win.
-  var captains: List<Int> = [1012, 1006, 996, 992, 987, 982, 975], rivals = copy rival_names
-  rng.shuffle(edit captains)
-  captains.insert(player_team, 1000)
+  var talents: List<Int> = [1012, 1006, 996, 992, 987, 982, 975], rivals = copy rival_names
+  rng.shuffle(edit talents)
+  talents.insert(player_team, 1000)
   rng.shuffle(edit rivals)
   names = player_names + rivals
 
   List.filled_by(field_size, id => {
     role = line_up[id % team_size]
-    talent = if role == :captain { captains[team_of(id)] } else { rng.between(975, 1015) }
+    talent = if role == :captain { talents[team_of(id)] } else { rng.between(975, 1015) }
     new_rider(edit rng, names[id], role, talent)
   })
 }

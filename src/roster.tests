@@ -18,7 +18,7 @@ test "each team has seven riders, and one captain" (seed: Int, team: TeamId) {
 }
 
 test "the player's captain is the third best, pound for pound" (seed: Int) {
-  captains = riders(seed).filter(rider => rider.role == :captain)
-  ratings = captains.map(rider => rider.legs.fresh_watts * 1000 / rider.weight)
+  leaders = riders(seed).filter(rider => rider.role == :captain)
+  ratings = leaders.map(rider => rider.legs.fresh_watts * 1000 / rider.weight)
   expect ratings.count(rating => rating > ratings[player_team]) == 2
 }
