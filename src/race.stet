@@ -20,6 +20,7 @@ pub data Delivery { carrier: RiderId, fed: List<RiderId> }
 
 pub data Racer {
   weight: Kilograms,
+  kick: Int,
   legs: Legs,
   clock_ms: Size = 0,
   order: Order = :sit,
@@ -40,7 +41,7 @@ pub type Race {
 pub fn Race.new(take stage: Stage, riders: [Rider], take contenders: List<RiderId>) -> Race {
   require riders.size == field_size
 
-  racers = riders.map(rider => Racer { weight: rider.weight, legs: rider.legs })
+  racers = riders.map(rider => Racer { weight: rider.weight, kick: rider.kick, legs: rider.legs })
   Race { stage, racers, leaders: roster.captains(), contenders }
 }
 
