@@ -4,9 +4,9 @@
 // Work above his threshold also comes out of his burst, which refills when he's below it.
 import ./road { Joules, Pace }
 
-const crawl_watts = 150
-const full_fuel = 1_200_000  // joules
-const ration_joules = 350_000
+const crawl_watts = 190
+const full_fuel = 700_000  // joules
+const ration_joules = 250_000
 pub const hungry_below = 30    // percent of full fuel
 const exhaustion = 36_000_000  // Fatigue is counted in milliseconds at threshold.
 
@@ -38,7 +38,7 @@ pub fn Legs.is_hungry(self) -> Bool { @fuel_percent() < hungry_below }
 
 // The power that he can hold without using his burst. Fatigue and hunger each take up to a quarter.
 pub fn Legs.threshold_watts(self) -> Int {
-  claim crawl_watts <= result <= 525
+  claim 150 <= result <= 525
 
   tiredness = @fatigue * 250 / exhaustion
   hunger = max(hungry_below - @fuel_percent(), 0) * 250 / hungry_below

@@ -29,10 +29,11 @@ test "fatigue lowers the threshold, and most of it is still there tomorrow" {
 
 test "a rider who doesn't eat fades, and at last can only crawl" {
   var legs = Legs(400, 20_000)
-  legs.ride(250, minutes: 200)
+  legs.ride(290, minutes: 116)
+  legs.spend(190 * 20 + 4_000, twenty_seconds)
   expect legs.fuel == 0 and legs.threshold_watts() == 294
-  expect legs.can_spend(150 * 20, twenty_seconds)
-  expect not legs.can_spend(151 * 20, twenty_seconds)
+  expect legs.can_spend(190 * 20, twenty_seconds)
+  expect not legs.can_spend(191 * 20, twenty_seconds)
 
   legs.eat()
   expect legs.can_spend(380 * 20, twenty_seconds)

@@ -1,7 +1,9 @@
 // How riders who are together cover one furlong: who works, how fast they go, who is sheltered, and
 // who is dropped. This module sees one pack at a time, so nobody outside it can give any shelter.
 import ./legs { Legs }
-import ./road { Joules, Kilograms, Pace, Road, Shelter, easier_costs_less, fastest_ms, slowest_ms }
+import ./road {
+  Joules, Kilograms, Pace, Road, Shelter, climbing_grade, easier_costs_less, fastest_ms, slowest_ms,
+}
 
 // `effort` is the percentage of his threshold that a rider offers, if he offers to work at all.
 pub table Job | effort: Int? {
@@ -76,9 +78,14 @@ fn Member.best_pace(self, road: Road, shelter: Shelter, effort: Int, extra: Int 
   best
 }
 
+// Nobody idles up a mountain, so the gentler efforts are raised on a climb.
+fn effort_on(road: Road, effort: Int) -> Int {
+  if road.grade >= climbing_grade and effort < 100 { effort + 10 } else { effort }
+}
+
 fn Member.offered_pace(self, road: Road, shelter: Shelter) -> Pace {
   extra = if @job == :attack { @legs.full_burst / 5 } else { 0 }
-  @best_pace(road, shelter, @job.effort else idle_effort, extra)
+  @best_pace(road, shelter, effort_on(road, @job.effort else idle_effort), extra)
 }
 
 table draft(pack_size: Int) -> Shelter {
@@ -105,7 +112,7 @@ fn idle_rotation(pack: [Member], road: Road) -> Rotation {
     }
   }
 
-  paces = pack.map(member => member.best_pace(road, 0, idle_effort))
+  paces = pack.map(member => member.best_pace(road, 0, effort_on(road, idle_effort)))
   pace = paces.sorted()[pack.size / 2]
   Rotation { crew: positions(pack).filter(at => paces[at] <= pace), pace }
 }

@@ -25,7 +25,7 @@ pub data Racer {
   clock_ms: Size = 0,
   order: Order = :sit,
   resumes: Resumption? = none,
-  rations: Size = pocket_size,
+  rations: Size = 1,
   last_move: Move? = none,
 }
 

@@ -38,10 +38,10 @@ test "a hard climb splits the bunch, and a chase on the flat merges it again" {
 test "riders eat what they carry, and then go hungry" {
   var race = race_over([(100, flat)])
   race.give(engine, :lead)
-  ride(edit race, 20)
+  ride(edit race, 5)
   expect race.racers[engine].rations == 1
 
-  ride(edit race, 80)
+  ride(edit race, 95)
   expect race.racers[engine].rations == 0 and race.racers[engine].legs.is_hungry()
   expect not race.racers[captain].legs.is_hungry()
 }

@@ -69,7 +69,7 @@ pub fn generate(edit rng: Rng) -> List<Rider> {
   claim result.size == field_size
 
   // The player's captain is good, but two others are better, so he needs his team to win.
-  var talents: List<Int> = [1012, 1006, 996, 992, 987, 982, 975], rivals = copy rival_names
+  var talents: List<Int> = [1016, 1009, 996, 993, 989, 985, 980], rivals = copy rival_names
   rng.shuffle(edit talents)
   talents.insert(player_team, 1000)
   rng.shuffle(edit rivals)

@@ -1,0 +1,226 @@
+// The rival team cars, and the player's assistant. They give the same orders that the player can,
+// once a mile. Of another team's riders they know only what the radio says, and not their energy.
+import random { Rng }
+import ./groups { Group }
+import ./race { Order, Race, finale_miles }
+import ./road { climbing_grade }
+import ./roster { Rider, RiderId, Role, TeamId, team_of }
+import ./route { Terrain }
+import ./standings { Standings }
+
+// What a team wants from the day.
+pub type Plan = breakaway | sprint | overall | quiet
+
+table plan_for(terrain: Terrain, roll: Int) -> Plan {
+  :flat      | 0..=3 => :sprint
+  :flat      | 4     => :overall
+  :hills     | 0     => :sprint
+  :hills     | 1..=3 => :overall
+  :mountains | 0..=4 => :overall
+  _          | 9     => :quiet
+  _          | _     => :breakaway
+}
+
+pub fn draw_plan(edit rng: Rng, terrain: Terrain) -> Plan { plan_for(terrain, rng.below(10)) }
+
+// The seconds that a rider can be allowed to gain, since he'll lose them again in the mountains.
+table leeway(role: Role) -> Int {
+  :captain             => 0
+  :climber             => 60
+  :all_rounder         => 180
+  :engine or :sprinter => 360
+}
+
+// The race as one team car sees it.
+pub data View {
+  race: read Race,
+  riders: [Rider],
+  standings: read Standings,
+  on_road: [Group],
+  team: TeamId,
+  plan: Plan,
+}
+
+// How many helpers go to the front, and how hard they ride.
+data Work { helpers: Int, order: Order }
+
+fn View.leader(self) -> RiderId { @race.leaders[@team] }
+fn View.place(self, id: RiderId) -> Int { groups.find(@on_road, id) }
+fn View.favorites(self) -> Int { @race.find_favorites(@on_road) }
+fn View.is_climbing(self) -> Bool { @race.road().grade >= climbing_grade }
+fn View.is_level(self) -> Bool { @race.road().grade.abs() < climbing_grade }
+fn View.burst(self, id: RiderId) -> Int { @race.racers[id].legs.burst_percent() }
+
+fn View.seconds_ahead(self, id: RiderId, other: RiderId) -> Int {
+  (@race.racers[other].clock_ms - @race.racers[id].clock_ms) / 1000
+}
+
+fn View.up_the_road(self) -> List<RiderId> {
+  @on_road[..@place(@leader())].flat_map(group => copy group)
+}
+
+fn View.is_on_last_climb(self) -> Bool {
+  @race.stage.climbs.last() is some(climb) and climb.foot <= @race.mile() < climb.top
+}
+
+// The best-placed contender's team is expected to control the race.
+fn View.is_in_charge(self) -> Bool {
+  @standings.ranking().first_where(id => @race.contenders.has(id) and @race.is_leader(id))
+    == @leader()
+}
+
+// Whether a rival up the road is taking time that the leader can't spare.
+fn View.is_threatened(self) -> Bool {
+  @race.contenders.has(@leader()) and @up_the_road().any(id => {
+    cushion = max(@standings.seconds_behind(id, @leader()), 0)
+    team_of(id) != @team and @seconds_ahead(id, @leader()) > cushion / 2 + leeway(@riders[id].role)
+  })
+}
+
+fn View.work_for_sprint(self, gap: Int) -> Work? {
+  to_go = @race.miles_to_go()
+  leash = min(240, 7 * (to_go - 4))
+  if @is_climbing() or @up_the_road().any(id => team_of(id) == @team) { return none }
+  if to_go <= 3 or gap > leash { return Work { helpers: 2, order: :push } }
+  if to_go <= 10 or gap > leash * 2 / 3 { return Work { helpers: 1, order: :lead } }
+  none
+}
+
+fn View.work_for_overall(self) -> Work? {
+  to_go = @race.miles_to_go()
+  if @is_on_last_climb() { return Work { helpers: 1, order: :push } }
+  if @race.road().wind == :cross and to_go <= 35 { return Work { helpers: 4, order: :push } }
+  if @race.stage.terrain != :flat and to_go <= 45 { return Work { helpers: 1, order: :lead } }
+  none
+}
+
+fn View.work(self) -> Work? {
+  if @is_threatened() {
+    return Work { helpers: if @is_climbing() { 1 } else { 3 }, order: :push }
+  }
+
+  gap = @seconds_ahead(@on_road[0][0], @leader())
+  planned: Work? = match @plan {
+    :sprint => @work_for_sprint(gap)
+    :overall => @work_for_overall()
+    :breakaway | :quiet => none
+  }
+
+  if planned is none and (gap > 150 or @is_on_last_climb()) and @is_in_charge() {
+    return Work { helpers: 2, order: :lead }
+  }
+
+  planned
+}
+
+fn View.leader_order(self, edit rng: Rng) -> Order {
+  leader = @leader()
+  group = @on_road[@place(leader)]
+  if @place(leader) > @favorites() { return :mark }
+  if @race.racers[leader].rations == 0
+      and @race.miles_to_go() > finale_miles
+      and group.all(id => id == leader or team_of(id) != @team) {
+    return :fetch
+  }
+
+  if @is_on_last_climb() and @race.miles_to_go() <= finale_miles + 3 and group.size > 1 {
+    is_near_top = @race.stage.climb_at(@race.mile() + 3) is none
+    if @burst(leader) >= 60 and rng.chance(if is_near_top { 0.35 } else { 0.02 }) { return :attack }
+  }
+
+  is_finale = @race.miles_to_go() <= finale_miles
+  has_gapped_a_rival =
+    @race.contenders.count(id => @place(id) > @place(leader)) * 2 >= @race.contenders.size
+  takes_over = @plan == :overall and @is_on_last_climb() and group.size <= 16
+  is_isolated = @is_climbing() or group.all(id => id == leader or team_of(id) != @team)
+  if is_finale and is_isolated and (has_gapped_a_rival or @is_threatened() or takes_over) {
+    return :push
+  }
+
+  if @place(leader) < @favorites() {
+    if is_finale { :push } else { :lead }
+  } else {
+    :mark
+  }
+}
+
+// The order for a helper who isn't in his leader's group.
+fn View.stray_order(self, edit rng: Rng, id: RiderId) -> Order {
+  to_go = @race.miles_to_go()
+  ahead = @seconds_ahead(id, @leader())
+  is_escaping = @place(id) < min(@favorites(), @place(@leader()))
+  if @race.racers[id].rations == 0 and to_go > 10 and @is_level() { return :fetch }
+
+  if is_escaping {
+    has_company = @on_road[@place(id)].size > 1
+    if to_go <= 6 and has_company and @burst(id) >= 60 and rng.chance(0.2) { return :attack }
+    return if to_go <= finale_miles { :push } else { :lead }
+  }
+
+  if ahead > 0 {
+    return if ahead < 90 and not @is_climbing() { :guard } else { :sit }
+  }
+
+  if ahead > -120 and to_go > 5 and not @is_climbing() { :lead } else { :ease }
+}
+
+fn View.needs_food(self, helpers: [RiderId]) -> Bool {
+  is_out =
+    @race.racers[@leader()].rations == 0 or helpers.count(id => @race.racers[id].rations == 0) >= 2
+  is_on_its_way = roster.members_of(@team).any(id => @race.racers[id].order == :fetch)
+  is_out and not is_on_its_way and @race.miles_to_go() > 6 and @is_level()
+}
+
+fn View.wants_to_join_break(self) -> Bool {
+  escapees = @up_the_road()
+  @plan == :breakaway
+    and 2 <= @race.mile() < 20
+    and escapees.size < 6
+    and escapees.all(id => team_of(id) != @team and @seconds_ahead(id, @leader()) < 30)
+}
+
+// What a rider can do on this road now. Weight counts fully only on a climb.
+fn View.strength(self, id: RiderId) -> Int {
+  racer = @race.racers[id]
+  racer.legs.threshold_watts() * 1000 / (racer.weight + if @is_climbing() { 8 } else { 120 })
+}
+
+// Shares out the jobs among the helpers who are with their leader. The rest sit in.
+fn View.escort_orders(self, edit rng: Rng, escort: [RiderId]) -> List<(RiderId, Order)> {
+  var free = escort.sorted_by(id => @strength(id)), orders = List<(RiderId, Order)>()
+  if @plan == :sprint { free.retain(id => @riders[id].role != :sprinter) }
+  if @needs_food(escort) and not free.is_empty() { orders.push((free.remove(0), :fetch)) }
+
+  if @place(@leader()) > @favorites() { return orders + free.map(id => (id, Order.guard)) }
+
+  if @wants_to_join_break() and rng.chance(0.6) and not free.is_empty() {
+    orders.push((free.remove(rng.below(free.size)), :attack))
+  }
+
+  if @work() is some(work) {
+    for _ in 0..work.helpers {
+      if free.pop() is some(id) { orders.push((id, work.order)) }
+    }
+  }
+
+  if @race.contenders.has(@leader()) and free.pop() is some(id) { orders.push((id, :guard)) }
+  orders
+}
+
+// Returns an order for each of the team's riders who isn't busy with an attack or an errand.
+pub fn View.orders(self, edit rng: Rng) -> List<(RiderId, Order)> {
+  free = roster.members_of(@team).filter(id => @race.racers[id].resumes is none)
+  escort = free.filter(id => id != @leader() and @place(id) == @place(@leader()))
+  jobs = Map.of_pairs(@escort_orders(edit rng, escort))
+  free.map(id => {
+    order: Order = if id == @leader() {
+      @leader_order(edit rng)
+    } else if escort.has(id) {
+      jobs.get(id) else :sit
+    } else {
+      @stray_order(edit rng, id)
+    }
+
+    (id, order)
+  })
+}

@@ -1,0 +1,117 @@
+// The whole tour: today's race, and what carries over from one day to the next.
+import random { Rng }
+import ./director { Plan, View }
+import ./finish { StageResult }
+import ./legs { Form, Legs }
+import ./race { Order, Race }
+import ./roster { Rider, RiderId, TeamId, field_size, player_team, team_count, team_of }
+import ./route { Stage, Weeks, stages_per_week }
+import ./standings { Standings }
+
+const contention_seconds = 480  // A leader further down than this is no longer watched.
+
+pub type Tour {
+  pub readonly stages: List<Stage>,
+  pub readonly riders: List<Rider>,  // with their legs as they were this morning
+  pub readonly standings: Standings,
+  pub readonly race: Race,
+  pub readonly results: List<StageResult> = [],
+  plans: List<Plan> = [],  // by team
+  rng: Rng,
+}
+
+pub fn Tour.new(seed: i128, weeks: Weeks) -> Tour {
+  var rng = random.new(seed)
+  riders = roster.generate(edit rng)
+  stages = route.generate(edit rng, weeks)
+  race = Race(stages[0], riders, roster.captains())
+  var tour = Tour { stages, riders, standings: Standings(), race, rng }
+  tour.brief_teams()
+  tour
+}
+
+pub fn Tour.is_over(self) -> Bool { @results.size == @stages.size }
+pub fn Tour.leader(self) -> RiderId { @race.leaders[player_team] }
+
+pub fn Tour.follows_rest_day(self) -> Bool {
+  @results.size > 0 and @results.size % stages_per_week == 0
+}
+
+fn Tour.brief_teams(edit self) {
+  @plans = List.filled_by(team_count, _ => director.draw_plan(edit @rng, @race.stage.terrain))
+  @race.give(@leader(), :mark)
+}
+
+pub fn Tour.give(edit self, id: RiderId, order: Order) {
+  require team_of(id) == player_team
+
+  @race.give(id, order)
+}
+
+pub fn Tour.make_leader(edit self, id: RiderId) {
+  require team_of(id) == player_team
+
+  @race.make_leader(id)
+}
+
+// The other cars give their orders for the next mile, and so does the assistant if he's directing.
+pub fn Tour.direct_teams(edit self, is_assisted: Bool) {
+  on_road = @race.groups()
+  var orders = List<(RiderId, Order)>()
+  for team, plan in @plans {
+    if team == player_team and not is_assisted { continue }
+    view = View {
+      race: @race,
+      riders: @riders,
+      standings: @standings,
+      on_road,
+      team: TeamId(team),
+      plan,
+    }
+
+    orders += view.orders(edit @rng)
+  }
+
+  for (id, order) in orders { @race.give(id, order) }
+}
+
+pub fn Tour.ride_mile(edit self) { @race.ride_mile() }
+
+// The overall leader, and the captains and the player's leader if they're still in the running.
+fn Tour.contenders(self) -> List<RiderId> {
+  captains = roster.captains()
+  best = captains.min_by(id => @standings.records[id].total_seconds) else panic("there are teams")
+  roster.everyone().filter(id => {
+    is_in_range = @standings.seconds_behind(id, best) <= contention_seconds
+    @standings.leader() == id or (is_in_range and (captains.has(id) or id == @leader()))
+  })
+}
+
+fn overnight(take legs: Legs, has_rest_day: Bool, form: Form) -> Legs {
+  // Even a rest day leaves more than half of the fatigue.
+  claim result.fatigue <= old legs.fatigue and 16 * result.fatigue >= 9 * old legs.fatigue
+
+  if has_rest_day { legs.sleep(form) }
+  legs.sleep(form)
+  legs
+}
+
+// Records the stage that has just ended, and lines up for the next one if there is one.
+pub fn Tour.finish_stage(edit self) {
+  require @race.is_over() and not @is_over()
+
+  stage_result = finish.judge(@race, edit @rng)
+  @standings.add(stage_result)
+  @results.push(stage_result)
+  if @is_over() { return }
+
+  for id in 0..field_size {
+    form: Form = @rng.between(988, 1012)
+    @riders[id].legs = overnight(@race.racers[id].legs, @follows_rest_day(), form)
+  }
+
+  leader = @leader()
+  @race = Race(@stages[@results.size], @riders, @contenders())
+  @race.make_leader(leader)
+  @brief_teams()
+}

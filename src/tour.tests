@@ -1,0 +1,76 @@
+fn Tour.ride_stage(edit self, is_assisted: Bool) {
+  while not @race.is_over() {
+    @direct_teams(is_assisted)
+    @ride_mile()
+  }
+}
+
+fn whole_tour(seed: Int, weeks: Weeks, is_assisted: Bool) -> Tour {
+  var tour = Tour(seed, weeks)
+  while not tour.is_over() {
+    tour.ride_stage(is_assisted)
+    tour.finish_stage()
+  }
+
+  tour
+}
+
+test "each rider takes three quarters of his fatigue into the next day, and less after a rest" {
+  var tour = Tour(1, 2)
+  for day in 1..=7 {
+    tour.ride_stage(is_assisted: true)
+    evening = tour.race.racers.map(racer => racer.legs.fatigue)
+    tour.finish_stage()
+    for id, racer in tour.race.racers {
+      expected = if day == 7 { evening[id] * 9 / 16 } else { evening[id] * 3 / 4 }
+      expect evening[id] > 0 and expected <= racer.legs.fatigue <= expected + 2
+      expect racer.legs.burst_percent() == 100 and racer.clock_ms == 0
+    }
+  }
+}
+
+test "the standings add up the stage results" {
+  tour = whole_tour(2, 1, is_assisted: true)
+  for id, record in tour.standings.records {
+    expect record.total_seconds == tour.results.sum(stage => stage.seconds[id])
+  }
+}
+
+test "a team with no orders loses to one that's directed" {
+  set_time_limit(120s)
+  seed = each(1..=3)
+  directed = whole_tour(seed, 1, is_assisted: true).standings
+  abandoned = whole_tour(seed, 1, is_assisted: false).standings
+  expect directed.place_of(0) < abandoned.place_of(0)
+}
+
+test "sprinters win on the flat, captains in the mountains, and sometimes a helper gets away" {
+  set_time_limit(120s)
+  tour = whole_tour(1, 3, is_assisted: true)
+  winners = List.filled_by(21, day => {
+    (tour.stages[day].terrain, tour.riders[tour.results[day].placed[0]].role)
+  })
+
+  expect winners.count(winner => winner == (:flat, :sprinter)) >= 3
+  expect winners.count(winner => winner == (:mountains, :captain)) >= 4
+  expect winners.any(((_, role)) => role is :climber | :engine | :all_rounder)
+  for day, stage in tour.stages {
+    expect 18 <= stage.miles.size * 3600 / tour.results[day].seconds[0] <= 30  // mph
+  }
+}
+
+test "the other cars never give orders to the player's riders" {
+  var tour = Tour(3, 1)
+  tour.give(4, :lead)
+  tour.ride_stage(is_assisted: false)
+  expect tour.race.racers[..7].map(racer => racer.order.name).join(" ")
+    == "mark sit sit sit lead sit sit"
+}
+
+test "the player's choice of leader lasts, and he starts each day marking" {
+  var tour = Tour(3, 1)
+  tour.make_leader(2)
+  tour.ride_stage(is_assisted: true)
+  tour.finish_stage()
+  expect tour.leader() == 2 and tour.race.racers[2].order == :mark
+}
