@@ -4,6 +4,7 @@ import ./race { Race }
 import ./road { Road }
 import ./roster { Rider }
 import ./route { Stage }
+import ./tour { Tour }
 
 pub const flat = Road {}
 pub const steep = Road { grade: 80 }
@@ -21,4 +22,16 @@ pub fn race_over(parts: [(Int, Road)]) -> Race {
 
 pub fn ride(edit race: Race, miles: Int) {
   for _ in 0..miles { race.ride_mile() }
+}
+
+// A one-week tour, some of whose stages the assistant has directed.
+pub fn after_stages(count: Int) -> Tour {
+  var tour = Tour(1, 1)
+  while tour.results.size < count {
+    tour.direct_teams(is_assisted: true)
+    tour.ride_mile()
+    if tour.race.is_over() { tour.finish_stage() }
+  }
+
+  tour
 }

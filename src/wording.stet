@@ -1,0 +1,47 @@
+// How times, names and lists are written.
+import ./roster { RiderId, player_team, team_names, team_of }
+import ./tour { Tour }
+
+// Writes 0:07, 12:30 or 3:41:09.
+pub fn duration(seconds: Int) -> Text {
+  require seconds >= 0
+
+  tail = (seconds % 60).zero_pad(2)
+  if seconds < 3600 { return "{seconds / 60}:{tail}" }
+  "{seconds / 3600}:{(seconds / 60 % 60).zero_pad(2)}:{tail}"
+}
+
+pub fn ordinal(place: Int) -> Text {
+  suffix = match place % 10 {
+    _ if 11 <= place % 100 <= 13 => "th"
+    1 => "st"
+    2 => "nd"
+    3 => "rd"
+    else => "th"
+  }
+
+  "{place}{suffix}"
+}
+
+pub fn miles(count: Int) -> Text { count.with_noun("mile", "miles") }
+
+pub fn series(items: [Text]) -> Text {
+  if items.size < 2 { return items.join("") }
+  items[..items.size - 1].join(", ") + " and " + items[items.size - 1]
+}
+
+// The player's riders have a star.
+pub fn name(tour: Tour, id: RiderId) -> Text {
+  tour.riders[id].name + if team_of(id) == player_team { "*" } else { "" }
+}
+
+pub fn names(tour: Tour, ids: [RiderId]) -> Text { series(ids.map(id => name(tour, id))) }
+pub fn team_name(id: RiderId) -> Text { team_names[team_of(id)] }
+
+expect [0, 59, 750, 3599, 3600, 300_069].map(s => duration(s)).join(" ")
+  == "0:00 0:59 12:30 59:59 1:00:00 83:21:09"
+
+expect [1, 2, 3, 4, 11, 12, 13, 21, 52].map(place => ordinal(place)).join(" ")
+  == "1st 2nd 3rd 4th 11th 12th 13th 21st 52nd"
+
+expect series(["a"]) == "a" and series(["a", "b", "c"]) == "a, b and c"
