@@ -1,0 +1,43 @@
+import ./fixtures { after_stages, flat, race_over, ride, riders, steep }
+import ./road { Road }
+
+// Four calm miles, four in a crosswind, and a climb of four to the finish.
+fn windy_then_steep() -> Race {
+  road = race_over([(4, flat), (4, Road { wind: :cross }), (4, steep)]).stage
+  climb = Climb { name: "Mont There", foot: 8, top: 12, grade: 80 }
+  Race(Stage { ..road, climbs: [climb] }, riders(), [])
+}
+
+test "the road book shows what's left of the stage" {
+  var race = windy_then_steep()
+  expect road_book(race) == """
+      ▁▁▁▁▄█
+      Mile 4: crosswind for 4 miles
+      Mile 8: Mont There, 4 miles at 8.0%, to the finish
+
+    """
+  expect road_ahead(race) == "Road: level, calm. In 4 miles: crosswind for 4 miles.\n"
+
+  ride(edit race, 9)
+  expect road_book(race).lines()[1] == "      ^" and not road_book(race).contains("crosswind")
+  expect road_ahead(race) == "Road: climbing Mont There at 8%, 3 miles to the top.\n"
+}
+
+test "the team's table marks the leader, and fits a terminal" {
+  lines = team(Tour(1, 1)).lines()
+  expect lines.size == 8 and lines.all(line => line.size <= 80)
+  expect lines[1].words().list().join(" ") == "> Arden captain A mark - ##### 100 ##### 100 1 0%"
+}
+
+test "the morning says who wears yellow, once somebody does" {
+  expect not morning(after_stages(0)).contains("yellow")
+  expect morning(after_stages(1)).contains("wears yellow")
+}
+
+test "the itinerary has the rest days, today's stage and the past winners" {
+  expect itinerary(Tour(1, 3)).count("rest day") == 2
+  text = itinerary(after_stages(2))
+  expect text.count("won by") == 2 and text.lines()[2].starts_with("> 3.")
+}
+
+expect [0, 25, 26, 55].map(place => group_letter(place)).join(" ") == "A Z AA DDD"
