@@ -1,0 +1,198 @@
+// Race radio: the gaps between the groups, and the news from each mile.
+import unicode
+import ./briefing { group_letter }
+import ./groups { Group }
+import ./race { Race }
+import ./roster { RiderId, everyone, player_team, team_of }
+import ./tour { Tour }
+import ./wording { duration, miles, name, names, series }
+
+const most_names = 4
+const split_size = 8  // Fewer riders than this going out of the back isn't news.
+
+// Urgent news stops the race for new orders.
+pub data News { text: Text, is_urgent: Bool = false }
+
+fn is_followed(tour: Tour, id: RiderId) -> Bool {
+  tour.race.contenders.has(id) or team_of(id) == player_team
+}
+
+fn seconds_behind_front(race: Race, on_road: [Group], place: Int) -> Int {
+  (race.racers[on_road[place][0]].clock_ms - race.racers[on_road[0][0]].clock_ms) / 1000
+}
+
+// A small group is named in full. Of a large one, the radio picks out the contenders.
+fn who_is_in(tour: Tour, group: [RiderId]) -> Text {
+  if group.size <= most_names { return names(tour, group) }
+
+  contenders = tour.standings.ranking().filter(id => group.has(id) and tour.race.contenders.has(id))
+  if contenders.is_empty() { return "{group.size} riders" }
+  if contenders.size > most_names and contenders.size == tour.race.contenders.size {
+    return "{group.size} riders, with all the contenders"
+  }
+
+  "{group.size} riders, with {names(tour, contenders)}"
+}
+
+fn who_is_working(race: Race, group: [RiderId]) -> Text {
+  var teams = List<Text>()
+  for id in group.sorted() {
+    if race.racers[id].order is :lead | :push { teams.push_unique(wording.team_name(id)) }
+  }
+
+  if group.size <= most_names or teams.is_empty() { return "" }
+  "; " + (if teams.size > 2 { "{teams.size} teams" } else { series(teams) }) + " working"
+}
+
+// Reports each group as far back as the favorites, and any later one that the player cares about.
+pub fn gaps(tour: Tour) -> Text {
+  on_road = tour.race.groups()
+  favorites = tour.race.find_favorites(on_road)
+  var rows = List<List<Text>>(), unlisted = 0
+  for place, group in on_road {
+    if place > favorites and not group.any(id => is_followed(tour, id)) {
+      unlisted += group.size
+      continue
+    }
+
+    gap = if place == 0 {
+      "front"
+    } else {
+      "+" + duration(seconds_behind_front(tour.race, on_road, place))
+    }
+
+    rows.push([
+      "  " + group_letter(place),
+      gap,
+      who_is_in(tour, group) + who_is_working(tour.race, group),
+    ])
+  }
+
+  if unlisted > 0 {
+    rows.push(["", "", "and {unlisted.with_noun("other", "others")} off the back"])
+  }
+
+  unicode.format_table(rows, [:left, :right])
+}
+
+// The gap in one sentence, for a long stretch with no bulletin.
+pub fn time_check(tour: Tour) -> News {
+  on_road = tour.race.groups()
+  favorites = tour.race.find_favorites(on_road)
+  if favorites == 0 {
+    return News { text: "The favorites are at the front, in a group of {on_road[0].size}." }
+  }
+
+  gap = duration(seconds_behind_front(tour.race, on_road, favorites))
+  News { text: "{say(tour, on_road[0], "leads", "lead")} the favorites by {gap}." }
+}
+
+fn say(tour: Tour, ids: [RiderId], singular: Str, plural: Str) -> Text {
+  "{names(tour, ids)} {if ids.size == 1 { singular } else { plural }}"
+}
+
+// For each rider, -1 if he's ahead of the favorites, 0 if he's with them, and 1 if he's behind.
+fn sides(race: Race) -> List<Int> {
+  on_road = race.groups()
+  favorites = race.find_favorites(on_road)
+  everyone().map(id => (groups.find(on_road, id) - favorites).sign())
+}
+
+fn attack_news(before: Race, tour: Tour) -> List<News> {
+  attackers = everyone().filter(id => before.racers[id].order == :attack)
+  if attackers.is_empty() { return [] }
+
+  is_urgent = attackers.any(id => before.contenders.has(id) and team_of(id) != player_team)
+  [News { text: say(tour, attackers, "attacks!", "attack!"), is_urgent }]
+}
+
+fn group_news(before: Race, tour: Tour) -> List<News> {
+  was = sides(before)
+  now = sides(tour.race)
+  var news = List<News>()
+
+  caught = everyone().filter(id => was[id] < 0 and now[id] >= 0)
+  if not caught.is_empty() {
+    is_urgent = caught.any(id => team_of(id) == player_team)
+    news.push(News { text: "{say(tour, caught, "is", "are")} caught.", is_urgent })
+  }
+
+  dropped = everyone().filter(id => was[id] <= 0 and now[id] > 0)
+  if dropped.size >= split_size {
+    news.push(News {
+      text: "The race splits, leaving {now.count(side => side == 0)} in the favorites' group.",
+    })
+  }
+
+  noticed = dropped.filter(id => is_followed(tour, id))
+  if not noticed.is_empty() {
+    is_urgent = noticed.has(tour.leader())
+    news.push(News { text: "{say(tour, noticed, "is", "are")} dropped.", is_urgent })
+  }
+
+  back = everyone().filter(id => was[id] > 0 and now[id] <= 0 and is_followed(tour, id))
+  if not back.is_empty() {
+    news.push(News { text: "{say(tour, back, "is", "are")} back with the favorites." })
+  }
+
+  news
+}
+
+fn food_news(before: Race, tour: Tour) -> List<News> {
+  var news = List<News>()
+  for delivery in tour.race.deliveries[before.deliveries.size..] {
+    if team_of(delivery.carrier) != player_team { continue }
+    others = delivery.fed.size - 1
+    whom = if others == 0 { "himself alone" } else { others.with_noun("teammate", "teammates") }
+    news.push(News { text: "{name(tour, delivery.carrier)} brings food for {whom}." })
+  }
+
+  hungry = roster.members_of(player_team).filter(id => {
+    tour.race.racers[id].legs.is_hungry() and not before.racers[id].legs.is_hungry()
+  })
+
+  if not hungry.is_empty() {
+    text = "{say(tour, hungry, "is", "are")} hungry and fading. Send someone to fetch food."
+    news.push(News { text, is_urgent: hungry.has(tour.leader()) })
+  }
+
+  news
+}
+
+fn road_news(tour: Tour) -> List<News> {
+  climbs = tour.race.stage.climbs
+  var news = List<News>()
+  for at, climb in climbs {
+    if climb.top == tour.race.mile() and not tour.race.is_over() {
+      first = tour.race.groups()[0][0]
+      news.push(News { text: "{name(tour, first)} is first over {climb.name}." })
+    }
+
+    if climb.foot == tour.race.mile() and at == climbs.size - 1 {
+      text = "The last climb begins: {climb.name}, {miles(climb.top - climb.foot)}."
+      news.push(News { text, is_urgent: true })
+    }
+  }
+
+  news
+}
+
+// `before` is the race a mile ago, when everyone had been given his orders.
+pub fn news(before: Race, tour: Tour) -> List<News> {
+  attack_news(before, tour) + group_news(before, tour) + food_news(before, tour) + road_news(tour)
+}
+
+pub fn finish_line(tour: Tour, day: Int) -> Text {
+  finish = tour.results[day]
+  winner = finish.placed[0]
+  together = finish.seconds.count(seconds => seconds == finish.seconds[winner])
+  manner = if together == 1 {
+    "alone, by {duration(finish.seconds[finish.placed[1]] - finish.seconds[winner])}"
+  } else if together < 20 {
+    "from a group of {together}"
+  } else {
+    "in a bunch sprint"
+  }
+
+  "{name(tour, winner)} wins in {tour.stages[day].to} {manner}!\n"
+}

@@ -1,0 +1,60 @@
+import ./fixtures { after_stages }
+
+// Unless a test has the other cars give orders, the bunch only rolls along.
+fn next_mile(edit tour: Tour) -> List<News> {
+  before = copy tour.race
+  tour.ride_mile()
+  news(before, tour)
+}
+
+test "the radio follows an attack, its gap and its end" {
+  var tour = Tour(1, 1)
+  expect gaps(tour) == "  A  front  56 riders, with all the contenders\n"
+
+  tour.give(4, :attack)
+  tour.give(5, :attack)
+  expect next_mile(edit tour) == [News { text: "Eklund* and Ferro* attack!" }]
+  gap = duration((tour.race.racers[0].clock_ms - tour.race.racers[4].clock_ms) / 1000)
+  expect gaps(tour)
+    == "  A  front  Eklund* and Ferro*\n  B  +{gap}  54 riders, with all the contenders\n"
+  expect time_check(tour).text == "Eklund* and Ferro* lead the favorites by {gap}."
+
+  tour.give(4, :ease)
+  tour.give(5, :ease)
+  tour.give(3, :push)
+  var heard = List<News>()
+  for _ in 0..4 { heard += next_mile(edit tour) }
+  expect heard == [News { text: "Eklund* and Ferro* are caught.", is_urgent: true }]
+  expect gaps(tour).ends_with("; Kestrel working\n")
+}
+
+test "the radio reports food, and the leader's hunger is urgent" {
+  var tour = Tour(1, 1)
+  tour.give(1, :fetch)
+  expect next_mile(edit tour) == [News { text: "Brandt* brings food for 6 teammates." }]
+
+  tour.give(0, :push)
+  var heard = List<News>()
+  while not tour.race.is_over() { heard += next_mile(edit tour) }
+  expect heard.any(item => item.is_urgent and item.text.starts_with("Arden* is hungry"))
+}
+
+test "a dropped leader is urgent, and the last climb is announced" {
+  var tour = after_stages(6), heard = List<News>()
+  tour.give(0, :ease)
+  while not tour.race.is_over() {
+    tour.direct_teams(is_assisted: false)
+    heard += next_mile(edit tour)
+  }
+
+  expect heard.any(
+    item => item.is_urgent and item.text.contains("Arden*") and item.text.ends_with("dropped.")
+  )
+  expect heard.count(item => item.text.starts_with("The last climb")) == 1
+  expect heard.count(item => item.text.contains("is first over")) == 2
+}
+
+test "the finish names the winner" {
+  tour = after_stages(1)
+  expect finish_line(tour, 0).starts_with(name(tour, tour.results[0].placed[0]) + " wins in")
+}
