@@ -1,0 +1,83 @@
+import ./race { Order }
+
+fn say(edit tour: Tour, line: Str) -> Text {
+  match respond(edit tour, line) {
+    :acted(text) | :showed(text) | :refused(text) => text
+    :quit => "quit"
+  }
+}
+
+test "an empty line rides to the next bulletin" {
+  var tour = Tour(7, 1)
+  expect say(edit tour, "").contains("--- Stage 1, mile 5, ")
+  expect say(edit tour, "go 3").contains("--- Stage 1, mile 8, ")
+}
+
+test "urgent news cuts a long ride short, but not the assistant's" {
+  var tour = Tour(7, 1)
+  _ = say(edit tour, "push arden")
+  expect say(edit tour, "go 9223372036854775807").contains("--- Stage 1, mile ")
+  expect tour.results.is_empty()
+
+  text = say(edit tour, "auto")
+  expect ["Result of stage 1", "Overall after stage 1", "=== Stage 2 of 7"].all(
+    part => text.contains(part)
+  )
+}
+
+test "a guard who's made leader stops guarding" {
+  var tour = Tour(7, 1)
+  _ = say(edit tour, "guard helpers")
+  expect say(edit tour, "leader garay") == "Garay is now your leader.\n"
+  expect tour.race.racers[6].order == :mark
+}
+
+test "the help names every order" {
+  expect Order.all.all(order => help.contains("  {order.name} WHO"))
+}
+
+table Who  | word: Str {
+  captain  | "a"
+  climbers | "b c"
+  engine   | "e"
+  sprinter | "g"
+  helpers  | "helpers"
+  team     | "all"
+}
+
+table Other | line: Str {
+  status    | "status"
+  route     | "route"
+  itinerary | "tour"
+  standings | "standings"
+  results   | "results"
+  times     | "times a"
+  auto      | "auto"
+  far       | "go 200"
+}
+
+type Line = give(Order, Who) | leader(Who) | go(u8) | other(Other) | noise(Text)
+
+test "whatever is typed, the reply is whole lines, and the stage can be finished" (
+  seed: u8,
+  lines: List<Line>,
+) {
+  set_time_limit(120s)
+  var tour = Tour(seed, 1)
+  for line in lines {
+    typed = match line {
+      :give(order, who) => "{order.name} {who.word}"
+      :leader(who) => "leader {who.word}"
+      :go(miles) => "go {miles}"
+      :other(other) => "{other.line}"
+      :noise(text) => copy text
+    }
+
+    reply = say(edit tour, typed)
+    expect reply == "quit" or reply.ends_with("\n")
+  }
+
+  day = tour.results.size
+  _ = say(edit tour, "auto")
+  expect tour.results.size == min(day + 1, 7)
+}
