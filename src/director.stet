@@ -26,8 +26,8 @@ pub fn draw_plan(edit rng: Rng, terrain: Terrain) -> Plan { plan_for(terrain, rn
 // The seconds that a rider can be allowed to gain, since he'll lose them again in the mountains.
 table leeway(role: Role) -> Int {
   :captain             => 0
-  :climber             => 60
-  :all_rounder         => 180
+  :climber             => 150
+  :all_rounder         => 240
   :engine or :sprinter => 360
 }
 
@@ -73,7 +73,8 @@ fn View.is_in_charge(self) -> Bool {
 fn View.is_threatened(self) -> Bool {
   @race.contenders.has(@leader()) and @up_the_road().any(id => {
     cushion = max(@standings.seconds_behind(id, @leader()), 0)
-    team_of(id) != @team and @seconds_ahead(id, @leader()) > cushion / 2 + leeway(@riders[id].role)
+    rope = if @race.contenders.has(id) { 0 } else { leeway(@riders[id].role) }
+    team_of(id) != @team and @seconds_ahead(id, @leader()) > cushion / 2 + rope
   })
 }
 
@@ -106,7 +107,7 @@ fn View.work(self) -> Work? {
     :breakaway | :quiet => none
   }
 
-  if planned is none and (gap > 150 or @is_on_last_climb()) and @is_in_charge() {
+  if planned is none and (gap > 200 or @is_on_last_climb()) and @is_in_charge() {
     return Work { helpers: 2, order: :lead }
   }
 

@@ -2,7 +2,7 @@
 import unicode
 import ./briefing { group_letter }
 import ./groups { Group }
-import ./race { Race }
+import ./race { Race, finale_miles }
 import ./roster { RiderId, everyone, player_team, team_of }
 import ./tour { Tour }
 import ./wording { duration, miles, name, names, series }
@@ -145,6 +145,13 @@ fn food_news(before: Race, tour: Tour) -> List<News> {
     others = delivery.fed.size - 1
     whom = if others == 0 { "himself alone" } else { others.with_noun("teammate", "teammates") }
     news.push(News { text: "{name(tour, delivery.carrier)} brings food for {whom}." })
+  }
+
+  leader = tour.leader()
+  if before.racers[leader].rations > 0
+      and tour.race.racers[leader].rations == 0
+      and tour.race.miles_to_go() > finale_miles {
+    news.push(News { text: "{name(tour, leader)} eats the last of his food.", is_urgent: true })
   }
 
   hungry = roster.members_of(player_team).filter(id => {

@@ -36,7 +36,9 @@ test "the radio reports food, and the leader's hunger is urgent" {
   tour.give(0, :push)
   var heard = List<News>()
   while not tour.race.is_over() { heard += next_mile(edit tour) }
-  expect heard.any(item => item.is_urgent and item.text.starts_with("Arden* is hungry"))
+  warnings = heard.filter(item => item.is_urgent)
+  expect warnings[0].text == "Arden* eats the last of his food."
+  expect warnings[1].text.starts_with("Arden* is hungry")
 }
 
 test "a dropped leader is urgent, and the last climb is announced" {

@@ -24,7 +24,7 @@ pub data Stage {
 }
 
 const name_starts: List<Text> = [
-  "Aub", "Bel", "Cast", "Dor", "Esp", "Font", "Gal", "Haut", "Is", "Jou", "Lav", "Mir", "Nev",
+  "Aub", "Bel", "Cast", "Dor", "Esp", "Font", "Gal", "Haut", "Is", "Jarn", "Lav", "Mir", "Nev",
   "Orm", "Peyr", "Quer", "Roch", "Sab", "Tour", "Val",
 ]
 
