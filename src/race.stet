@@ -67,12 +67,13 @@ pub fn Race.groups(self) -> List<Group> {
 pub fn Race.is_leader(self, id: RiderId) -> Bool { @leaders[team_of(id)] == id }
 pub fn Race.make_leader(edit self, id: RiderId) { @leaders[team_of(id)] = id }
 
-// Returns the position of the group with the most contenders, or the first such group.
-pub fn Race.find_favorites(self, on_road: [Group]) -> Int {
-  on_road.find_max_by(
-    group => (group.count(id => @contenders.has(id)), -@racers[group[0]].clock_ms)
-  ) else panic("there's always a group")
+// Returns the position of the group with the most of these riders, or the first such group.
+pub fn Race.find_most_of(self, on_road: [Group], riders: [RiderId]) -> Int {
+  on_road.find_max_by(group => (group.count(id => riders.has(id)), -@racers[group[0]].clock_ms))
+    else panic("there's always a group")
 }
+
+pub fn Race.find_favorites(self, on_road: [Group]) -> Int { @find_most_of(on_road, @contenders) }
 
 // The order that he's on, or that he'll go back to after his attack or his errand.
 pub fn Racer.standing_order(self) -> Order { @resumes?.order else @order }

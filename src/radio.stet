@@ -91,11 +91,12 @@ fn say(tour: Tour, ids: [RiderId], singular: Str, plural: Str) -> Text {
   "{names(tour, ids)} {if ids.size == 1 { singular } else { plural }}"
 }
 
-// For each rider, -1 if he's ahead of the favorites, 0 if he's with them, and 1 if he's behind.
-fn sides(race: Race) -> List<Int> {
+// For each rider, -1 if he's ahead of the group with most of these riders, 0 if he's in it, and 1
+// if he's behind it.
+fn sides(race: Race, riders: [RiderId]) -> List<Int> {
   on_road = race.groups()
-  favorites = race.find_favorites(on_road)
-  everyone().map(id => (groups.find(on_road, id) - favorites).sign())
+  place = race.find_most_of(on_road, riders)
+  everyone().map(id => (groups.find(on_road, id) - place).sign())
 }
 
 fn attack_news(before: Race, tour: Tour) -> List<News> {
@@ -107,9 +108,16 @@ fn attack_news(before: Race, tour: Tour) -> List<News> {
 }
 
 fn group_news(before: Race, tour: Tour) -> List<News> {
-  was = sides(before)
-  now = sides(tour.race)
+  // Follow the riders who were the favorites a mile ago. If the title passes to another group, that
+  // doesn't mean that anyone was caught or dropped.
+  was = sides(before, before.contenders)
+  now = sides(tour.race, before.contenders.filter(id => was[id] == 0))
   var news = List<News>()
+
+  clear = before.contenders.filter(id => was[id] == 0 and now[id] < 0)
+  if not clear.is_empty() {
+    news.push(News { text: "{say(tour, clear, "has", "have")} a gap.", is_urgent: true })
+  }
 
   caught = everyone().filter(id => was[id] < 0 and now[id] >= 0)
   if not caught.is_empty() {
@@ -151,7 +159,10 @@ fn food_news(before: Race, tour: Tour) -> List<News> {
   if before.racers[leader].rations > 0
       and tour.race.racers[leader].rations == 0
       and tour.race.miles_to_go() > finale_miles {
-    news.push(News { text: "{name(tour, leader)} eats the last of his food.", is_urgent: true })
+    news.push(News {
+      text: "{name(tour, leader)} eats the last of his food. Who will fetch more?",
+      is_urgent: true,
+    })
   }
 
   hungry = roster.members_of(player_team).filter(id => {
@@ -159,7 +170,7 @@ fn food_news(before: Race, tour: Tour) -> List<News> {
   })
 
   if not hungry.is_empty() {
-    text = "{say(tour, hungry, "is", "are")} hungry and fading. Send someone to fetch food."
+    text = "{say(tour, hungry, "is", "are")} hungry and fading."
     news.push(News { text, is_urgent: hungry.has(tour.leader()) })
   }
 

@@ -37,7 +37,7 @@ test "the radio reports food, and the leader's hunger is urgent" {
   var heard = List<News>()
   while not tour.race.is_over() { heard += next_mile(edit tour) }
   warnings = heard.filter(item => item.is_urgent)
-  expect warnings[0].text == "Arden* eats the last of his food."
+  expect warnings[0].text == "Arden* eats the last of his food. Who will fetch more?"
   expect warnings[1].text.starts_with("Arden* is hungry")
 }
 
@@ -59,4 +59,22 @@ test "a dropped leader is urgent, and the last climb is announced" {
 test "the finish names the winner" {
   tour = after_stages(1)
   expect finish_line(tour, 0).starts_with(name(tour, tour.results[0].placed[0]) + " wins in")
+}
+
+// When two contenders behind came together, the radio used to say that they had all got back.
+test "riders are only said to be back if they've reached a contender who was ahead of them" {
+  var tour = after_stages(each(5, 6))
+  while not tour.race.is_over() {
+    tour.direct_teams(is_assisted: true)
+    before = copy tour.race
+    heard = next_mile(edit tour).filter(item => item.text.ends_with("back with the favorites."))
+    was = before.groups()
+    now = tour.race.groups()
+    for id in everyone().filter(id => heard.any(item => item.text.contains(name(tour, id)))) {
+      expect before.contenders.any(other => {
+        groups.find(was, other) < groups.find(was, id)
+          and groups.find(now, other) >= groups.find(now, id)
+      })
+    }
+  }
 }
