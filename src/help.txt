@@ -20,4 +20,5 @@ Burst pays for attacks and hard paces, and refills when the pace eases.
 Fuel runs down all day. Riders eat the food they carry, and fade below 30.
 Fatigue costs power, and a night takes away only a quarter of it.
 Shelter matters most on the flat, and a guard matters most in a crosswind.
+A rider who fetches on a descent or in a fast bunch may never get back.
 The more riders share the work, the faster their group goes.

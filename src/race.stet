@@ -116,7 +116,7 @@ fn Race.job_of(self, id: RiderId, group: [RiderId], is_chasing: Bool) -> Job {
     :mark => {
       is_towed = @road().grade < climbing_grade
         and group.any(other => team_of(other) == team_of(id) and @racers[other].order == :guard)
-      if is_chasing and not is_towed { :push } else { :wheels }
+      if group.size == 1 or (is_chasing and not is_towed) { :push } else { :wheels }
     }
     :guard if @is_leader(id) => :wheels
     :guard if not group.has(@leaders[team_of(id)]) => :ease

@@ -65,6 +65,18 @@ test "a marker goes with a contender's attack, and lets a helper go" {
   expect race.group_of(captain) == if attacker == rival_captain { 0 } else { 1 }
 }
 
+test "a marker who's left on his own keeps racing, even ahead of the favorites" {
+  var race = race_over([(5, steep)])
+  race.give(captain, :attack)
+  ride(edit race, 1)
+  var sitting = copy race
+  sitting.give(captain, :sit)
+  race.give(captain, :mark)
+  ride(edit sitting, 1)
+  ride(edit race, 1)
+  expect race.racers[captain].clock_ms < sitting.racers[captain].clock_ms
+}
+
 test "a guard takes on fatigue to spare his leader" {
   var bare = race_over([(40, flat)])
   bare.give(rival_climber, :push)
