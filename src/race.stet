@@ -37,9 +37,11 @@ pub type Race {
   pub readonly furlongs_done: Size = 0,
   pub readonly deliveries: List<Delivery> = [],
 }
+  claim @racers.size == field_size
 
 pub fn Race.new(take stage: Stage, riders: [Rider], take contenders: List<RiderId>) -> Race {
   require riders.size == field_size
+  claim every id in 0..field_size { result.racers[id].legs == riders[id].legs }
 
   racers = riders.map(rider => Racer { weight: rider.weight, kick: rider.kick, legs: rider.legs })
   Race { stage, racers, leaders: roster.captains(), contenders }

@@ -100,6 +100,20 @@ fn overnight(take legs: Legs, has_rest_day: Bool, form: Form) -> Legs {
 pub fn Tour.finish_stage(edit self) {
   require @race.is_over() and not @is_over()
 
+  // The result that's published is the one that goes into the standings.
+  claim @results.size == old @results.size + 1
+  claim every id in 0..field_size {
+    @standings.records[id].stage_seconds
+      == (old @standings).records[id].stage_seconds + [@results[@results.size - 1].seconds[id]]
+  }
+
+  // Each rider starts tomorrow with more than half of the fatigue that he finished with today.
+  claim if not @is_over() {
+    every id in 0..field_size {
+      16 * @race.racers[id].legs.fatigue >= 9 * (old @race).racers[id].legs.fatigue
+    }
+  }
+
   stage_result = finish.judge(@race, edit @rng)
   @standings.add(stage_result)
   @results.push(stage_result)
