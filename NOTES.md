@@ -11,3 +11,17 @@
 4. Overall times are the exact sum of stage times, and the lowest total leads.
 5. Burst refills on the road, but fatigue only eases overnight, and some of it carries into tomorrow.
 6. A line that's refused changes nothing, and looking at the race doesn't change it.
+
+## Other rules
+- There are eight teams of seven. A week has seven stages and ends on a summit, and there's a rest day between weeks, which counts as a second night.
+- A gap of more than three seconds ends a group. At the line, a whole group gets its first rider's time, in whole seconds, and a sprint decides the places. There are no time bonuses.
+- An overall tie goes to the lower sum of stage places, and then to the better place in the latest stage.
+- The contenders are named each morning: the overall leader, and each captain (and the player's leader) who's within eight minutes of the best captain. The favorites are the group with the most contenders.
+- The player's leader starts each stage marking, and the others sitting. The choice of leader lasts from day to day. After `auto MILES`, the assistant's last orders stand.
+- An attack lasts three furlongs. Then the rider leads, or in the last 15 miles pushes, until he's told otherwise. After a fetch, he goes back to his earlier order.
+- A guard needs half his burst to give cover, and a third guard adds none. A guard who's behind his leader eases.
+- A group where nobody works still rolls along, and a rider who's sitting with no wheel to follow rides a steady pace.
+- Each rider starts with one ration, carries at most two, and eats when he has room. With no fuel he can still crawl.
+- Each rider's form varies by up to 1.2% from day to day, and isn't shown.
+- Bulletins come every five miles, every two in the last ten, and every mile in the last three. Urgent news cuts `go` short, but not `auto`.
+- The end of input ends the game, as `quit` does.
