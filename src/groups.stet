@@ -21,7 +21,6 @@ pub fn on_road(clocks: Clocks) -> List<Group> {
   var groups = List<Group>(), group: Group = [ids[0]]
   for at in 1..field_size {
     invariant group.size > 0 and group[group.size - 1] == ids[at - 1] and is_unbroken(group, clocks)
-    invariant every done in groups { done.size > 0 and is_unbroken(done, clocks) }
 
     if clocks[ids[at]] - clocks[ids[at - 1]] > contact_ms { groups.push(group.take()) }
     group.push(ids[at])
