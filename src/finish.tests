@@ -8,6 +8,18 @@ test "a bunch shares one time, and a sprinter wins it" (seed: Int) {
   expect riders()[result.placed[0]].role is :sprinter | :all_rounder
 }
 
+test "a stage time is the time that it took to ride, in whole seconds" {
+  var race = race_over([(3, steep)]), rng = random.new(1), ridden_ms = 0
+  race.give(0, :attack)
+  while not race.is_over() {
+    race.ride_furlong()
+    ridden_ms += race.racers[0].last_move?.pace else panic("he has just moved")
+  }
+
+  result = judge(race, edit rng)
+  expect result.placed[0] == 0 and result.seconds[0] == ridden_ms / 1000
+}
+
 test "everyone is placed once, and never ahead of a rider with a better time" {
   var race = race_over([(6, steep)]), rng = random.new(1)
   race.give(1, :push)
