@@ -19,7 +19,7 @@
 - The contenders are named each morning: the overall leader, and each captain (and the player's leader) who's within eight minutes of the best captain. The favorites are the group with the most contenders.
 - The player's leader starts each stage marking, and the others sitting. The choice of leader lasts from day to day. After `auto MILES`, the assistant's last orders stand.
 - An attack lasts three furlongs. Then the rider leads, or in the last 15 miles pushes, until he's told otherwise. After a fetch, he goes back to his earlier order.
-- A guard needs half his burst to give cover, and a third guard adds none. A guard who's behind his leader eases.
+- To give cover, a guard needs half his burst, and has to hold the pace. A third guard adds none. A guard who's behind his leader eases.
 - A group where nobody works still rolls along, and a rider who's sitting with no wheel to follow rides a steady pace.
 - Each rider starts with one ration, carries at most two, and eats when he has room. With no fuel he can still crawl.
 - Each rider's form varies by up to 1.2% from day to day, and isn't shown.

@@ -32,6 +32,15 @@ test "a guard who's made leader stops guarding" {
   expect tour.race.racers[6].order == :mark
 }
 
+test "a guard who runs out of fuel stops covering his leader" {
+  var tour = Tour(1, 1)
+  _ = say(edit tour, "guard eklund")
+  for _ in 0..74 { _ = say(edit tour, "go 1") }
+  (arden, eklund) = (tour.race.racers[0], tour.race.racers[4])
+  expect eklund.legs.fuel_percent() == 0 and eklund.last_move?.place == :dropped
+  expect arden.last_move?.shelter == 38
+}
+
 test "the help names every order" {
   expect Order.all.all(order => help.contains("  {order.name} WHO"))
 }

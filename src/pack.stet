@@ -145,32 +145,54 @@ fn Member.guards(self, other: Member) -> Bool {
   @job == :guard and other.job == :wheels and other.is_leader and other.team == @team
 }
 
-// The shelter that a member has for as long as he holds the pace.
-fn shelter_of(pack: [Member], road: Road, crew: [Int], at: Int) -> Shelter {
+fn is_in_gutter(pack: [Member], road: Road) -> Bool {
+  road.wind == :cross and pack.size > echelon_size
+}
+
+// The shelter that a member has from the pack itself, without any guard's cover.
+fn open_shelter(pack: [Member], road: Road, crew: [Int], at: Int) -> Shelter {
   require 0 <= at < pack.size
+  claim result <= 38
 
   member = pack[at]
   if member.job == :fetch or not crew.any(other => other != at) { return 0 }
 
-  is_in_gutter = road.wind == :cross and pack.size > echelon_size
   open = if crew.has(at) {
     crew_shelter(pack.size, crew.size)
-  } else if is_in_gutter {
+  } else if is_in_gutter(pack, road) {
     20
   } else {
     draft(pack.size)
   }
 
-  if member.job == :guard { return open * 3 / 4 }
-  if not member.is_leader { return open }
+  if member.job == :guard { open * 3 / 4 } else { open }
+}
 
-  cover = match pack.count(other => other.guards(member)) {
-    0 => 0
-    1 => 12
-    else => 18
-  }
+table cover(guards: Int, is_in_gutter: Bool) -> Shelter {
+  0 | _     => 0
+  1 | false => 12
+  1 | true  => 18
+  _ | false => 18
+  _ | true  => 27
+}
 
-  open + if is_in_gutter { cover * 3 / 2 } else { cover }
+// Only a guard who holds the pace gives any cover.
+fn covers(pack: [Member], road: Road, rotation: Rotation, guard: Int, leader: Int) -> Bool {
+  require 0 <= guard < pack.size and 0 <= leader < pack.size
+
+  pack[guard].guards(pack[leader])
+    and pack[guard].will_ride(road, rotation.pace, open_shelter(pack, road, rotation.crew, guard))
+}
+
+// The shelter that a member has for as long as he holds the pace.
+fn shelter_of(pack: [Member], road: Road, rotation: Rotation, at: Int) -> Shelter {
+  require 0 <= at < pack.size
+
+  open = open_shelter(pack, road, rotation.crew, at)
+  if open == 0 or not pack[at].is_leader { return open }
+
+  guards = positions(pack).count(other => covers(pack, road, rotation, other, at))
+  open + cover(guards, is_in_gutter(pack, road))
 }
 
 fn Member.will_ride(self, road: Road, pace: Pace, shelter: Shelter) -> Bool {
@@ -189,9 +211,12 @@ fn move_of(pack: [Member], road: Road, rotation: Rotation, crew_clock_ms: Size, 
   claim is_paid_for(pack[at], road, result)
   claim if result.shelter > 0 { rotation.crew.any(other => other != at) }
   claim drops_if_unable(pack, road, rotation, at, result)
+  claim result.shelter == 0 or result.shelter == shelter_of(pack, road, rotation, at)
+  claim (result.place != :dropped)
+    == pack[at].will_ride(road, rotation.pace, shelter_of(pack, road, rotation, at))
 
   member = pack[at]
-  shelter = shelter_of(pack, road, rotation.crew, at)
+  shelter = shelter_of(pack, road, rotation, at)
   if not member.will_ride(road, rotation.pace, shelter) {
     pace = member.best_pace(road, 0, if member.job == :ease { idle_effort } else { 200 })
     proof if pace <= rotation.pace {
@@ -222,11 +247,22 @@ spec fn drops_if_unable(
   move: Move,
 ) -> Bool {
   if at < 0 or at >= pack.size { return false }
-  if pack[at].can_ride(road, rotation.pace, shelter_of(pack, road, rotation.crew, at)) {
+  if pack[at].can_ride(road, rotation.pace, shelter_of(pack, road, rotation, at)) {
     move.place != :dropped or pack[at].job == :ease
   } else {
     move.place == :dropped and move.pace > rotation.pace and move.shelter == 0
   }
+}
+
+// Whether `other` is a guard who isn't dropped, and the member at `at` is his leader.
+pub spec fn stays_to_guard(pack: [Member], moves: [Move], other: Int, at: Int) -> Bool {
+  0 <= at < pack.size
+    and 0 <= other < pack.size
+    and other < moves.size
+    and pack[other].job == :guard
+    and moves[other].place != :dropped
+    and pack[at].is_leader
+    and pack[at].team == pack[other].team
 }
 
 // Works out how each member rides the next furlong.
@@ -244,6 +280,13 @@ pub fn plan(pack: [Member], road: Road) -> List<Move> {
     }
   }
 
+  // Any shelter beyond the pack's own is cover from his guards, and only from those who stay.
+  claim every at, move in result {
+    open = open_shelter(pack, road, choose_rotation(pack, road).crew, at)
+    guards = positions(pack).count(other => stays_to_guard(pack, result, other, at))
+    move.shelter <= open + cover(guards, is_in_gutter(pack, road))
+  }
+
   claim every at, move in result {
     drops_if_unable(pack, road, choose_rotation(pack, road), at, move)
   }
@@ -251,5 +294,15 @@ pub fn plan(pack: [Member], road: Road) -> List<Move> {
   rotation = choose_rotation(pack, road)
   clocks = rotation.crew.map(at => pack[at].clock_ms).sorted()
   crew_clock_ms = clocks[clocks.size / 2]
-  List.filled_by(pack.size, at => move_of(pack, road, rotation, crew_clock_ms, at))
+  moves = List.filled_by(pack.size, at => move_of(pack, road, rotation, crew_clock_ms, at))
+  prove every at in 0..pack.size {
+    positions(pack).count(other => covers(pack, road, rotation, other, at))
+      <= positions(pack).count(other => stays_to_guard(pack, moves, other, at))
+  } by {
+    prove every other in 0..pack.size {
+      if covers(pack, road, rotation, other, at) { stays_to_guard(pack, moves, other, at) }
+    }
+  }
+
+  moves
 }

@@ -48,6 +48,25 @@ test "a guard gives up some shelter to his own leader, and to nobody else's" {
   expect plan(pack, Road { wind: :cross })[1..4].map(move => move.shelter) == [15, 38, 20]
 }
 
+test "a second guard adds cover, and a third adds none" {
+  guards = each(0..=3)
+  var pack = bunch(1)
+  pack[1].is_leader = true
+  for at in 2..2 + guards { pack[at].job = :guard }
+  expect plan(pack, flat)[1].shelter == [38, 50, 56, 56][guards]
+}
+
+test "a guard who can't hold the pace gives no cover" {
+  var pack = bunch(1)
+  pack[1].is_leader = true
+  pack[2] = member(:guard, watts: 330).emptied()
+  moves = plan(pack, climb)
+  expect moves[2].place == :dropped and moves[1].shelter == 38
+
+  pack[3].job = :guard
+  expect plan(pack, climb)[1].shelter == 50
+}
+
 test "a weak rider hangs on with his burst, and is dropped once it's gone" {
   weak = member(watts: 330)
   expect plan([member(:push), weak], climb)[1].place == :wheels
