@@ -60,11 +60,15 @@ proof fn easier_is_affordable(
 fn Member.best_pace(self, road: Road, shelter: Shelter, effort: Int, extra: Int = 0) -> Pace {
   require 0 <= effort <= 200 and 0 <= extra <= 100_000
   claim @can_ride(road, result, shelter)
+  claim result == slowest_ms
+    or road.work(@weight, result, shelter) <= @legs.steady_joules(result) * effort / 100 + extra
 
   var too_fast = fastest_ms - 1
   var best: Pace = slowest_ms
   while best - too_fast > 1 {
     invariant fastest_ms - 1 <= too_fast < best and @can_ride(road, best, shelter)
+    invariant best == slowest_ms
+      or road.work(@weight, best, shelter) <= @legs.steady_joules(best) * effort / 100 + extra
 
     pace: Pace = (too_fast + best) / 2
     work = road.work(@weight, pace, shelter)
@@ -105,6 +109,12 @@ fn crew_shelter(pack_size: Int, crew_size: Int) -> Shelter {
 
 // The stronger half of a pack keeps it rolling, at a pace that each of them could hold alone.
 fn idle_rotation(pack: [Member], road: Road) -> Rotation {
+  require pack.size > 0
+  claim result.crew.size > 0
+  claim every at in result.crew {
+    0 <= at < pack.size and pack[at].will_ride(road, result.pace, 0)
+  }
+
   if pack is [member] and member.job != :ease {
     return Rotation {
       crew: [0],
@@ -114,27 +124,81 @@ fn idle_rotation(pack: [Member], road: Road) -> Rotation {
 
   paces = pack.map(member => member.best_pace(road, 0, effort_on(road, idle_effort)))
   pace = paces.sorted()[pack.size / 2]
+  prove every at in 0..pack.size {
+    if paces[at] <= pace { pack[at].will_ride(road, pace, 0) }
+  } by {
+    gentle_is_welcome(pack[at], road, paces[at], effort_on(road, idle_effort))
+    easier_is_welcome(pack[at], road, paces[at], 0, pace, 0)
+  }
+
+  prove paces.has(pace)
   Rotation { crew: positions(pack).filter(at => paces[at] <= pace), pace }
 }
 
 fn positions(pack: [Member]) -> List<Int> { List.filled_by(pack.size, at => at) }
+
+// Those who offer to work, from the strongest down.
+fn volunteers_in(pack: [Member], road: Road) -> List<Int> {
+  claim every at in result { 0 <= at < pack.size and pack[at].job.effort is not none }
+  claim result.size < 2 or result[0] != result[1]
+
+  positions(pack)
+    .filter(at => pack[at].job.effort is not none)
+    .map(at => (pack[at].offered_pace(road, 0), at))
+    .sorted()
+    .map(((_, at)) => at)
+}
+
+spec fn holds_own_pace(pack: [Member], road: Road, rotation: Rotation) -> Bool {
+  rotation.crew.size > 0 and every at in rotation.crew {
+    0 <= at < pack.size
+      and pack[at].will_ride(road, rotation.pace, open_shelter(pack, road, rotation.crew, at))
+  }
+}
 
 // Tries the strongest volunteer alone, then the strongest two, and so on. A volunteer who would
 // only slow the others down sits in.
 pub fn choose_rotation(pack: [Member], road: Road) -> Rotation {
   require pack.size > 0
   claim every at in result.crew { 0 <= at < pack.size }
+  claim holds_own_pace(pack, road, result)
 
-  volunteers = positions(pack)
-    .filter(at => pack[at].job.effort is not none)
-    .map(at => (pack[at].offered_pace(road, 0), at))
-    .sorted()
-    .map(((_, at)) => at)
+  volunteers = volunteers_in(pack, road)
   var best = idle_rotation(pack, road)
+  prove every at in best.crew {
+    pack[at].will_ride(road, best.pace, open_shelter(pack, road, best.crew, at))
+  } by {
+    easier_is_welcome(
+      pack[at],
+      road,
+      best.pace,
+      0,
+      best.pace,
+      open_shelter(pack, road, best.crew, at),
+    )
+  }
+
   for size in 1..=min(volunteers.size, largest_rotation) {
+    invariant holds_own_pace(pack, road, best)
+
     crew = volunteers[..size]
     shelter = crew_shelter(pack.size, size)
     pace = crew.map(at => pack[at].offered_pace(road, shelter)).max() else panic("an empty crew")
+    prove every at in crew {
+      pack[at].will_ride(road, pace, open_shelter(pack, road, crew, at))
+    } by {
+      prove open_shelter(pack, road, crew, at) == shelter
+      prove pack[at].offered_pace(road, shelter) <= pace
+      easier_is_affordable(
+        pack[at],
+        road,
+        pack[at].offered_pace(road, shelter),
+        shelter,
+        pace,
+        shelter,
+      )
+    }
+
     if pace <= best.pace { best = Rotation { crew, pace } }
   }
 
@@ -201,6 +265,28 @@ fn Member.will_ride(self, road: Road, pace: Pace, shelter: Shelter) -> Bool {
   not is_too_hard and @can_ride(road, pace, shelter)
 }
 
+// A rider who will ride a pace will ride a slower one, or the same one with more shelter.
+proof fn easier_is_welcome(
+  member: Member,
+  road: Road,
+  fast: Pace,
+  less: Shelter,
+  slow: Pace,
+  more: Shelter,
+) {
+  require fast <= slow and less <= more and member.will_ride(road, fast, less)
+  claim member.will_ride(road, slow, more)
+
+  easier_costs_less(road, member.weight, fast, less, slow, more)
+  easier_is_affordable(member, road, fast, less, slow, more)
+}
+
+// Even a rider who's easing will ride the pace that he picks at a gentle effort.
+proof fn gentle_is_welcome(member: Member, road: Road, pace: Pace, effort: Int) {
+  require 0 <= effort <= ease_limit and pace == member.best_pace(road, 0, effort)
+  claim member.will_ride(road, pace, 0)
+}
+
 // A rider who's a little off the crew's wheels closes up, and one who's ahead of them drifts back.
 fn closing_pace(pace: Pace, behind_ms: Int) -> Pace {
   (pace - min(behind_ms, pace / 25)).clamp(fastest_ms, slowest_ms)
@@ -211,6 +297,12 @@ fn move_of(pack: [Member], road: Road, rotation: Rotation, crew_clock_ms: Size, 
   claim is_paid_for(pack[at], road, result)
   claim if result.shelter > 0 { rotation.crew.any(other => other != at) }
   claim drops_if_unable(pack, road, rotation, at, result)
+  claim (result.place == :front) == (result.place != :dropped and rotation.crew.has(at))
+  claim keeps_up_or_drops(pack[at], road, result, crew_clock_ms, rotation.pace)
+  claim if result.place != :dropped and pack[at].clock_ms == crew_clock_ms {
+    result.pace == rotation.pace
+  }
+
   claim result.shelter == 0 or result.shelter == shelter_of(pack, road, rotation, at)
   claim (result.place != :dropped)
     == pack[at].will_ride(road, rotation.pace, shelter_of(pack, road, rotation, at))
@@ -219,8 +311,13 @@ fn move_of(pack: [Member], road: Road, rotation: Rotation, crew_clock_ms: Size, 
   shelter = shelter_of(pack, road, rotation, at)
   if not member.will_ride(road, rotation.pace, shelter) {
     pace = member.best_pace(road, 0, if member.job == :ease { idle_effort } else { 200 })
+    proof if member.job == :ease { gentle_is_welcome(member, road, pace, idle_effort) }
     proof if pace <= rotation.pace {
-      easier_is_affordable(member, road, pace, 0, rotation.pace, shelter)
+      easier_is_welcome(member, road, pace, 0, rotation.pace, shelter)
+    }
+
+    proof if member.can_ride(road, rotation.pace, 0) {
+      easier_is_affordable(member, road, rotation.pace, 0, rotation.pace, shelter)
     }
 
     return Move { place: :dropped, pace, shelter: 0, work: road.work(member.weight, pace, 0) }
@@ -254,6 +351,26 @@ spec fn drops_if_unable(
   }
 }
 
+// How a member fares against a rider who starts the furlong at `clock_ms`, and rides it at `pace`.
+// If he stays, he loses no time to that rider, except to drift back to him from ahead. If he's
+// dropped, he loses time and shelter, and he's either easing or unable to ride that pace alone.
+pub spec fn keeps_up_or_drops(
+  member: Member,
+  road: Road,
+  move: Move,
+  clock_ms: Int,
+  pace: Pace,
+) -> Bool {
+  if move.place == :dropped {
+    move.pace > pace
+      and move.shelter == 0
+      and (member.job == :ease
+        or not member.legs.can_spend(road.work(member.weight, pace, 0), pace))
+  } else {
+    move.pace <= pace or member.clock_ms + move.pace <= clock_ms + pace
+  }
+}
+
 // Whether `other` is a guard who isn't dropped, and the member at `at` is his leader.
 pub spec fn stays_to_guard(pack: [Member], moves: [Move], other: Int, at: Int) -> Bool {
   0 <= at < pack.size
@@ -276,8 +393,22 @@ pub fn plan(pack: [Member], road: Road) -> List<Move> {
   // Shelter comes from another member of this pack, who's taking turns in the wind.
   claim every at, move in result {
     if move.shelter > 0 {
-      choose_rotation(pack, road).crew.any(other => other != at and 0 <= other < pack.size)
+      any other in 0..pack.size { other != at and result[other].place == :front }
     }
+  }
+
+  // Those at the front are the crew, and none of the crew is dropped.
+  claim every at, move in result {
+    (move.place == :front) == choose_rotation(pack, road).crew.has(at)
+  }
+
+  // One of them rides at the pack's pace, and everyone either keeps up with him or drops back.
+  claim any setter in 0..pack.size {
+    result[setter].place == :front
+      and result[setter].pace == choose_rotation(pack, road).pace
+      and every at, move in result {
+        keeps_up_or_drops(pack[at], road, move, pack[setter].clock_ms, result[setter].pace)
+      }
   }
 
   // Any shelter beyond the pack's own is cover from his guards, and only from those who stay.
@@ -295,6 +426,19 @@ pub fn plan(pack: [Member], road: Road) -> List<Move> {
   clocks = rotation.crew.map(at => pack[at].clock_ms).sorted()
   crew_clock_ms = clocks[clocks.size / 2]
   moves = List.filled_by(pack.size, at => move_of(pack, road, rotation, crew_clock_ms, at))
+  prove every at in rotation.crew { moves[at].place == :front } by {
+    easier_is_welcome(
+      pack[at],
+      road,
+      rotation.pace,
+      open_shelter(pack, road, rotation.crew, at),
+      rotation.pace,
+      shelter_of(pack, road, rotation, at),
+    )
+  }
+
+  prove clocks.has(crew_clock_ms)
+  prove any at in rotation.crew { pack[at].clock_ms == crew_clock_ms }
   prove every at in 0..pack.size {
     positions(pack).count(other => covers(pack, road, rotation, other, at))
       <= positions(pack).count(other => stays_to_guard(pack, moves, other, at))
