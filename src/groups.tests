@@ -10,6 +10,15 @@ test "three seconds keeps contact, and any more splits the group" {
   expect (find(groups, 9), find(groups, 0), find(groups, 2)) == (0, 1, 2)
 }
 
+test "a line of riders is one group however long it is, until one of them is missing" {
+  var clocks: Clocks = [0; field_size]
+  for id in 0..field_size { clocks[id] = (55 - id) * 3_000 }
+  expect on_road(clocks) == [roster.everyone().reversed()]
+
+  clocks[20] = 0
+  expect on_road(clocks).map(group => group.size) == [36, 20]
+}
+
 test "everyone is in exactly one group, and the groups are apart" (seconds: [u8; field_size]) {
   var clocks: Clocks = [0; field_size]
   for id in 0..field_size { clocks[id] = Int(seconds[id]) * 1000 }

@@ -49,7 +49,12 @@ const rival_names: List<Text> = [
 
 pub fn team_of(id: RiderId) -> TeamId { id / team_size }
 
-pub fn everyone() -> List<RiderId> { List.filled_by(field_size, id => RiderId(id)) }
+pub fn everyone() -> List<RiderId> {
+  claim result.size == field_size and every at, id in result { id == at }
+
+  List.filled_by(field_size, id => RiderId(id))
+}
+
 pub fn captains() -> List<RiderId> { everyone().filter(id => line_up[id % team_size] == :captain) }
 
 // The captain comes first.
