@@ -1,10 +1,12 @@
 // One stage, as it's ridden. Every rider covers the same furlong in each step, and keeps his own
 // clock, so a gap is the difference between two clocks.
-import ./groups { Clocks, Group }
+part rules
+
+import ./groups { Clocks, Group, are_together, groups_match_the_road, is_split_of }
 import ./legs { Legs }
 import ./pack { Job, Member, Move }
 import ./road { Kilograms, Road, climbing_grade, furlongs_per_mile }
-import ./roster { Rider, RiderId, everyone, field_size, team_of }
+import ./roster { Rider, RiderId, everyone, field_size, team_count, team_of }
 import ./route { Stage }
 
 pub const pocket_size = 2  // in rations
@@ -38,6 +40,7 @@ pub type Race {
   pub readonly deliveries: List<Delivery> = [],
 }
   claim @racers.size == field_size
+  claim @leaders.size == team_count and every team, id in @leaders { team_of(id) == team }
 
 pub fn Race.new(take stage: Stage, riders: [Rider], take contenders: List<RiderId>) -> Race {
   require riders.size == field_size
@@ -58,12 +61,19 @@ pub fn Race.road(self) -> Road {
   @stage.miles[@mile()]
 }
 
-pub fn Race.groups(self) -> List<Group> {
-  claim every group in result { group.size > 0 }
+pub fn Race.clocks(self) -> Clocks {
+  claim every id in 0..field_size { result[id] == @racers[id].clock_ms }
 
   var clocks: Clocks = [0; field_size]
   for id, racer in @racers { clocks[id] = racer.clock_ms }
-  groups.on_road(clocks)
+  clocks
+}
+
+pub fn Race.groups(self) -> List<Group> {
+  claim every group in result { group.size > 0 }
+  claim is_split_of(result, @clocks())
+
+  groups.on_road(@clocks())
 }
 
 pub fn Race.is_leader(self, id: RiderId) -> Bool { @leaders[team_of(id)] == id }
@@ -96,9 +106,29 @@ pub fn Race.give(edit self, id: RiderId, order: Order) {
 
 // A guard who is up the road from his leader sits up until the leader reaches him.
 fn Race.wait_for_leaders(edit self) {
+  claim identical(self, (old self).after_waiting())
+
+  // Nobody is lifted up the road.
+  claim every id in 0..field_size { @racers[id].clock_ms >= (old @racers)[id].clock_ms }
+
   on_road = @groups()
-  for id in everyone() {
+  spec before = self
+  for id in 0..field_size {
+    invariant identical(self, Race { ..before, racers: @racers })
+    invariant every other in 0..field_size {
+      @racers[other]
+        == if other < id { before.after_waiting().racers[other] } else { before.racers[other] }
+    }
+
     leader = @leaders[team_of(id)]
+    proof groups_match_the_road(
+      on_road,
+      before.clocks(),
+      groups.find(on_road, id),
+      id,
+      groups.find(on_road, leader),
+      leader,
+    )
     if @racers[id].order == :guard and groups.find(on_road, id) < groups.find(on_road, leader) {
       @racers[id].clock_ms = @racers[leader].clock_ms
     }

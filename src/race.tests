@@ -106,6 +106,30 @@ test "guards wait for a dropped leader, and tow him back" {
   expect race.group_of(sprinter) == race.group_of(rival_captain)
 }
 
+test "a guard who's behind his leader eases, and gets no lift up the road" {
+  var race = race_over([(4, steep)])
+  race.give(climber, :push)
+  ride(edit race, 3)
+  expect race.group_of(sprinter) > race.group_of(captain)
+
+  var easing = copy race
+  easing.give(sprinter, :ease)
+  race.give(sprinter, :guard)
+  ride(edit easing, 1)
+  ride(edit race, 1)
+  expect race.clocks() == easing.clocks() and race.group_of(sprinter) > race.group_of(captain)
+}
+
+test "a guard waits only if he's in a group ahead of his leader's" {
+  gap_ms = each(3_000, 3_001)
+  var race = race_over([(1, flat)])
+  race.give(engine, :guard)
+  race.racers[captain].clock_ms = gap_ms
+  race.wait_for_leaders()
+  expect race.racers[engine].clock_ms == if gap_ms == 3_000 { 0 } else { gap_ms }
+  expect race.racers[engine + 1].clock_ms == 0
+}
+
 test "food takes a mile in the wind, and reaches only teammates in the same group" {
   var race = race_over([(30, flat)])
   for edit racer in race.racers { racer.rations = 0 }

@@ -55,7 +55,12 @@ pub fn everyone() -> List<RiderId> {
   List.filled_by(field_size, id => RiderId(id))
 }
 
-pub fn captains() -> List<RiderId> { everyone().filter(id => line_up[id % team_size] == :captain) }
+// By team.
+pub fn captains() -> List<RiderId> {
+  claim result.size == team_count and every team, id in result { team_of(id) == team }
+
+  List.filled_by(team_count, team => members_of(TeamId(team))[0])
+}
 
 // The captain comes first.
 pub fn members_of(team: TeamId) -> List<RiderId> {
