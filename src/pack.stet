@@ -354,7 +354,7 @@ spec fn drops_if_unable(
 // How a member fares against a rider who starts the furlong at `clock_ms`, and rides it at `pace`.
 // If he stays, he loses no time to that rider, except to drift back to him from ahead. If he's
 // dropped, he loses time and shelter, and he's either easing or unable to ride that pace alone.
-pub spec fn keeps_up_or_drops(
+spec fn keeps_up_or_drops(
   member: Member,
   road: Road,
   move: Move,
@@ -369,6 +369,15 @@ pub spec fn keeps_up_or_drops(
   } else {
     move.pace <= pace or member.clock_ms + move.pace <= clock_ms + pace
   }
+}
+
+pub spec fn is_pacesetter(pack: [Member], road: Road, moves: [Move], setter: Int) -> Bool {
+  moves.size == pack.size
+    and 0 <= setter < pack.size
+    and moves[setter].place == :front
+    and every at, move in moves {
+      keeps_up_or_drops(pack[at], road, move, pack[setter].clock_ms, moves[setter].pace)
+    }
 }
 
 // Whether `other` is a guard who isn't dropped, and the member at `at` is his leader.
@@ -404,11 +413,8 @@ pub fn plan(pack: [Member], road: Road) -> List<Move> {
 
   // One of them rides at the pack's pace, and everyone either keeps up with him or drops back.
   claim any setter in 0..pack.size {
-    result[setter].place == :front
+    is_pacesetter(pack, road, result, setter)
       and result[setter].pace == choose_rotation(pack, road).pace
-      and every at, move in result {
-        keeps_up_or_drops(pack[at], road, move, pack[setter].clock_ms, result[setter].pace)
-      }
   }
 
   // Any shelter beyond the pack's own is cover from his guards, and only from those who stay.
@@ -416,6 +422,13 @@ pub fn plan(pack: [Member], road: Road) -> List<Move> {
     open = open_shelter(pack, road, choose_rotation(pack, road).crew, at)
     guards = positions(pack).count(other => stays_to_guard(pack, result, other, at))
     move.shelter <= open + cover(guards, is_in_gutter(pack, road))
+  }
+
+  // So nobody has more shelter than the largest bunch gives, unless one of his guards stays.
+  claim every at, move in result {
+    if move.shelter > 38 {
+      any other in 0..pack.size { stays_to_guard(pack, result, other, at) }
+    }
   }
 
   claim every at, move in result {

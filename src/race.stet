@@ -1,11 +1,11 @@
 // One stage, as it's ridden. Every rider covers the same furlong in each step, and keeps his own
 // clock, so a gap is the difference between two clocks.
-part rules
+part rules, proofs/race
 
-import ./groups { Clocks, Group, are_together, groups_match_the_road, is_split_of }
+import ./groups { Clocks, Group, are_together, groups_match_the_road, has_no_repeats, is_split_of }
 import ./legs { Legs }
 import ./pack { Job, Member, Move }
-import ./road { Kilograms, Road, climbing_grade, furlongs_per_mile }
+import ./road { Kilograms, Pace, Road, climbing_grade, furlongs_per_mile }
 import ./roster { Rider, RiderId, everyone, field_size, team_count, team_of }
 import ./route { Stage }
 
@@ -19,6 +19,8 @@ pub type Order = sit | mark | guard | lead | push | attack | fetch | ease
 // What a rider will do when his attack or his errand is over.
 pub data Resumption { order: Order, in_furlongs: Int }
 pub data Delivery { carrier: RiderId, fed: List<RiderId> }
+
+type Moves = List<Move?>  // by id
 
 pub data Racer {
   weight: Kilograms,
@@ -165,11 +167,10 @@ fn Race.jumps(self, id: RiderId, group: [RiderId]) -> Bool {
     }))
 }
 
-// This is the only place where riders move, and where they spend energy.
-fn Race.ride_together(edit self, ids: [RiderId], is_chasing: Bool) {
-  if ids.is_empty() { return }
+fn Race.members(self, ids: [RiderId], is_chasing: Bool) -> List<Member> {
+  claim result.size == ids.size and every at, id in ids { @is_member(id, result[at]) }
 
-  members = ids.map(id => Member {
+  ids.map(id => Member {
     weight: @racers[id].weight,
     legs: @racers[id].legs,
     job: @job_of(id, ids, is_chasing),
@@ -177,16 +178,97 @@ fn Race.ride_together(edit self, ids: [RiderId], is_chasing: Bool) {
     team: team_of(id),
     is_leader: @is_leader(id),
   })
+}
 
-  moves = pack.plan(members, @road())
+// Fills in the moves of riders who cover the next furlong together.
+fn Race.plan_pack(self, edit moves: Moves, ids: [RiderId], is_chasing: Bool) {
+  require not @is_over()
+  proved require @is_pack(ids) and moves.size == field_size
+  proved require every id in ids { moves[id] is none }
+  claim moves.size == field_size
+  claim every id in ids { @is_fair(moves, id) and moves[id] is not none }
+  claim every id: RiderId { ids.has(id) or moves[id] == (old moves)[id] }
+
+  if ids.is_empty() { return }
+
+  members = @members(ids, is_chasing)
+  planned = pack.plan(members, @road())
   for at, id in ids {
-    var legs = copy members[at].legs
-    legs.spend(moves[at].work, moves[at].pace)
-    edit racer = @racers[id]
-    racer.legs = legs
-    racer.clock_ms += moves[at].pace
-    racer.last_move = moves[at]
+    invariant moves.size == field_size
+    invariant every done in 0..at { moves[ids[done]] == planned[done] }
+    invariant every other: RiderId { ids.has(other) or moves[other] == (old moves)[other] }
+
+    moves[id] = planned[at]
   }
+
+  prove every at in 0..ids.size { @is_fair(moves, ids[at]) } by {
+    fair_in_pack_is_fair_in_race(self, moves, ids, members, planned, at)
+  }
+}
+
+// Works out how everyone rides the next furlong.
+fn Race.plan_furlong(self) -> Moves {
+  require not @is_over()
+  claim result.size == field_size
+  claim every id: RiderId { @is_fair(result, id) }
+
+  on_road = @groups()
+  favorites = @find_favorites(on_road)
+  var moves: Moves = List.filled(field_size, none)
+  for place, group in on_road {
+    invariant moves.size == field_size and @is_fair_so_far(moves)
+    invariant every other in 0..on_road.size {
+      every id in on_road[other] { (moves[id] is not none) == (other < place) }
+    }
+
+    jumpers = group.filter(id => @jumps(id, group))
+    others = group.filter(id => not jumpers.has(id))
+    proof group_makes_two_packs(self, on_road, place, jumpers, others)
+    spec first = moves
+    @plan_pack(edit moves, jumpers, is_chasing: false)
+    proof stays_fair(self, first, moves, jumpers)
+    spec second = moves
+    @plan_pack(edit moves, others, is_chasing: place > favorites)
+    proof stays_fair(self, second, moves, others)
+  }
+
+  moves
+}
+
+// This is the only place where a rider moves, and where he spends energy.
+fn Racer.ride(edit self, move: Move) {
+  proved require @legs.can_spend(move.work, move.pace)
+
+  @legs.spend(move.work, move.pace)
+  @clock_ms += move.pace
+  @last_move = move
+}
+
+fn Race.move_everyone(edit self) {
+  require not @is_over()
+  claim identical(self, Race { ..old self, racers: @racers })
+  claim every id: RiderId { (old self).is_fair(@last_moves(), id) }
+  claim every id: RiderId {
+    @racers[id].last_move is some(move)
+      and @racers[id].clock_ms == (old @racers)[id].clock_ms + move.pace
+  }
+
+  moves = @plan_furlong()
+  spec before = self
+  for id in 0..field_size {
+    invariant identical(self, Race { ..before, racers: @racers })
+    invariant every other in id..field_size { @racers[other] == before.racers[other] }
+    invariant every other in 0..id {
+      @racers[other].last_move == moves[other]
+        and moves[other] is some(move)
+        and @racers[other].clock_ms == before.racers[other].clock_ms + move.pace
+    }
+
+    prove before.is_fair(moves, id)
+    @racers[id].ride(moves[id] else panic("every rider has a move"))
+  }
+
+  prove @last_moves() == moves
 }
 
 // The food reaches only the teammates who are in the carrier's group.
@@ -216,23 +298,35 @@ fn Racer.eat_if_there_is_room(edit self) {
   }
 }
 
-pub fn Race.ride_furlong(edit self) {
-  require not @is_over()
-
-  @wait_for_leaders()
-  on_road = @groups()
-  favorites = @find_favorites(on_road)
-  for place, group in on_road {
-    jumpers = group.filter(id => @jumps(id, group))
-    @ride_together(jumpers, is_chasing: false)
-    @ride_together(group.filter(id => not jumpers.has(id)), is_chasing: place > favorites)
-  }
+fn Race.feed_and_count_down(edit self) {
+  claim identical(self, Race { ..old self, racers: @racers, deliveries: @deliveries })
+  claim every id: RiderId { @racers[id].stands_still((old @racers)[id]) }
 
   for id in everyone() {
     @count_down(id)
     @racers[id].eat_if_there_is_room()
   }
+}
 
+pub fn Race.ride_furlong(edit self) {
+  require not @is_over()
+  spec start = (old self).after_waiting()
+  claim @furlongs_done == old @furlongs_done + 1
+
+  // Each rider makes one move, and his clock goes on by just the time that it takes.
+  claim every id: RiderId {
+    @racers[id].last_move is some(move)
+      and @racers[id].clock_ms == (old self).start_ms(id) + move.pace
+  }
+
+  // He can pay for it, his shelter is from his own group, and he keeps its pace or drops back.
+  claim every id: RiderId { start.is_fair(@last_moves(), id) }
+
+  @wait_for_leaders()
+  @move_everyone()
+  spec moves = @last_moves()
+  @feed_and_count_down()
+  prove @last_moves() == moves
   @furlongs_done += 1
 }
 

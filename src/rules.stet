@@ -17,3 +17,96 @@ spec fn Race.after_waiting(self) -> Race {
     racers: range_list(0, field_size).map(id => Racer { ..@racers[id], clock_ms: @start_ms(id) }),
   }
 }
+
+spec fn Race.last_moves(self) -> [Move?] { @racers.map(racer => racer.last_move) }
+
+// He attacks, or he's marking and a rival contender attacks from his group.
+spec fn Race.goes_clear(self, id: RiderId) -> Bool {
+  @racers[id].order == :attack
+    or (@racers[id].order == :mark and any rival: RiderId {
+      are_together(@clocks(), id, rival)
+        and @racers[rival].order == :attack
+        and @contenders.has(rival)
+        and team_of(rival) != team_of(id)
+    })
+}
+
+// A group rides as one pack, apart from those who go clear, who make a second.
+spec fn Race.share_a_pack(self, a: RiderId, b: RiderId) -> Bool {
+  opaque
+  are_together(@clocks(), a, b) and @goes_clear(a) == @goes_clear(b)
+}
+
+spec fn move_of(moves: [Move?], id: RiderId) -> Move? {
+  if id < moves.size { moves[id] } else { none }
+}
+
+// A rider has a move, and it keeps every rule below.
+spec fn Race.is_fair(self, moves: [Move?], id: RiderId) -> Bool {
+  opaque
+  move_of(moves, id) is some(move)
+    and @can_pay_for(id, move)
+    and @is_sheltered_by_his_pack(moves, id, move)
+    and @is_covered_by_his_guard(moves, id, move)
+    and @has_a_pacesetter(moves, id)
+}
+
+// His move is priced at the cost of the road, and he has the energy for it.
+spec fn Race.can_pay_for(self, id: RiderId, move: Move) -> Bool {
+  @stage.miles.get(@furlongs_done / 8) is some(road)
+    and move.work == road.work(@racers[id].weight, move.pace, move.shelter)
+    and @racers[id].legs.can_spend(move.work, move.pace)
+}
+
+// If he has any shelter, another rider of his pack is taking turns in the wind.
+spec fn Race.is_sheltered_by_his_pack(self, moves: [Move?], id: RiderId, move: Move) -> Bool {
+  move.shelter == 0 or any other: RiderId {
+    other != id
+      and @share_a_pack(id, other)
+      and move_of(moves, other) is some(his)
+      and his.place == :front
+  }
+}
+
+// If he has more shelter than the largest bunch gives, he's the leader of a guard in his pack, who
+// isn't dropped.
+spec fn Race.is_covered_by_his_guard(self, moves: [Move?], id: RiderId, move: Move) -> Bool {
+  move.shelter <= 38 or any guard: RiderId {
+    guard != id
+      and @racers[guard].order == :guard
+      and @leaders[team_of(guard)] == id
+      and @share_a_pack(id, guard)
+      and move_of(moves, guard) is some(his)
+      and his.place != :dropped
+  }
+}
+
+// One rider at the front of his pack sets a pace, and all of the pack are held to it.
+spec fn Race.has_a_pacesetter(self, moves: [Move?], id: RiderId) -> Bool {
+  any setter: RiderId {
+    @share_a_pack(id, setter)
+      and move_of(moves, setter) is some(his)
+      and his.place == :front
+      and every other: RiderId {
+        if @share_a_pack(id, other) {
+          move_of(moves, other) is some(move) and @keeps_up_or_drops(other, move, setter, his.pace)
+        }
+      }
+  }
+}
+
+// A rider who stays loses no time to the pacesetter, except to drift back to him from ahead. One
+// who's dropped loses time and shelter. Unless he's easing, as a guard without his leader does too,
+// that's only if he couldn't ride the pace alone.
+spec fn Race.keeps_up_or_drops(self, id: RiderId, move: Move, setter: RiderId, pace: Pace) -> Bool {
+  racer = @racers[id]
+  if move.place != :dropped {
+    return move.pace <= pace or racer.clock_ms + move.pace <= @racers[setter].clock_ms + pace
+  }
+
+  road = @stage.miles.get(@furlongs_done / 8) else return false
+  move.pace > pace
+    and move.shelter == 0
+    and (racer.order is :ease | :guard
+      or not racer.legs.can_spend(road.work(racer.weight, pace, 0), pace))
+}

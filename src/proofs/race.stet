@@ -1,0 +1,133 @@
+// How the claims on `pack.plan`, which sees one pack, become claims on the whole race.
+part of race
+
+// These riders are all of one pack, each of them once.
+spec fn Race.is_pack(self, ids: [RiderId]) -> Bool {
+  has_no_repeats(ids) and every id in ids {
+    every other: RiderId { ids.has(other) == @share_a_pack(id, other) }
+  }
+}
+
+// `pack.plan` is told the truth about this rider.
+spec fn Race.is_member(self, id: RiderId, member: Member) -> Bool {
+  racer = @racers[id]
+  member.weight == racer.weight
+    and member.legs == racer.legs
+    and member.clock_ms == racer.clock_ms
+    and member.team == team_of(id)
+    and member.is_leader == (@leaders[team_of(id)] == id)
+    and (member.job != :guard or (racer.order == :guard and not member.is_leader))
+    and (member.job != :ease or racer.order is :ease | :guard)
+}
+
+spec fn Race.is_fair_so_far(self, moves: [Move?]) -> Bool {
+  every id: RiderId { move_of(moves, id) is none or @is_fair(moves, id) }
+}
+
+proof fn group_makes_two_packs(
+  race: Race,
+  on_road: [Group],
+  place: Int,
+  jumpers: [RiderId],
+  others: [RiderId],
+) {
+  require is_split_of(on_road, race.clocks()) and 0 <= place < on_road.size
+  require jumpers == on_road[place].filter(id => race.jumps(id, on_road[place]))
+  require others == on_road[place].filter(id => not jumpers.has(id))
+  claim race.is_pack(jumpers) and race.is_pack(others)
+
+  group = on_road[place]
+  prove every id in group {
+    every other: RiderId { group.has(other) == are_together(race.clocks(), id, other) }
+  } by {
+    if on_road.find_where(each => each.has(other)) is some(there) {
+      groups_match_the_road(on_road, race.clocks(), place, id, there, other)
+    }
+  }
+
+  prove every id in group { race.jumps(id, group) == race.goes_clear(id) }
+  prove every id in group {
+    every other: RiderId {
+      race.share_a_pack(id, other)
+        == (group.has(other) and race.goes_clear(id) == race.goes_clear(other))
+    }
+  }
+
+  prove every id: RiderId { jumpers.has(id) == (group.has(id) and race.goes_clear(id)) }
+  prove every id: RiderId {
+    others.has(id) == (group.has(id) and not race.goes_clear(id))
+  }
+
+  prove has_no_repeats(jumpers)
+  prove has_no_repeats(others)
+}
+
+proof fn fair_in_pack_is_fair_in_race(
+  race: Race,
+  moves: [Move?],
+  ids: [RiderId],
+  members: [Member],
+  planned: [Move],
+  at: Int,
+) {
+  require not race.is_over() and race.is_pack(ids) and 0 <= at < ids.size
+  require members.size == ids.size and every i, id in ids { race.is_member(id, members[i]) }
+  require pack.plan(members, race.road()) returns _ and pack.plan(members, race.road()) == planned
+  require every i, id in ids { move_of(moves, id) == planned[i] }
+  claim race.is_fair(moves, ids[at])
+
+  id = ids[at]
+  prove race.can_pay_for(id, planned[at])
+  prove race.is_sheltered_by_his_pack(moves, id, planned[at])
+  prove every i in 0..ids.size { race.share_a_pack(id, ids[i]) }
+  prove race.is_covered_by_his_guard(moves, id, planned[at]) by {
+    prove every guard in 0..ids.size {
+      if pack.stays_to_guard(members, planned, guard, at) {
+        race.is_covered_by_his_guard(moves, id, planned[at])
+      }
+    } by {
+      prove ids[guard] != id and race.leaders[team_of(ids[guard])] == id
+    }
+  }
+
+  prove every setter in 0..ids.size {
+    if pack.is_pacesetter(members, race.road(), planned, setter) {
+      race.has_a_pacesetter(moves, id)
+    }
+  } by {
+    prove every i in 0..ids.size {
+      race.keeps_up_or_drops(ids[i], planned[i], ids[setter], planned[setter].pace)
+    }
+
+    prove every other: RiderId {
+      if race.share_a_pack(id, other) {
+        move_of(moves, other) is some(move)
+          and race.keeps_up_or_drops(other, move, ids[setter], planned[setter].pace)
+      }
+    } by {
+      prove ids.has(other)
+    }
+  }
+}
+
+// Planning one more pack leaves the earlier ones as fair as they were.
+proof fn stays_fair(race: Race, before: [Move?], after: [Move?], ids: [RiderId]) {
+  require race.is_fair_so_far(before)
+  require every id in ids { move_of(before, id) is none and race.is_fair(after, id) }
+  require every id: RiderId { ids.has(id) or move_of(after, id) == move_of(before, id) }
+  claim race.is_fair_so_far(after)
+
+  prove every id: RiderId {
+    if race.is_fair(before, id) { race.is_fair(after, id) }
+  } by {
+    if move_of(before, id) is some(move) {
+      prove race.is_sheltered_by_his_pack(after, id, move)
+      prove race.is_covered_by_his_guard(after, id, move)
+      prove race.has_a_pacesetter(after, id)
+    }
+  }
+}
+
+spec fn Racer.stands_still(self, before: Racer) -> Bool {
+  @clock_ms == before.clock_ms and @last_move == before.last_move
+}
