@@ -55,18 +55,27 @@ pub fn Legs.can_spend(self, work: Joules, pace: Pace) -> Bool {
   work <= @steady_joules(pace) + @burst and work <= crawl_joules(pace) + @fuel
 }
 
-pub fn Legs.spend(edit self, work: Joules, pace: Pace) {
-  proved require @can_spend(work, pace)
-
-  // Every joule is paid for in full, and nothing is borrowed.
-  claim @fuel == old @fuel - max(work - crawl_watts * pace / 1000, 0)
-  claim if work >= (old self).steady_joules(pace) {
-    @burst == old @burst - (work - (old self).steady_joules(pace))
+// Whether these legs are what's left of `before`, after some work and some rations. Every joule is
+// paid for in full, and nothing is borrowed.
+pub spec fn Legs.has_paid(self, before: Legs, work: Joules, pace: Pace, rations: Int) -> Bool {
+  fuel_used = max(work - crawl_watts * pace / 1000, 0)
+  spare = before.steady_joules(pace) - work
+  has_paid_in_burst = if spare <= 0 {
+    @burst == before.burst + spare
   } else {
-    old @burst <= @burst <= old @burst + (old self).steady_joules(pace) - work
+    min(before.burst + spare / 3, before.full_burst) <= @burst <= before.burst + spare
   }
 
-  claim @fatigue >= old @fatigue
+  fuel_used <= before.fuel
+    and @fuel == before.fuel - fuel_used + rations * ration_joules
+    and has_paid_in_burst
+    and @fatigue >= before.fatigue
+    and (@fresh_watts, @full_burst, @form) == (before.fresh_watts, before.full_burst, before.form)
+}
+
+pub fn Legs.spend(edit self, work: Joules, pace: Pace) {
+  proved require @can_spend(work, pace)
+  claim @has_paid(old self, work, pace, rations: 0)
 
   spare = @steady_joules(pace) - work
   @burst = if spare <= 0 { @burst + spare } else { min(@burst + spare / 3, @full_burst) }
@@ -84,9 +93,14 @@ fn strain(work: Joules, pace: Pace, fresh_watts: Watts) -> Int {
 
 pub fn Legs.has_room_to_eat(self) -> Bool { @fuel + ration_joules <= full_fuel }
 
+// Whether these legs are `before`, with some rations' worth of fuel and no other change.
+pub spec fn Legs.has_eaten(self, before: Legs, rations: Int) -> Bool {
+  @fuel == before.fuel + rations * ration_joules and identical(self, Legs { ..before, fuel: @fuel })
+}
+
 pub fn Legs.eat(edit self) {
   proved require @has_room_to_eat()
-  claim identical(self, Legs { ..old self, fuel: old @fuel + ration_joules })
+  claim @has_eaten(old self, rations: 1)
 
   @fuel += ration_joules
 }

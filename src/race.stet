@@ -2,7 +2,10 @@
 // clock, so a gap is the difference between two clocks.
 part rules, proofs/race
 
-import ./groups { Clocks, Group, are_together, groups_match_the_road, has_no_repeats, is_split_of }
+import ./groups {
+  Clocks, Group, are_together, group_is_those_together, groups_match_the_road, has_no_repeats,
+  is_split_of,
+}
 import ./legs { Legs }
 import ./pack { Job, Member, Move }
 import ./road { Kilograms, Pace, Road, climbing_grade, furlongs_per_mile }
@@ -42,11 +45,27 @@ pub type Race {
   pub readonly deliveries: List<Delivery> = [],
 }
   claim @racers.size == field_size
+  claim every racer in @racers { racer.rations <= pocket_size }
   claim @leaders.size == team_count and every team, id in @leaders { team_of(id) == team }
+  // Whatever happens in a stage, no clock goes back, and no fatigue eases.
+  claim every method {
+    every id: RiderId {
+      @racers[id].clock_ms >= (old @racers)[id].clock_ms
+        and @racers[id].legs.fatigue >= (old @racers)[id].legs.fatigue
+    }
+  }
+  // An order moves nobody, and gives him no energy or food. Only riding does.
+  claim every pub method except [ride_furlong, ride_mile] {
+    every id: RiderId {
+      @racers[id]
+        == Racer { ..(old @racers)[id], order: @racers[id].order, resumes: @racers[id].resumes }
+    }
+  }
 
 pub fn Race.new(take stage: Stage, riders: [Rider], take contenders: List<RiderId>) -> Race {
   require riders.size == field_size
   claim every id in 0..field_size { result.racers[id].legs == riders[id].legs }
+  claim every racer in result.racers { racer.clock_ms == 0 and racer.rations == 1 }
 
   racers = riders.map(rider => Racer { weight: rider.weight, kick: rider.kick, legs: rider.legs })
   Race { stage, racers, leaders: roster.captains(), contenders }
@@ -238,6 +257,7 @@ fn Race.plan_furlong(self) -> Moves {
 // This is the only place where a rider moves, and where he spends energy.
 fn Racer.ride(edit self, move: Move) {
   proved require @legs.can_spend(move.work, move.pace)
+  claim @last_move == move and @has_ridden(old self)
 
   @legs.spend(move.work, move.pace)
   @clock_ms += move.pace
@@ -248,10 +268,7 @@ fn Race.move_everyone(edit self) {
   require not @is_over()
   claim identical(self, Race { ..old self, racers: @racers })
   claim every id: RiderId { (old self).is_fair(@last_moves(), id) }
-  claim every id: RiderId {
-    @racers[id].last_move is some(move)
-      and @racers[id].clock_ms == (old @racers)[id].clock_ms + move.pace
-  }
+  claim every id: RiderId { @racers[id].has_ridden((old @racers)[id]) }
 
   moves = @plan_furlong()
   spec before = self
@@ -259,9 +276,7 @@ fn Race.move_everyone(edit self) {
     invariant identical(self, Race { ..before, racers: @racers })
     invariant every other in id..field_size { @racers[other] == before.racers[other] }
     invariant every other in 0..id {
-      @racers[other].last_move == moves[other]
-        and moves[other] is some(move)
-        and @racers[other].clock_ms == before.racers[other].clock_ms + move.pace
+      @racers[other].last_move == moves[other] and @racers[other].has_ridden(before.racers[other])
     }
 
     prove before.is_fair(moves, id)
@@ -273,13 +288,50 @@ fn Race.move_everyone(edit self) {
 
 // The food reaches only the teammates who are in the carrier's group.
 fn Race.hand_out_food(edit self, carrier: RiderId) {
+  claim identical(self, Race { ..old self, racers: @racers, deliveries: @deliveries })
+
+  // It fills their pockets, and gives nobody any energy until he eats it.
+  claim every id: RiderId {
+    before = (old @racers)[id]
+    is_fed = team_of(id) == team_of(carrier) and are_together((old self).clocks(), carrier, id)
+    @racers[id] == Racer { ..before, rations: if is_fed { pocket_size } else { before.rations } }
+  }
+
   on_road = @groups()
-  fed = on_road[groups.find(on_road, carrier)].filter(id => team_of(id) == team_of(carrier))
-  for id in fed { @racers[id].rations = pocket_size }
+  place = groups.find(on_road, carrier)
+  fed = on_road[place].filter(id => team_of(id) == team_of(carrier))
+  proof group_is_those_together(on_road, @clocks(), place, carrier)
+  spec racers = @racers
+  for at, id in fed {
+    invariant identical(self, Race { ..old self, racers: @racers })
+    invariant every other: RiderId {
+      @racers[other] == Racer {
+        ..racers[other],
+        rations: if fed[..at].has(other) { pocket_size } else { racers[other].rations },
+      }
+    }
+
+    @racers[id].rations = pocket_size
+  }
+
   @deliveries.push(Delivery { carrier, fed })
 }
 
 fn Race.count_down(edit self, id: RiderId) {
+  claim identical(self, Race { ..old self, racers: @racers, deliveries: @deliveries })
+  claim every other: RiderId {
+    before = (old @racers)[other]
+    @racers[other].stands_still(before)
+      and @racers[other].legs == before.legs
+      and (other == id or @racers[other].has_orders_of(before))
+      and @racers[other].rations
+        == if (old self).brings_food(id, other, (old self).clocks()) {
+          pocket_size
+        } else {
+          before.rations
+        }
+  }
+
   resumption = @racers[id].resumes else return
   if resumption.in_furlongs > 1 {
     @racers[id].resumes = Resumption { ..resumption, in_furlongs: resumption.in_furlongs - 1 }
@@ -292,6 +344,10 @@ fn Race.count_down(edit self, id: RiderId) {
 }
 
 fn Racer.eat_if_there_is_room(edit self) {
+  // All that he gains comes out of his pocket.
+  claim 0 <= old @rations - @rations <= 1 and @legs.has_eaten(old @legs, old @rations - @rations)
+  claim self == Racer { ..old self, legs: @legs, rations: @rations }
+
   if @rations > 0 and @legs.has_room_to_eat() {
     @legs.eat()
     @rations -= 1
@@ -301,8 +357,32 @@ fn Racer.eat_if_there_is_room(edit self) {
 fn Race.feed_and_count_down(edit self) {
   claim identical(self, Race { ..old self, racers: @racers, deliveries: @deliveries })
   claim every id: RiderId { @racers[id].stands_still((old @racers)[id]) }
+  claim every id: RiderId {
+    @racers[id].has_had_a_meal((old @racers)[id], (old self).is_fed(id, (old self).clocks()))
+  }
 
-  for id in everyone() {
+  spec before = self
+  for id in 0..field_size {
+    invariant identical(self, Race { ..before, racers: @racers, deliveries: @deliveries })
+    invariant every other: RiderId { @racers[other].stands_still(before.racers[other]) }
+    invariant every other in 0..id {
+      @racers[other].has_had_a_meal(before.racers[other], before.is_fed(other, before.clocks()))
+    }
+
+    invariant every other in id..field_size {
+      @racers[other].legs == before.racers[other].legs
+        and @racers[other].has_orders_of(before.racers[other])
+        and (@racers[other].rations == before.racers[other].rations
+          or before.is_fed(other, before.clocks()))
+    }
+
+    prove @clocks() == before.clocks()
+    prove every other: RiderId {
+      if @brings_food(id, other, @clocks()) { before.is_fed(other, before.clocks()) }
+    } by {
+      prove before.brings_food(id, other, before.clocks())
+    }
+
     @count_down(id)
     @racers[id].eat_if_there_is_room()
   }
@@ -322,12 +402,24 @@ pub fn Race.ride_furlong(edit self) {
   // He can pay for it, his shelter is from his own group, and he keeps its pace or drops back.
   claim every id: RiderId { start.is_fair(@last_moves(), id) }
 
+  // He does pay for it, and his only other energy is food that he carried or was just brought.
+  claim every id: RiderId {
+    @racers[id].has_paid_his_way((old @racers)[id], (old self).is_fed(id, @clocks()))
+  }
+
   @wait_for_leaders()
   @move_everyone()
-  spec moves = @last_moves()
+  spec moved = self
   @feed_and_count_down()
-  prove @last_moves() == moves
   @furlongs_done += 1
+  prove @last_moves() == moved.last_moves() and @clocks() == moved.clocks()
+  prove every id: RiderId {
+    if moved.is_fed(id, @clocks()) { (old self).is_fed(id, @clocks()) }
+  } by {
+    prove every carrier: RiderId {
+      moved.brings_food(carrier, id, @clocks()) == (old self).brings_food(carrier, id, @clocks())
+    }
+  }
 }
 
 pub fn Race.ride_mile(edit self) {

@@ -144,30 +144,137 @@ test "food takes a mile in the wind, and reaches only teammates in the same grou
   expect race.racers[engine].order == :guard
 }
 
+// He rides a little below his threshold, with nothing to eat, until his fuel is down to this.
+fn Racer.burn_fuel(edit self, percent: Int) {
+  while @legs.fuel_percent() > percent {
+    work = 190 * 240 + min(7_000, @legs.fuel)
+    @legs.spend(work, 240_000)
+  }
+}
+
+test "a carrier's fuel comes only from the rations that he eats" {
+  var race = race_over([(5, flat)])
+  race.give(engine, :fetch)
+  for _ in 0..7 { race.ride_furlong() }
+  race.racers[engine].burn_fuel(10)
+  race.racers[engine].rations = 0
+  before = race.racers[engine].legs.fuel
+  race.ride_furlong()
+
+  racer = race.racers[engine]
+  move = racer.last_move else panic("he has just moved")
+  expect racer.rations == 1
+  expect racer.legs.fuel == before - (move.work - 190 * move.pace / 1000) + 250_000
+}
+
+type Percent = Int where 0 <= it <= 100
+type Gap = Int where 0 <= it <= 12_000
+
+// How a rider begins a generated race, if not fresh and on the line.
+data Start { id: RiderId, behind_ms: Gap, fuel: Percent, has_food: Bool }
+
+// A few riders, from two teams, so that orders often meet.
+type Few = Int where 0 <= it < 14
+
 // Any rider may get any order at any furlong, on any road. The groups are worked out afresh here.
-test "shelter only ever comes from the same group" (turns: List<(RiderId, Order, u8)>, road: Road) {
+test "every furlong keeps the rules of the road" (
+  starts: List<Start>,
+  turns: List<(RiderId, Few, Order, u8)>,
+  road: Road,
+) {
   var race = race_over([(12, road)])
-  for (id, order, furlongs) in turns.first_items(24) {
+  for start in starts {
+    edit racer = race.racers[start.id]
+    racer.burn_fuel(start.fuel)
+    racer.clock_ms = start.behind_ms
+    racer.rations = Int(start.has_food)
+  }
+
+  for (id, other, order, furlongs) in turns.first_items(24) {
     race.give(id, order)
-    for _ in 0..furlongs % 5 {
-      race.wait_for_leaders()
-      before = race.racers.map(racer => racer.clock_ms)
-      race.ride_furlong()
-      expect_fair_moves(before, race.racers.filter_map(racer => racer.last_move))
-      expect everyone()
-        .all(at => race.racers[at].last_move?.pace == race.racers[at].clock_ms - before[at])
+    race.give(other, order)
+    for _ in 0..furlongs % 5 { ride_and_check(edit race) }
+  }
+}
+
+test "a team that's starved, split and fed again keeps the rules of the road" {
+  var race = race_over([(2, flat), (2, steep), (3, Road { wind: :cross })])
+  for id in 0..14 {
+    race.racers[id].burn_fuel(id % 7 * 5)
+    race.racers[id].rations = 0
+  }
+
+  carrier: RiderId = each(climber, engine)
+  race.make_leader(sprinter)
+  race.give(rival_captain + 7, :push)
+  for id in 0..6 { race.give(id, :guard) }
+  while not race.is_over() {
+    race.give(carrier, :fetch)
+    ride_and_check(edit race)
+  }
+}
+
+fn ride_and_check(edit race: Race) {
+  before = copy race
+  race.ride_furlong()
+
+  clocks = before.racers.map(racer => racer.clock_ms)
+  waited = group_numbers(clocks)
+  starts = everyone().map(id => {
+    leader = before.leaders[id / 7]
+    clocks[
+      if before.racers[id].order == :guard and waited[id] < waited[leader] { leader } else { id }
+    ]
+  })
+
+  moves = race.racers.map(racer => racer.last_move else panic("he has just moved"))
+  expect race.racers.map(racer => racer.clock_ms)
+    == everyone().map(id => starts[id] + moves[id].pace)
+  expect_fair_moves(before, group_numbers(starts), moves)
+  for id in everyone() {
+    is_fed = race.deliveries[before.deliveries.size..].any(delivery => delivery.fed.has(id))
+    expect_fair_energy(before.racers[id], race.racers[id], moves[id], before.road(), is_fed)
+  }
+}
+
+// A group ends at a rider who has nobody within three seconds behind him.
+fn group_numbers(clocks: [Size]) -> List<Size> {
+  tails = clocks.filter(tail => not clocks.any(clock => tail < clock <= tail + 3_000))
+  clocks.map(clock => Set.of(tails.filter(tail => tail < clock)).size)
+}
+
+fn expect_fair_moves(before: Race, group_of: [Size], moves: [Move]) {
+  for id, move in moves {
+    others = everyone().filter(other => other != id and group_of[other] == group_of[id])
+    if move.shelter > 0 { expect others.any(other => moves[other].place == :front) }
+    if move.shelter > 38 {
+      expect others.any(other => {
+        before.racers[other].order == :guard
+          and before.leaders[other / 7] == id
+          and moves[other].place != :dropped
+      })
+    }
+
+    if move.place == :dropped {
+      expect move.shelter == 0
+      expect others.any(other => moves[other].place == :front and moves[other].pace < move.pace)
     }
   }
 }
 
-fn expect_fair_moves(clocks: [Size], moves: [Move]) {
-  // A group ends at a rider who has nobody within three seconds behind him.
-  tails = clocks.filter(tail => not clocks.any(clock => tail < clock <= tail + 3_000))
-  group_numbers = clocks.map(clock => Set.of(tails.filter(tail => tail < clock)).size)
-  for id, move in moves {
-    if move.shelter == 0 { continue }
-    expect everyone().any(other => {
-      other != id and group_numbers[other] == group_numbers[id] and moves[other].place == :front
-    })
+fn expect_fair_energy(before: Racer, after: Racer, move: Move, road: Road, is_fed: Bool) {
+  expect move.work == road.work(before.weight, move.pace, move.shelter)
+  expect after.legs.fatigue >= before.legs.fatigue
+
+  above_threshold = move.work - before.legs.threshold_watts() * move.pace / 1000
+  expect after.legs.burst <= before.legs.burst - above_threshold
+
+  fuel_left = before.legs.fuel - max(move.work - 190 * move.pace / 1000, 0)
+  eaten = (after.legs.fuel - fuel_left) / 250_000
+  expect fuel_left >= 0 and eaten is 0 | 1 and after.legs.fuel == fuel_left + eaten * 250_000
+  expect if is_fed {
+    2 - eaten <= after.rations <= 2
+  } else {
+    after.rations == before.rations - eaten
   }
 }

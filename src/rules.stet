@@ -110,3 +110,30 @@ spec fn Race.keeps_up_or_drops(self, id: RiderId, move: Move, setter: RiderId, p
     and (racer.order is :ease | :guard
       or not racer.legs.can_spend(road.work(racer.weight, pace, 0), pace))
 }
+
+// A teammate's errand ends with this furlong, and they're in the same group when it does.
+spec fn Race.brings_food(self, carrier: RiderId, id: RiderId, clocks: Clocks) -> Bool {
+  @racers[carrier].order == :fetch
+    and @racers[carrier].resumes is some(errand)
+    and errand.in_furlongs <= 1
+    and team_of(id) == team_of(carrier)
+    and are_together(clocks, carrier, id)
+}
+
+spec fn Race.is_fed(self, id: RiderId, clocks: Clocks) -> Bool {
+  any carrier: RiderId { @brings_food(carrier, id, clocks) }
+}
+
+// He has paid for his last move, and eaten at most one ration. Unless he has just been fed, that's
+// exactly what's gone from his pocket.
+spec fn Racer.has_paid_his_way(self, before: Racer, is_fed: Bool) -> Bool {
+  @last_move is some(move)
+    and @weight == before.weight
+    and if is_fed {
+      @legs.has_paid(before.legs, move.work, move.pace, rations: 0)
+        or @legs.has_paid(before.legs, move.work, move.pace, rations: 1)
+    } else {
+      0 <= before.rations - @rations <= 1
+        and @legs.has_paid(before.legs, move.work, move.pace, before.rations - @rations)
+    }
+}

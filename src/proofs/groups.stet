@@ -87,3 +87,12 @@ pub proof fn groups_match_the_road(
     two_groups_are_apart(groups, clocks, place_of_b, place_of_a, b, a)
   }
 }
+
+pub proof fn group_is_those_together(groups: [Group], clocks: Clocks, place: Int, id: RiderId) {
+  require is_split_of(groups, clocks) and 0 <= place < groups.size and groups[place].has(id)
+  claim every other: RiderId { groups[place].has(other) == are_together(clocks, id, other) } by {
+    if groups.find_where(group => group.has(other)) is some(there) {
+      groups_match_the_road(groups, clocks, place, id, there, other)
+    }
+  }
+}

@@ -40,9 +40,7 @@ proof fn group_makes_two_packs(
   prove every id in group {
     every other: RiderId { group.has(other) == are_together(race.clocks(), id, other) }
   } by {
-    if on_road.find_where(each => each.has(other)) is some(there) {
-      groups_match_the_road(on_road, race.clocks(), place, id, there, other)
-    }
+    group_is_those_together(on_road, race.clocks(), place, id)
   }
 
   prove every id in group { race.jumps(id, group) == race.goes_clear(id) }
@@ -128,6 +126,23 @@ proof fn stays_fair(race: Race, before: [Move?], after: [Move?], ids: [RiderId])
   }
 }
 
+// The stages of a furlong, as each of them changes one rider.
+spec fn Racer.has_ridden(self, before: Racer) -> Bool {
+  @last_move is some(move)
+    and @clock_ms == before.clock_ms + move.pace
+    and @legs.has_paid(before.legs, move.work, move.pace, rations: 0)
+    and self == Racer { ..before, legs: @legs, clock_ms: @clock_ms, last_move: @last_move }
+}
+
+spec fn Racer.has_had_a_meal(self, before: Racer, is_fed: Bool) -> Bool {
+  (@legs == before.legs and (is_fed or @rations == before.rations))
+    or (@legs.has_eaten(before.legs, rations: 1) and (is_fed or @rations == before.rations - 1))
+}
+
 spec fn Racer.stands_still(self, before: Racer) -> Bool {
-  @clock_ms == before.clock_ms and @last_move == before.last_move
+  @clock_ms == before.clock_ms and @last_move == before.last_move and @weight == before.weight
+}
+
+spec fn Racer.has_orders_of(self, before: Racer) -> Bool {
+  @order == before.order and @resumes == before.resumes
 }
