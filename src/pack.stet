@@ -63,7 +63,7 @@ fn Member.best_pace(self, road: Road, shelter: Shelter, effort: Int, extra: Int 
   claim result == slowest_ms
     or road.work(@weight, result, shelter) <= @legs.steady_joules(result) * effort / 100 + extra
 
-  var too_fast = fastest_ms - 1
+  var too_fast: Size = fastest_ms - 1
   var best: Pace = slowest_ms
   while best - too_fast > 1 {
     invariant fastest_ms - 1 <= too_fast < best and @can_ride(road, best, shelter)
