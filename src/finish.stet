@@ -1,7 +1,8 @@
 // Turns the end of a race into a stage result.
 import random { Rng }
+import ./groups { Clocks, are_together, group_is_those_together, unbroken_is_sorted }
 import ./race { Race }
-import ./roster { RiderId, field_size, team_of }
+import ./roster { RiderId, everyone, field_size, team_of }
 
 pub data StageResult {
   placed: List<RiderId>,  // from the winner down
@@ -22,15 +23,51 @@ fn sprint_score(race: Race, group: [RiderId], id: RiderId, luck: Int) -> Int {
   speed + luck + (if has_lead_out { 8 } else { 0 }) - hanging_back - behind
 }
 
+// Whether this is the time of the first rider in his group, in whole seconds.
+pub spec fn is_time_of(clocks: Clocks, id: RiderId, seconds: Int) -> Bool {
+  any first: RiderId {
+    are_together(clocks, id, first) and seconds == clocks[first] / 1000 and every other: RiderId {
+      if are_together(clocks, id, other) { clocks[first] <= clocks[other] }
+    }
+  }
+}
+
 // As in real racing, a whole group gets the time of its first rider, in whole seconds.
 pub fn judge(race: Race, edit rng: Rng) -> StageResult {
   require race.is_over()
+  claim result.seconds.size == field_size
+  claim every id: RiderId { is_time_of(race.clocks(), id, result.seconds[id]) }
+  claim is_permutation(result.placed, everyone())
 
   luck = List.filled_by(field_size, _ => rng.below(20))
+  on_road = race.groups()
   var result = StageResult { placed: [], seconds: List.filled(field_size, 0) }
-  for group in race.groups() {
+  for place, group in on_road {
+    invariant result.seconds.size == field_size
+    invariant is_permutation(result.placed, on_road[..place].flat_map(each => each))
+    invariant every earlier in on_road[..place] {
+      every id in earlier { is_time_of(race.clocks(), id, result.seconds[id]) }
+    }
+
     result.placed += group.sorted_by(id => -sprint_score(race, group, id, luck[id]))
-    for id in group { result.seconds[id] = race.racers[group[0]].clock_ms / 1000 }
+    seconds = race.racers[group[0]].clock_ms / 1000
+    prove every at in 0..group.size { race.clocks()[group[0]] <= race.clocks()[group[at]] } by {
+      unbroken_is_sorted(group, race.clocks(), 0, at)
+    }
+
+    prove every id in group { is_time_of(race.clocks(), id, seconds) } by {
+      group_is_those_together(on_road, race.clocks(), place, id)
+    }
+
+    spec before = result.seconds
+    for at, id in group {
+      invariant result.seconds.size == field_size
+      invariant every other: RiderId {
+        result.seconds[other] == if group[..at].has(other) { seconds } else { before[other] }
+      }
+
+      result.seconds[id] = seconds
+    }
   }
 
   result

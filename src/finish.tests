@@ -30,3 +30,15 @@ test "everyone is placed once, and never ahead of a rider with a better time" {
   expect result.seconds[6] > result.seconds[0] + 60
   expect result.place_of(result.placed[0]) == 1
 }
+
+test "a group that's strung out at the line still shares its first rider's time" {
+  var race = race_over([(4, steep)]), rng = random.new(1)
+  race.give(1, :push)
+  ride(edit race, 4)
+  result = judge(race, edit rng)
+  clocks = race.clocks()
+  expect race.groups().any(group => group.any(id => clocks[id] > clocks[group[0]] + 1_000))
+  for group in race.groups() {
+    expect group.all(id => result.seconds[id] == clocks[group[0]] / 1000)
+  }
+}

@@ -55,12 +55,7 @@ pub type Race {
     }
   }
   // An order moves nobody, and gives him no energy or food. Only riding does.
-  claim every pub method except [ride_furlong, ride_mile] {
-    every id: RiderId {
-      @racers[id]
-        == Racer { ..(old @racers)[id], order: @racers[id].order, resumes: @racers[id].resumes }
-    }
-  }
+  claim every pub method except [ride_furlong, ride_mile] { @has_riders_of(old self) }
 
 pub fn Race.new(take stage: Stage, riders: [Rider], take contenders: List<RiderId>) -> Race {
   require riders.size == field_size
@@ -93,6 +88,7 @@ pub fn Race.clocks(self) -> Clocks {
 pub fn Race.groups(self) -> List<Group> {
   claim every group in result { group.size > 0 }
   claim is_split_of(result, @clocks())
+  claim is_permutation(result.flat_map(group => group), everyone())
 
   groups.on_road(@clocks())
 }

@@ -2,6 +2,14 @@
 // runs, and it's kept apart from the code that it judges.
 part of race
 
+// Each rider is just as he was, apart from his orders.
+pub spec fn Race.has_riders_of(self, before: Race) -> Bool {
+  every id: RiderId {
+    @racers[id]
+      == Racer { ..before.racers[id], order: @racers[id].order, resumes: @racers[id].resumes }
+  }
+}
+
 // When a rider starts the next furlong. That's when he ended the last one, unless he's a guard in a
 // group ahead of his leader's, and so waits for him.
 spec fn Race.start_ms(self, id: RiderId) -> Size {

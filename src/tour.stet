@@ -1,7 +1,7 @@
 // The whole tour: today's race, and what carries over from one day to the next.
 import random { Rng }
 import ./director { Plan, View }
-import ./finish { StageResult }
+import ./finish { StageResult, is_time_of }
 import ./legs { Form, Legs }
 import ./race { Order, Race }
 import ./roster { Rider, RiderId, TeamId, field_size, player_team, team_count, team_of }
@@ -19,6 +19,22 @@ pub type Tour {
   plans: List<Plan> = [],  // by team
   rng: Rng,
 }
+  // At any moment, each rider's overall time is the sum of his times in the published results.
+  claim every stage in @results { stage.seconds.size == field_size }
+  claim every id: RiderId {
+    @standings.records[id].stage_seconds == @results.map(stage => stage.seconds[id])
+  }
+  claim every id: RiderId {
+    @standings.records[id].total_seconds == @results.sum(stage => stage.seconds[id])
+  }
+  // Only the end of a stage publishes a result, or eases any fatigue.
+  claim every method except [finish_stage] {
+    @results == old @results and every id: RiderId {
+      @race.racers[id].legs.fatigue >= (old @race).racers[id].legs.fatigue
+    }
+  }
+  // Nothing that a team car does moves a rider, or gives him any energy or food.
+  claim every method except [finish_stage, ride_mile] { @race.has_riders_of(old @race) }
 
 pub fn Tour.new(seed: i128, weeks: Weeks) -> Tour {
   var rng = random.new(seed)
@@ -101,11 +117,19 @@ pub fn Tour.finish_stage(edit self) {
   require @race.is_over() and not @is_over()
 
   // The result that's published is the one that goes into the standings.
-  claim @results.size == old @results.size + 1
+  claim @results.size == old @results.size + 1 and (old @results).is_prefix_of(@results)
   claim every id in 0..field_size {
     @standings.records[id].stage_seconds
       == (old @standings).records[id].stage_seconds + [@results[@results.size - 1].seconds[id]]
   }
+
+  // Its times are read off the clocks of the race that has just ended.
+  claim every id: RiderId {
+    is_time_of((old @race).clocks(), id, @results[@results.size - 1].seconds[id])
+  }
+
+  // Tomorrow's clocks start from nothing, so no time is counted twice.
+  claim @is_over() or @race.racers.all(racer => racer.clock_ms == 0)
 
   // Each rider starts tomorrow with more than half of the fatigue that he finished with today.
   claim if not @is_over() {
