@@ -1,7 +1,7 @@
 // Races on made-up roads, for the tests of several modules.
 import random
 import ./race { Race }
-import ./road { Road }
+import ./road { Road, furlongs_per_mile }
 import ./roster { Rider }
 import ./route { Stage }
 import ./tour { Tour }
@@ -21,7 +21,7 @@ pub fn race_over(parts: [(Int, Road)]) -> Race {
 }
 
 pub fn ride(edit race: Race, miles: Int) {
-  for _ in 0..miles { race.ride_mile() }
+  for _ in 0..miles * furlongs_per_mile { race.ride_furlong() }
 }
 
 // A one-week tour, some of whose stages the assistant has directed.

@@ -55,7 +55,7 @@ pub type Race {
     }
   }
   // An order moves nobody, and gives him no energy or food. Only riding does.
-  claim every pub method except [ride_furlong, ride_mile] { @has_riders_of(old self) }
+  claim every pub method except [ride_furlong] { @has_riders_of(old self) }
 
 pub fn Race.new(take stage: Stage, riders: [Rider], take contenders: List<RiderId>) -> Race {
   require riders.size == field_size
@@ -416,8 +416,4 @@ pub fn Race.ride_furlong(edit self) {
       moved.brings_food(carrier, id, @clocks()) == (old self).brings_food(carrier, id, @clocks())
     }
   }
-}
-
-pub fn Race.ride_mile(edit self) {
-  for _ in 0..furlongs_per_mile { @ride_furlong() }
 }

@@ -4,6 +4,7 @@ import ./director { Plan, View }
 import ./finish { StageResult, is_time_of }
 import ./legs { Form, Legs }
 import ./race { Order, Race }
+import ./road { furlongs_per_mile }
 import ./roster { Rider, RiderId, TeamId, field_size, player_team, team_count, team_of }
 import ./route { Stage, Weeks, stages_per_week }
 import ./standings { Standings }
@@ -91,7 +92,12 @@ pub fn Tour.direct_teams(edit self, is_assisted: Bool) {
   for (id, order) in orders { @race.give(id, order) }
 }
 
-pub fn Tour.ride_mile(edit self) { @race.ride_mile() }
+// This loop is outside `race`, so that it can only change a rider through `Race.ride_furlong`.
+pub fn Tour.ride_mile(edit self) {
+  claim @race.furlongs_done == old @race.furlongs_done + 8
+
+  for _ in 0..furlongs_per_mile { @race.ride_furlong() }
+}
 
 // The overall leader, and the captains and the player's leader if they're still in the running.
 fn Tour.contenders(self) -> List<RiderId> {
