@@ -46,9 +46,10 @@ fn show(tour: Tour, page: Page) -> Text {
 
 // Bulletins come closer together as the finish nears.
 table miles_to_bulletin(miles_to_go: Int) -> Int {
-  0..=3  => 1
-  4..=10 => 2
-  else   => 5
+  0..=3   => 1
+  4..=10  => 2
+  11..=14 => miles_to_go - 10
+  else    => 5
 }
 
 fn evening(edit tour: Tour) -> Text {

@@ -13,6 +13,23 @@ test "an empty line rides to the next bulletin" {
   expect say(edit tour, "go 3").contains("--- Stage 1, mile 8, ")
 }
 
+// The miles to go at each bulletin from here on.
+fn bulletins_from(miles_to_go: Int) -> List<Int> {
+  var to_go = miles_to_go, bulletins = List<Int>()
+  while to_go > 0 {
+    to_go -= miles_to_bulletin(to_go)
+    bulletins.push(to_go)
+  }
+
+  bulletins
+}
+
+test "bulletins come every five miles, every two in the last ten, and then every mile" {
+  expect bulletins_from(each(21..=25)).last_items(7) == [10, 8, 6, 4, 2, 1, 0]
+  expect bulletins_from(21)[..3] == [16, 11, 10]
+  expect bulletins_from(9) == [7, 5, 3, 2, 1, 0]
+}
+
 test "urgent news cuts a long ride short, but not the assistant's" {
   var tour = Tour(7, 1)
   _ = say(edit tour, "push arden")
