@@ -29,6 +29,20 @@ test "the team's table marks the leader, and fits a terminal" {
   expect lines[1].words().list().join(" ") == "> Arden captain A mark - ##### 100 ##### 100 1 0%"
 }
 
+test "the team's table gives each rider's own group, shelter and energy" {
+  var tour = Tour(1, 1)
+  tour.give(4, :attack)
+  tour.give(5, :guard)
+  for _ in 0..10 { tour.ride_mile() }
+  for id, line in team(tour).lines()[1..] {
+    racer = tour.race.racers[id]
+    shelter = racer.last_move?.shelter else panic("he has moved")
+    expect line.words().filter(word => word[0] is not '#' | '.').last_items(7).join(" ")
+      == "{if id == 4 { "A" } else { "B" }} {racer.order.name} {shelter}% {racer.legs.burst / (racer.legs.full_burst / 100)} "
+        + "{racer.legs.fuel / 7_000} {racer.rations} {racer.legs.fatigue / 360_000}%"
+  }
+}
+
 test "the morning says who wears yellow, once somebody does" {
   expect not morning(after_stages(0)).contains("yellow")
   expect morning(after_stages(1)).contains("wears yellow")

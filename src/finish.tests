@@ -42,3 +42,17 @@ test "a group that's strung out at the line still shares its first rider's time"
     expect group.all(id => result.seconds[id] == clocks[group[0]] / 1000)
   }
 }
+
+test "a lead-out helps a sprinter, and a rider who's easing doesn't sprint" {
+  var race = race_over([(1, flat)])
+  ride(edit race, 1)
+  bunch = race.groups()[0]
+  unaided = sprint_score(race, bunch, 6, luck: 0)
+  race.give(4, :push)
+  expect sprint_score(race, bunch, 6, luck: 0) > unaided
+  expect sprint_score(race, bunch.filter(id => id != 4), 6, luck: 0) == unaided
+
+  var rng = random.new(1)
+  race.give(6, :ease)
+  expect judge(race, edit rng).place_of(6) == 56
+}

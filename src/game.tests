@@ -42,6 +42,16 @@ test "urgent news cuts a long ride short, but not the assistant's" {
   )
 }
 
+test "after the assistant's miles, his last orders stand" {
+  var tour = Tour(7, 1)
+  expect say(edit tour, "auto 12").contains("--- Stage 1, mile 12, ")
+  orders = tour.race.racers[..7].map(racer => racer.standing_order())
+  expect orders.has(:guard)
+
+  _ = say(edit tour, "go 1")
+  expect tour.race.racers[..7].map(racer => racer.standing_order()) == orders
+}
+
 test "a guard who's made leader stops guarding" {
   var tour = Tour(7, 1)
   _ = say(edit tour, "guard helpers")

@@ -22,6 +22,12 @@ test "a rider alone has no shelter, whatever he's doing" {
   expect move.place == :front and move.shelter == 0
 }
 
+test "a rider who's sitting with no wheel to follow rides steadily, and one who's easing doesn't" {
+  (job, percent) = each((Job.wheels, 92), (Job.ease, 68))
+  move = plan([member(job)], flat)[0]
+  expect percent * 4 - 1 <= move.work * 1000 / move.pace <= percent * 4
+}
+
 test "the more who share the work, the faster the pack goes" {
   paces = [0, 1, 2, 4, 8].map(workers => choose_rotation(bunch(workers), flat).pace)
   expect paces.reversed().is_sorted() and Set.of(paces).size == 5

@@ -55,6 +55,32 @@ test "an attack opens a gap, costs burst, and carries on as a ride off the front
   expect race.racers[engine].order == if race.miles_to_go() == 10 { :push } else { :lead }
 }
 
+test "an attack ends in a push from 15 miles out, and saying it again doesn't make it longer" {
+  (miles, after) = each((15, Order.push), (16, Order.lead))
+  var race = race_over([(miles, flat)])
+  for _ in 0..3 {
+    race.give(engine, :attack)
+    race.ride_furlong()
+  }
+
+  expect race.racers[engine].order == after
+}
+
+test "a fetch in the middle of an attack doesn't start the attack again" {
+  var race = race_over([(30, flat)])
+  race.give(engine, :attack)
+  race.give(engine, :fetch)
+  ride(edit race, 1)
+  expect race.racers[engine].order == :lead
+}
+
+test "the favorites are the group with the most contenders, or the first of two such" {
+  (dropped, favorites) = each((3, 0), (4, 0), (5, 1))
+  var race = race_over([(1, flat)])
+  for team in 0..dropped { race.racers[team * 7].clock_ms = 60_000 }
+  expect race.find_favorites(race.groups()) == favorites
+}
+
 test "a marker goes with a contender's attack, and lets a helper go" {
   attacker: RiderId = each(rival_captain, rival_climber)
   var race = race_over([(5, steep)])
@@ -86,6 +112,17 @@ test "a guard takes on fatigue to spare his leader" {
   ride(edit guarded, 40)
   expect guarded.racers[captain].legs.fatigue * 3 < bare.racers[captain].legs.fatigue * 2
   expect guarded.racers[engine].legs.fatigue > bare.racers[engine].legs.fatigue
+}
+
+test "a guard needs half his burst to give cover" {
+  (overdrawn, shelter) = each((0, 50), (1, 38))
+  var race = race_over([(1, flat)])
+  race.give(rival_climber, :lead)
+  race.give(engine, :guard)
+  edit legs = race.racers[engine].legs
+  legs.spend(legs.steady_joules(20_000) + legs.burst / 2 + overdrawn, 20_000)
+  race.ride_furlong()
+  expect race.racers[captain].last_move?.shelter == shelter
 }
 
 test "guards wait for a dropped leader, and tow him back" {

@@ -74,3 +74,31 @@ test "the player's choice of leader lasts, and he starts each day marking" {
   tour.finish_stage()
   expect tour.leader() == 2 and tour.race.racers[2].order == :mark
 }
+
+test "the contenders are the overall leader, and team leaders within eight minutes of a captain" {
+  var tour = Tour(1, 1), seconds = List.filled(field_size, Size(9_000))
+  seconds[9] = 1_000   // a helper, who leads the tour
+  seconds[7] = 2_000   // the best captain
+  seconds[10] = 2_000  // another helper
+  seconds[14] = 2_480
+  seconds[21] = 2_481
+  seconds[2] = each(2_480, 2_481)
+  tour.make_leader(2)
+
+  stage = StageResult { placed: roster.everyone().sorted_by(id => seconds[id]), seconds }
+  tour.standings.add(stage)
+  tour.results.push(stage)
+  expect tour.contenders() == if seconds[2] == 2_480 { [2, 7, 9, 14] } else { [7, 9, 14] }
+}
+
+test "each day has its own stage, and form varies by up to 1.2%" {
+  var tour = Tour(1, 1), forms = List<Form>()
+  for day in 1..=3 {
+    tour.ride_stage(is_assisted: true)
+    tour.finish_stage()
+    expect tour.race.stage == tour.stages[day]
+    forms += tour.race.racers.map(racer => racer.legs.form)
+  }
+
+  expect forms.min() == 988 and forms.max() == 1012
+}
