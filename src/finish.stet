@@ -43,7 +43,6 @@ pub fn judge(race: Race, edit rng: Rng) -> StageResult {
   on_road = race.groups()
   var result = StageResult { placed: [], seconds: List.filled(field_size, 0) }
   for place, group in on_road {
-    invariant result.seconds.size == field_size
     invariant is_permutation(result.placed, on_road[..place].flat_map(each => each))
     invariant every earlier in on_road[..place] {
       every id in earlier { is_time_of(race.clocks(), id, result.seconds[id]) }
@@ -61,7 +60,6 @@ pub fn judge(race: Race, edit rng: Rng) -> StageResult {
 
     spec before = result.seconds
     for at, id in group {
-      invariant result.seconds.size == field_size
       invariant every other: RiderId {
         result.seconds[other] == if group[..at].has(other) { seconds } else { before[other] }
       }

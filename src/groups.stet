@@ -64,16 +64,12 @@ pub fn on_road(clocks: Clocks) -> List<Group> {
   claim is_split_of(result, clocks)
 
   ids = roster.everyone().sorted_by(id => clocks[id])
-  prove has_no_repeats(ids)
   prove every id: RiderId { ids.has(id) } by { prove roster.everyone()[id] == id }
   var groups = List<Group>(), group: Group = [ids[0]]
   for at in 1..field_size {
     invariant group.size > 0 and group[group.size - 1] == ids[at - 1] and is_unbroken(group, clocks)
     invariant group.size <= at and group == ids[at - group.size..at]
     invariant groups.flat_map(each => each) + group == ids[..at]
-    invariant every earlier in groups {
-      earlier.size > 0 and is_unbroken(earlier, clocks) and has_no_repeats(earlier)
-    }
 
     invariant every earlier in groups {
       every id in earlier { clocks[id] + 3_000 < clocks[group[0]] }

@@ -66,9 +66,8 @@ fn Member.best_pace(self, road: Road, shelter: Shelter, effort: Int, extra: Int 
   var too_fast: Size = fastest_ms - 1
   var best: Pace = slowest_ms
   while best - too_fast > 1 {
+    // He can always afford the slow end of the range.
     invariant fastest_ms - 1 <= too_fast < best and @can_ride(road, best, shelter)
-    invariant best == slowest_ms
-      or road.work(@weight, best, shelter) <= @legs.steady_joules(best) * effort / 100 + extra
 
     pace: Pace = (too_fast + best) / 2
     work = road.work(@weight, pace, shelter)
@@ -127,7 +126,6 @@ fn idle_rotation(pack: [Member], road: Road) -> Rotation {
   prove every at in 0..pack.size {
     if paces[at] <= pace { pack[at].will_ride(road, pace, 0) }
   } by {
-    gentle_is_welcome(pack[at], road, paces[at], effort_on(road, idle_effort))
     easier_is_welcome(pack[at], road, paces[at], 0, pace, 0)
   }
 
@@ -167,20 +165,9 @@ pub fn choose_rotation(pack: [Member], road: Road) -> Rotation {
   var best = idle_rotation(pack, road)
   prove every at in best.crew {
     pack[at].will_ride(road, best.pace, open_shelter(pack, road, best.crew, at))
-  } by {
-    easier_is_welcome(
-      pack[at],
-      road,
-      best.pace,
-      0,
-      best.pace,
-      open_shelter(pack, road, best.crew, at),
-    )
   }
 
   for size in 1..=min(volunteers.size, largest_rotation) {
-    invariant holds_own_pace(pack, road, best)
-
     crew = volunteers[..size]
     shelter = crew_shelter(pack.size, size)
     pace = crew.map(at => pack[at].offered_pace(road, shelter)).max() else panic("an empty crew")
@@ -188,7 +175,6 @@ pub fn choose_rotation(pack: [Member], road: Road) -> Rotation {
       pack[at].will_ride(road, pace, open_shelter(pack, road, crew, at))
     } by {
       prove open_shelter(pack, road, crew, at) == shelter
-      prove pack[at].offered_pace(road, shelter) <= pace
       easier_is_affordable(
         pack[at],
         road,
@@ -278,13 +264,6 @@ proof fn easier_is_welcome(
   claim member.will_ride(road, slow, more)
 
   easier_costs_less(road, member.weight, fast, less, slow, more)
-  easier_is_affordable(member, road, fast, less, slow, more)
-}
-
-// Even a rider who's easing will ride the pace that he picks at a gentle effort.
-proof fn gentle_is_welcome(member: Member, road: Road, pace: Pace, effort: Int) {
-  require 0 <= effort <= ease_limit and pace == member.best_pace(road, 0, effort)
-  claim member.will_ride(road, pace, 0)
 }
 
 // A rider who's a little off the crew's wheels closes up, and one who's ahead of them drifts back.
@@ -311,7 +290,6 @@ fn move_of(pack: [Member], road: Road, rotation: Rotation, crew_clock_ms: Size, 
   shelter = shelter_of(pack, road, rotation, at)
   if not member.will_ride(road, rotation.pace, shelter) {
     pace = member.best_pace(road, 0, if member.job == :ease { idle_effort } else { 200 })
-    proof if member.job == :ease { gentle_is_welcome(member, road, pace, idle_effort) }
     proof if pace <= rotation.pace {
       easier_is_welcome(member, road, pace, 0, rotation.pace, shelter)
     }

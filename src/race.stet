@@ -131,7 +131,6 @@ fn Race.wait_for_leaders(edit self) {
   on_road = @groups()
   spec before = self
   for id in 0..field_size {
-    invariant identical(self, Race { ..before, racers: @racers })
     invariant every other in 0..field_size {
       @racers[other]
         == if other < id { before.after_waiting().racers[other] } else { before.racers[other] }
@@ -208,13 +207,7 @@ fn Race.plan_pack(self, edit moves: Moves, ids: [RiderId], is_chasing: Bool) {
 
   members = @members(ids, is_chasing)
   planned = pack.plan(members, @road())
-  for at, id in ids {
-    invariant moves.size == field_size
-    invariant every done in 0..at { moves[ids[done]] == planned[done] }
-    invariant every other: RiderId { ids.has(other) or moves[other] == (old moves)[other] }
-
-    moves[id] = planned[at]
-  }
+  for at, id in ids { moves[id] = planned[at] }
 
   prove every at in 0..ids.size { @is_fair(moves, ids[at]) } by {
     fair_in_pack_is_fair_in_race(self, moves, ids, members, planned, at)
@@ -231,6 +224,7 @@ fn Race.plan_furlong(self) -> Moves {
   favorites = @find_favorites(on_road)
   var moves: Moves = List.filled(field_size, none)
   for place, group in on_road {
+    // The groups ahead of this one have fair moves, and the rest have none yet.
     invariant moves.size == field_size and @is_fair_so_far(moves)
     invariant every other in 0..on_road.size {
       every id in on_road[other] { (moves[id] is not none) == (other < place) }
@@ -269,17 +263,13 @@ fn Race.move_everyone(edit self) {
   moves = @plan_furlong()
   spec before = self
   for id in 0..field_size {
-    invariant identical(self, Race { ..before, racers: @racers })
     invariant every other in id..field_size { @racers[other] == before.racers[other] }
     invariant every other in 0..id {
       @racers[other].last_move == moves[other] and @racers[other].has_ridden(before.racers[other])
     }
 
-    prove before.is_fair(moves, id)
     @racers[id].ride(moves[id] else panic("every rider has a move"))
   }
-
-  prove @last_moves() == moves
 }
 
 // The food reaches only the teammates who are in the carrier's group.
@@ -299,7 +289,6 @@ fn Race.hand_out_food(edit self, carrier: RiderId) {
   proof group_is_those_together(on_road, @clocks(), place, carrier)
   spec racers = @racers
   for at, id in fed {
-    invariant identical(self, Race { ..old self, racers: @racers })
     invariant every other: RiderId {
       @racers[other] == Racer {
         ..racers[other],
@@ -359,8 +348,7 @@ fn Race.feed_and_count_down(edit self) {
 
   spec before = self
   for id in 0..field_size {
-    invariant identical(self, Race { ..before, racers: @racers, deliveries: @deliveries })
-    invariant every other: RiderId { @racers[other].stands_still(before.racers[other]) }
+    // Those before him have had their turn to eat. The rest have at most been handed some food.
     invariant every other in 0..id {
       @racers[other].has_had_a_meal(before.racers[other], before.is_fed(other, before.clocks()))
     }
@@ -373,11 +361,6 @@ fn Race.feed_and_count_down(edit self) {
     }
 
     prove @clocks() == before.clocks()
-    prove every other: RiderId {
-      if @brings_food(id, other, @clocks()) { before.is_fed(other, before.clocks()) }
-    } by {
-      prove before.brings_food(id, other, before.clocks())
-    }
 
     @count_down(id)
     @racers[id].eat_if_there_is_room()

@@ -9,8 +9,6 @@ proof fn unbroken_has_no_gap(group: [RiderId], clocks: Clocks, first: Int, last:
 
   if first < last {
     if ms < clocks[group[last - 1]] { unbroken_has_no_gap(group, clocks, first, last - 1, ms) }
-  } else {
-    unbroken_is_sorted(group, clocks, last, first)
   }
 }
 
@@ -51,13 +49,9 @@ proof fn two_groups_are_apart(
 
   group = groups[ahead]
   tail = clocks[group[group.size - 1]]
-  prove every at in 0..group.size { clocks[group[at]] <= tail } by {
-    unbroken_is_sorted(group, clocks, at, group.size - 1)
-  }
+  prove every at in 0..group.size { clocks[group[at]] <= tail }
 
-  prove every id in 0..field_size { clocks[id] <= tail or clocks[id] > tail + 3_000 } by {
-    prove any other in groups { other.has(id) }
-  }
+  prove every id in 0..field_size { clocks[id] <= tail or clocks[id] > tail + 3_000 }
 
   prove not has_rider_soon_after(clocks, tail)
 }

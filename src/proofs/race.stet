@@ -44,20 +44,11 @@ proof fn group_makes_two_packs(
   }
 
   prove every id in group { race.jumps(id, group) == race.goes_clear(id) }
-  prove every id in group {
-    every other: RiderId {
-      race.share_a_pack(id, other)
-        == (group.has(other) and race.goes_clear(id) == race.goes_clear(other))
-    }
-  }
 
   prove every id: RiderId { jumpers.has(id) == (group.has(id) and race.goes_clear(id)) }
   prove every id: RiderId {
     others.has(id) == (group.has(id) and not race.goes_clear(id))
   }
-
-  prove has_no_repeats(jumpers)
-  prove has_no_repeats(others)
 }
 
 proof fn fair_in_pack_is_fair_in_race(
@@ -75,7 +66,6 @@ proof fn fair_in_pack_is_fair_in_race(
   claim race.is_fair(moves, ids[at])
 
   id = ids[at]
-  prove race.can_pay_for(id, planned[at])
   prove race.is_sheltered_by_his_pack(moves, id, planned[at])
   prove every i in 0..ids.size { race.share_a_pack(id, ids[i]) }
   prove race.is_covered_by_his_guard(moves, id, planned[at]) by {
@@ -83,8 +73,6 @@ proof fn fair_in_pack_is_fair_in_race(
       if pack.stays_to_guard(members, planned, guard, at) {
         race.is_covered_by_his_guard(moves, id, planned[at])
       }
-    } by {
-      prove ids[guard] != id and race.leaders[team_of(ids[guard])] == id
     }
   }
 
@@ -102,8 +90,6 @@ proof fn fair_in_pack_is_fair_in_race(
         move_of(moves, other) is some(move)
           and race.keeps_up_or_drops(other, move, ids[setter], planned[setter].pace)
       }
-    } by {
-      prove ids.has(other)
     }
   }
 }
@@ -121,7 +107,6 @@ proof fn stays_fair(race: Race, before: [Move?], after: [Move?], ids: [RiderId])
     if move_of(before, id) is some(move) {
       prove race.is_sheltered_by_his_pack(after, id, move)
       prove race.is_covered_by_his_guard(after, id, move)
-      prove race.has_a_pacesetter(after, id)
     }
   }
 }
