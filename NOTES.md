@@ -5,9 +5,9 @@
 - It doesn't ask for saved games, so there are none. A seed and the same lines of input replay a tour exactly.
 
 ## What must always hold
-1. A rider gets shelter only from others in the same group.
-2. A rider who can't hold his group's pace drops back.
-3. Nobody spends more energy than he has.
+1. A rider gets shelter only from others in the same group, who stay with it. That goes for a guard's cover too.
+2. A rider who can't hold his group's pace drops back, and only gets back by riding.
+3. Nobody spends more energy than he has, and on the road he gains fuel only by eating a ration.
 4. Overall times are the exact sum of stage times, and the lowest total leads.
 5. Burst refills on the road, but fatigue only eases overnight, and some of it carries into tomorrow.
 6. A line that's refused changes nothing, and looking at the race doesn't change it.
@@ -18,10 +18,11 @@
 - An overall tie goes to the lower sum of stage places, and then to the better place in the latest stage.
 - The contenders are named each morning: the overall leader, and each captain (and the player's leader) who's within eight minutes of the best captain. The favorites are the group with the most contenders.
 - The player's leader starts each stage marking, and the others sitting. The choice of leader lasts from day to day. After `auto MILES`, the assistant's last orders stand.
+- A group's attackers, and the markers who follow them, ride apart from the rest of it, and shelter only each other.
 - An attack lasts three furlongs. Then the rider leads, or in the last 15 miles pushes, until he's told otherwise. After a fetch, he goes back to his earlier order.
-- To give cover, a guard needs half his burst, and has to hold the pace. A third guard adds none. A guard who's behind his leader eases.
+- To give cover, a guard needs half his burst, and has to hold the pace. A third guard adds none. A guard who's behind his leader eases, and one in a group ahead is beside him from the next furlong.
 - A group where nobody works still rolls along, and a rider who's sitting with no wheel to follow rides a steady pace.
 - Each rider starts with one ration, carries at most two, and eats when he has room. With no fuel he can still crawl.
 - Each rider's form varies by up to 1.2% from day to day, and isn't shown.
-- Bulletins come every five miles, every two in the last ten, and every mile in the last three. Urgent news cuts `go` short, but not `auto`.
+- Bulletins come every five miles, at ten to go, every two in the last ten, and every mile in the last three. Urgent news cuts `go` short, but not `auto`.
 - The end of input ends the game, as `quit` does.
