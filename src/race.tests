@@ -204,6 +204,19 @@ test "a carrier's fuel comes only from the rations that he eats" {
   expect racer.legs.fuel == before - (move.work - 190 * move.pace / 1000) + 250_000
 }
 
+test "a starving team all eat when the food arrives, whoever brings it" {
+  var race = race_over([(5, flat)])
+  race.give(each(captain, engine, sprinter), :fetch)
+  for _ in 0..7 { race.ride_furlong() }
+  for id in 0..7 {
+    race.racers[id].burn_fuel(10)
+    race.racers[id].rations = 0
+  }
+
+  race.ride_furlong()
+  expect race.racers[..7].all(racer => racer.rations == 1 and not racer.legs.is_hungry())
+}
+
 type Percent = Int where 0 <= it <= 100
 type Gap = Int where 0 <= it <= 12_000
 
