@@ -320,11 +320,8 @@ fn expect_fair_energy(before: Racer, after: Racer, move: Move, road: Road, is_fe
   expect after.legs.burst <= before.legs.burst - above_threshold
 
   fuel_left = before.legs.fuel - max(move.work - 190 * move.pace / 1000, 0)
-  eaten = (after.legs.fuel - fuel_left) / 250_000
-  expect fuel_left >= 0 and eaten is 0 | 1 and after.legs.fuel == fuel_left + eaten * 250_000
-  expect if is_fed {
-    2 - eaten <= after.rations <= 2
-  } else {
-    after.rations == before.rations - eaten
-  }
+  pocket = if is_fed { 2 } else { before.rations }
+  eaten = Int(pocket > 0 and fuel_left <= 450_000)
+  expect fuel_left >= 0 and after.legs.fuel == fuel_left + eaten * 250_000
+  expect after.rations == pocket - eaten
 }

@@ -132,16 +132,12 @@ spec fn Race.is_fed(self, id: RiderId, clocks: Clocks) -> Bool {
   any carrier: RiderId { @brings_food(carrier, id, clocks) }
 }
 
-// He has paid for his last move, and eaten at most one ration. Unless he has just been fed, that's
-// exactly what's gone from his pocket.
+// He has paid for his last move, and then eaten one ration if he had one and had room for it.
+// That's exactly what's gone from his pocket, which a delivery fills first.
 spec fn Racer.has_paid_his_way(self, before: Racer, is_fed: Bool) -> Bool {
+  eaten = (if is_fed { 2 } else { before.rations }) - @rations
   @last_move is some(move)
     and @weight == before.weight
-    and if is_fed {
-      @legs.has_paid(before.legs, move.work, move.pace, rations: 0)
-        or @legs.has_paid(before.legs, move.work, move.pace, rations: 1)
-    } else {
-      0 <= before.rations - @rations <= 1
-        and @legs.has_paid(before.legs, move.work, move.pace, before.rations - @rations)
-    }
+    and @legs.has_paid(before.legs, move.work, move.pace, eaten)
+    and (eaten == 1 or (eaten == 0 and (@rations == 0 or not @legs.has_room_to_eat())))
 }
