@@ -22,7 +22,7 @@
 - An attack lasts three furlongs. Then the rider leads, or in the last 15 miles pushes, until he's told otherwise. After a fetch, he goes back to his earlier order.
 - To give cover, a guard needs half his burst, and has to hold the pace. A third guard adds none. A guard who's behind his leader eases, and one in a group ahead is beside him from the next furlong.
 - A group where nobody works still rolls along, and a rider who's sitting with no wheel to follow rides a steady pace.
-- Each rider starts with one ration, carries at most two, and eats when he has room. With no fuel he can still crawl.
+- Each rider starts with one ration, carries at most two, and eats one at the end of any furlong when he has room, after any food has been handed out. With no fuel he can still crawl.
 - Each rider's form varies by up to 1.2% from day to day, and isn't shown.
 - Bulletins come every five miles, at ten to go, every two in the last ten, and every mile in the last three. Urgent news cuts `go` short, but not `auto`.
 - The end of input ends the game, as `quit` does.

@@ -328,10 +328,33 @@ fn Race.count_down(edit self, id: RiderId) {
   @racers[id].resumes = none
 }
 
+// Attacks and errands come a furlong nearer their end, and any food that's due is handed out.
+fn Race.count_down_orders(edit self) {
+  claim identical(self, Race { ..old self, racers: @racers, deliveries: @deliveries })
+  claim every id: RiderId {
+    before = (old @racers)[id]
+    @racers[id].stands_still(before)
+      and @racers[id].legs == before.legs
+      and @racers[id].rations
+        == if (old self).is_fed(id, (old self).clocks()) { pocket_size } else { before.rations }
+  }
+
+  spec start = self
+  for id in 0..field_size {
+    invariant every other in id..field_size { @racers[other].has_orders_of(start.racers[other]) }
+    invariant every other: RiderId {
+      is_fed = any carrier in 0..id { start.brings_food(carrier, other, start.clocks()) }
+      @racers[other].rations == if is_fed { pocket_size } else { start.racers[other].rations }
+    }
+
+    prove @clocks() == start.clocks()
+
+    @count_down(id)
+  }
+}
+
 fn Racer.eat_if_there_is_room(edit self) {
-  // All that he gains comes out of his pocket.
-  claim 0 <= old @rations - @rations <= 1 and @legs.has_eaten(old @legs, old @rations - @rations)
-  claim self == Racer { ..old self, legs: @legs, rations: @rations }
+  claim @has_had_a_meal(old self)
 
   if @rations > 0 and @legs.has_room_to_eat() {
     @legs.eat()
@@ -339,32 +362,11 @@ fn Racer.eat_if_there_is_room(edit self) {
   }
 }
 
-fn Race.feed_and_count_down(edit self) {
-  claim identical(self, Race { ..old self, racers: @racers, deliveries: @deliveries })
-  claim every id: RiderId { @racers[id].stands_still((old @racers)[id]) }
-  claim every id: RiderId {
-    @racers[id].has_had_a_meal((old @racers)[id], (old self).is_fed(id, (old self).clocks()))
-  }
+fn Race.let_everyone_eat(edit self) {
+  claim identical(self, Race { ..old self, racers: @racers })
+  claim every id: RiderId { @racers[id].has_had_a_meal((old @racers)[id]) }
 
-  spec before = self
-  for id in 0..field_size {
-    // Those before him have had their turn to eat. The rest have at most been handed some food.
-    invariant every other in 0..id {
-      @racers[other].has_had_a_meal(before.racers[other], before.is_fed(other, before.clocks()))
-    }
-
-    invariant every other in id..field_size {
-      @racers[other].legs == before.racers[other].legs
-        and @racers[other].has_orders_of(before.racers[other])
-        and (@racers[other].rations == before.racers[other].rations
-          or before.is_fed(other, before.clocks()))
-    }
-
-    prove @clocks() == before.clocks()
-
-    @count_down(id)
-    @racers[id].eat_if_there_is_room()
-  }
+  for id in 0..field_size { @racers[id].eat_if_there_is_room() }
 }
 
 pub fn Race.ride_furlong(edit self) {
@@ -381,7 +383,7 @@ pub fn Race.ride_furlong(edit self) {
   // He can pay for it, his shelter is from his own group, and he keeps its pace or drops back.
   claim every id: RiderId { start.is_fair(@last_moves(), id) }
 
-  // He does pay for it, and his only other energy is food that he carried or was just brought.
+  // He does pay for it, and then eats if he can, from food that he carried or was just brought.
   claim every id: RiderId {
     @racers[id].has_paid_his_way((old @racers)[id], (old self).is_fed(id, @clocks()))
   }
@@ -389,11 +391,12 @@ pub fn Race.ride_furlong(edit self) {
   @wait_for_leaders()
   @move_everyone()
   spec moved = self
-  @feed_and_count_down()
+  @count_down_orders()
+  @let_everyone_eat()
   @furlongs_done += 1
   prove @last_moves() == moved.last_moves() and @clocks() == moved.clocks()
   prove every id: RiderId {
-    if moved.is_fed(id, @clocks()) { (old self).is_fed(id, @clocks()) }
+    moved.is_fed(id, @clocks()) == (old self).is_fed(id, @clocks())
   } by {
     prove every carrier: RiderId {
       moved.brings_food(carrier, id, @clocks()) == (old self).brings_food(carrier, id, @clocks())

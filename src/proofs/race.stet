@@ -119,9 +119,11 @@ spec fn Racer.has_ridden(self, before: Racer) -> Bool {
     and self == Racer { ..before, legs: @legs, clock_ms: @clock_ms, last_move: @last_move }
 }
 
-spec fn Racer.has_had_a_meal(self, before: Racer, is_fed: Bool) -> Bool {
-  (@legs == before.legs and (is_fed or @rations == before.rations))
-    or (@legs.has_eaten(before.legs, rations: 1) and (is_fed or @rations == before.rations - 1))
+spec fn Racer.has_had_a_meal(self, before: Racer) -> Bool {
+  eaten = if before.rations > 0 and before.legs.has_room_to_eat() { 1 } else { 0 }
+  @legs.has_eaten(before.legs, eaten)
+    and @rations == before.rations - eaten
+    and @stands_still(before)
 }
 
 spec fn Racer.stands_still(self, before: Racer) -> Bool {
