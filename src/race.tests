@@ -35,6 +35,18 @@ test "a hard climb splits the bunch, and a chase on the flat merges it again" {
   expect race.group_of(sprinter) == race.group_of(captain)
 }
 
+test "the head of a strung-out bunch doesn't stop for a rider who's working at its tail" {
+  var idle = race_over([(1, flat)])
+  for id in 48..56 { idle.racers[id].clock_ms = (id - 47) * 3_000 }
+  expect idle.groups().size == 1
+
+  var race = copy idle
+  race.give(53, :push)
+  idle.ride_furlong()
+  race.ride_furlong()
+  expect race.racers[captain].clock_ms <= idle.racers[captain].clock_ms
+}
+
 test "riders eat what they carry, and then go hungry" {
   var race = race_over([(100, flat)])
   race.give(engine, :lead)
