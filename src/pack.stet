@@ -330,8 +330,9 @@ spec fn drops_if_unable(
 }
 
 // How a member fares against a rider who starts the furlong at `clock_ms`, and rides it at `pace`.
-// If he stays, he loses no time to that rider, except to drift back to him from ahead. If he's
-// dropped, he loses time and shelter, and he's either easing or unable to ride that pace alone.
+// If he stays, he loses no time to that rider, except to drift back to him from at most three
+// seconds ahead. If he's dropped, he loses time and shelter, and he's either easing or unable to
+// ride that pace alone.
 spec fn keeps_up_or_drops(
   member: Member,
   road: Road,
@@ -345,7 +346,8 @@ spec fn keeps_up_or_drops(
       and (member.job == :ease
         or not member.legs.can_spend(road.work(member.weight, pace, 0), pace))
   } else {
-    move.pace <= pace or member.clock_ms + move.pace <= clock_ms + pace
+    move.pace <= pace
+      or (member.clock_ms + move.pace <= clock_ms + pace and clock_ms <= member.clock_ms + 3_000)
   }
 }
 

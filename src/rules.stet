@@ -103,13 +103,14 @@ spec fn Race.has_a_pacesetter(self, moves: [Move?], id: RiderId) -> Bool {
   }
 }
 
-// A rider who stays loses no time to the pacesetter, except to drift back to him from ahead. One
-// who's dropped loses time and shelter. Unless he's easing, as a guard without his leader does too,
-// that's only if he couldn't ride the pace alone.
+// A rider who stays loses no time to the pacesetter, except to drift back to him from at most three
+// seconds ahead. One who's dropped loses time and shelter. Unless he's easing, as a guard without
+// his leader does too, that's only if he couldn't ride the pace alone.
 spec fn Race.keeps_up_or_drops(self, id: RiderId, move: Move, setter: RiderId, pace: Pace) -> Bool {
   racer = @racers[id]
   if move.place != :dropped {
-    return move.pace <= pace or racer.clock_ms + move.pace <= @racers[setter].clock_ms + pace
+    ahead_ms = @racers[setter].clock_ms - racer.clock_ms
+    return move.pace <= pace or (move.pace <= pace + ahead_ms and ahead_ms <= 3_000)
   }
 
   road = @stage.miles.get(@furlongs_done / 8) else return false
