@@ -16,6 +16,7 @@
 - There are eight teams of seven. A week has seven stages and ends on a summit, and there's a rest day between weeks, which counts as a second night.
 - A gap of more than three seconds ends a group. At the line, a whole group gets its first rider's time, in whole seconds, and a sprint decides the places. There are no time bonuses.
 - An overall tie goes to the lower sum of stage places, and then to the better place in the latest stage.
+- A rider who's behind those doing the work closes up by at most 4% of a furlong's time. One who's up to three seconds ahead of them drifts back to them, and one who's further ahead holds their pace.
 - The contenders are named each morning: the overall leader, and each captain (and the player's leader) who's within eight minutes of the best captain. The favorites are the group with the most contenders.
 - The player's leader starts each stage marking, and the others sitting. The choice of leader lasts from day to day. After `auto MILES`, the assistant's last orders stand.
 - A group's attackers, and the markers who follow them, ride apart from the rest of it, and shelter only each other.

@@ -1,5 +1,6 @@
 // How riders who are together cover one furlong: who works, how fast they go, who is sheltered, and
 // who is dropped. This module sees one pack at a time, so nobody outside it can give any shelter.
+import ./groups { contact_ms }
 import ./legs { Legs }
 import ./road {
   Joules, Kilograms, Pace, Road, Shelter, climbing_grade, easier_costs_less, fastest_ms, slowest_ms,
@@ -266,8 +267,10 @@ proof fn easier_is_welcome(
   easier_costs_less(road, member.weight, fast, less, slow, more)
 }
 
-// A rider who's a little off the crew's wheels closes up, and one who's ahead of them drifts back.
+// A rider who's off the crew's wheels closes up, and one who's just ahead of them drifts back. One
+// who's further ahead doesn't wait, so they have to ride up to him.
 fn closing_pace(pace: Pace, behind_ms: Int) -> Pace {
+  if behind_ms < -contact_ms { return pace }
   (pace - min(behind_ms, pace / 25)).clamp(fastest_ms, slowest_ms)
 }
 
