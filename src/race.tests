@@ -155,6 +155,20 @@ test "guards wait for a dropped leader, and tow him back" {
   expect race.group_of(sprinter) == race.group_of(rival_captain)
 }
 
+test "guards tow a starving leader at a pace that he can hold" {
+  var alone = race_over([(5, flat)])
+  alone.racers[captain].burn_fuel(0)
+  alone.racers[captain].rations = 0
+  alone.racers[captain].clock_ms = 120_000
+
+  var towed = copy alone
+  for id in 1..=each(1, 2, 6) { towed.give(id, :guard) }
+  ride(edit alone, 5)
+  ride(edit towed, 5)
+  expect towed.racers[captain].last_move?.place == :wheels
+  expect towed.racers[captain].clock_ms + 30_000 < alone.racers[captain].clock_ms
+}
+
 test "a guard who's behind his leader eases, and gets no lift up the road" {
   var race = race_over([(4, steep)])
   race.give(climber, :push)
