@@ -331,6 +331,11 @@ fn expect_fair_moves(before: Race, group_of: [Size], moves: [Move]) {
       })
     }
 
+    leader = before.leaders[id / 7]
+    if before.racers[id].order == :guard and move.place == :front and others.has(leader) {
+      expect moves[leader].place != :dropped or before.racers[leader].order is :attack | :mark
+    }
+
     if move.place == :dropped {
       expect move.shelter == 0
       expect others.any(other => moves[other].place == :front and moves[other].pace < move.pace)

@@ -56,6 +56,7 @@ spec fn Race.is_fair(self, moves: [Move?], id: RiderId) -> Bool {
     and @can_pay_for(id, move)
     and @is_sheltered_by_his_pack(moves, id, move)
     and @is_covered_by_his_guard(moves, id, move)
+    and @keeps_to_his_leader(moves, id, move)
     and @has_a_pacesetter(moves, id)
 }
 
@@ -87,6 +88,13 @@ spec fn Race.is_covered_by_his_guard(self, moves: [Move?], id: RiderId, move: Mo
       and move_of(moves, guard) is some(his)
       and his.place != :dropped
   }
+}
+
+// If he's a guard who's taking turns in the wind, his leader isn't dropped from their pack.
+spec fn Race.keeps_to_his_leader(self, moves: [Move?], id: RiderId, move: Move) -> Bool {
+  leader = @leaders[team_of(id)]
+  is_towing = @racers[id].order == :guard and move.place == :front and @share_a_pack(id, leader)
+  not is_towing or (move_of(moves, leader) is some(his) and his.place != :dropped)
 }
 
 // One rider at the front of his pack sets a pace, and all of the pack are held to it.
