@@ -20,6 +20,7 @@ pub table Job | effort: Int? {
 const idle_effort = 68   // when nobody offers more
 const alone_effort = 92  // for a rider who has no wheel to follow
 const ease_limit = 88    // A rider who's easing lets the pack go rather than work harder.
+const all_out = 200      // as hard as his burst allows
 const largest_rotation = 8
 const echelon_size = 8  // the riders who fit across the road in a crosswind
 
@@ -30,6 +31,7 @@ pub data Member {
   clock_ms: Size = 0,  // when he starts this furlong
   team: Int = 0,
   is_leader: Bool = false,
+  is_escort: Bool = false,  // He has orders to guard, whatever job that comes to just now.
 }
 
 pub type Place = front | wheels | dropped
@@ -87,9 +89,58 @@ fn effort_on(road: Road, effort: Int) -> Int {
   if road.grade >= climbing_grade and effort < 100 { effort + 10 } else { effort }
 }
 
-fn Member.offered_pace(self, road: Road, shelter: Shelter) -> Pace {
-  extra = if @job == :attack { @legs.full_burst / 5 } else { 0 }
-  @best_pace(road, shelter, effort_on(road, @job.effort else idle_effort), extra)
+fn Member.escorts(self, other: Member) -> Bool {
+  @is_escort and other.is_leader and other.team == @team
+}
+
+// The fastest pace at which a member will stay on a wheel.
+fn hanging_on_pace(pack: [Member], road: Road, at: Int) -> Pace {
+  require 0 <= at < pack.size
+  claim pack[at].will_ride(road, result, wheel_shelter(pack, road, at))
+
+  effort = if pack[at].job == :ease { ease_limit } else { all_out }
+  pack[at].best_pace(road, wheel_shelter(pack, road, at), effort)
+}
+
+// The fastest pace that a member may set. For an escort, that's one which his leader can follow.
+fn pace_limit(pack: [Member], road: Road, at: Int) -> Pace {
+  require 0 <= at < pack.size
+  claim pack[at].is_escort or result == fastest_ms
+  claim every leader in 0..pack.size {
+    if pack[at].escorts(pack[leader]) { result >= hanging_on_pace(pack, road, leader) }
+  }
+
+  var limit: Pace = fastest_ms
+  if not pack[at].is_escort { return limit }
+  for leader, member in pack {
+    if pack[at].escorts(member) { limit = max(limit, hanging_on_pace(pack, road, leader)) }
+  }
+
+  limit
+}
+
+// The pace at which a member would keep the pack rolling, if nobody offered more.
+fn idle_pace(pack: [Member], road: Road, at: Int) -> Pace {
+  require 0 <= at < pack.size
+  claim pack[at].will_ride(road, result, 0) and result >= pace_limit(pack, road, at)
+
+  own = pack[at].best_pace(road, 0, effort_on(road, idle_effort))
+  pace = max(own, pace_limit(pack, road, at))
+  proof easier_is_welcome(pack[at], road, own, 0, pace, 0)
+  pace
+}
+
+// The pace that a volunteer would set, with this much shelter from the rest of the crew.
+fn offered_pace(pack: [Member], road: Road, at: Int, shelter: Shelter) -> Pace {
+  require 0 <= at < pack.size
+  claim pack[at].can_ride(road, result, shelter) and result >= pace_limit(pack, road, at)
+
+  member = pack[at]
+  extra = if member.job == :attack { member.legs.full_burst / 5 } else { 0 }
+  own = member.best_pace(road, shelter, effort_on(road, member.job.effort else idle_effort), extra)
+  pace = max(own, pace_limit(pack, road, at))
+  proof easier_is_affordable(member, road, own, shelter, pace, shelter)
+  pace
 }
 
 table draft(pack_size: Int) -> Shelter {
@@ -115,14 +166,16 @@ fn idle_rotation(pack: [Member], road: Road) -> Rotation {
     0 <= at < pack.size and pack[at].will_ride(road, result.pace, 0)
   }
 
-  if pack is [member] and member.job != :ease {
+  claim every at in result.crew { result.pace >= pace_limit(pack, road, at) }
+
+  if pack is [member] and member.job != :ease and not member.is_escort {
     return Rotation {
       crew: [0],
       pace: member.best_pace(road, 0, member.job.effort else alone_effort),
     }
   }
 
-  paces = pack.map(member => member.best_pace(road, 0, effort_on(road, idle_effort)))
+  paces = positions(pack).map(at => idle_pace(pack, road, at))
   pace = paces.sorted()[pack.size / 2]
   prove every at in 0..pack.size {
     if paces[at] <= pace { pack[at].will_ride(road, pace, 0) }
@@ -143,7 +196,7 @@ fn volunteers_in(pack: [Member], road: Road) -> List<Int> {
 
   positions(pack)
     .filter(at => pack[at].job.effort is not none)
-    .map(at => (pack[at].offered_pace(road, 0), at))
+    .map(at => (offered_pace(pack, road, at, 0), at))
     .sorted()
     .map(((_, at)) => at)
 }
@@ -161,6 +214,7 @@ pub fn choose_rotation(pack: [Member], road: Road) -> Rotation {
   require pack.size > 0
   claim every at in result.crew { 0 <= at < pack.size }
   claim holds_own_pace(pack, road, result)
+  claim every at in result.crew { result.pace >= pace_limit(pack, road, at) }
 
   volunteers = volunteers_in(pack, road)
   var best = idle_rotation(pack, road)
@@ -171,7 +225,7 @@ pub fn choose_rotation(pack: [Member], road: Road) -> Rotation {
   for size in 1..=min(volunteers.size, largest_rotation) {
     crew = volunteers[..size]
     shelter = crew_shelter(pack.size, size)
-    pace = crew.map(at => pack[at].offered_pace(road, shelter)).max() else panic("an empty crew")
+    pace = crew.map(at => offered_pace(pack, road, at, shelter)).max() else panic("an empty crew")
     prove every at in crew {
       pack[at].will_ride(road, pace, open_shelter(pack, road, crew, at))
     } by {
@@ -179,7 +233,7 @@ pub fn choose_rotation(pack: [Member], road: Road) -> Rotation {
       easier_is_affordable(
         pack[at],
         road,
-        pack[at].offered_pace(road, shelter),
+        offered_pace(pack, road, at, shelter),
         shelter,
         pace,
         shelter,
@@ -200,6 +254,14 @@ fn is_in_gutter(pack: [Member], road: Road) -> Bool {
   road.wind == :cross and pack.size > echelon_size
 }
 
+// The shelter that a member has on the wheel of another.
+fn wheel_shelter(pack: [Member], road: Road, at: Int) -> Shelter {
+  require 0 <= at < pack.size
+
+  if pack[at].job == :fetch { return 0 }
+  if is_in_gutter(pack, road) { 20 } else { draft(pack.size) }
+}
+
 // The shelter that a member has from the pack itself, without any guard's cover.
 fn open_shelter(pack: [Member], road: Road, crew: [Int], at: Int) -> Shelter {
   require 0 <= at < pack.size
@@ -210,10 +272,8 @@ fn open_shelter(pack: [Member], road: Road, crew: [Int], at: Int) -> Shelter {
 
   open = if crew.has(at) {
     crew_shelter(pack.size, crew.size)
-  } else if is_in_gutter(pack, road) {
-    20
   } else {
-    draft(pack.size)
+    wheel_shelter(pack, road, at)
   }
 
   if member.job == :guard { open * 3 / 4 } else { open }
@@ -292,7 +352,7 @@ fn move_of(pack: [Member], road: Road, rotation: Rotation, crew_clock_ms: Size, 
   member = pack[at]
   shelter = shelter_of(pack, road, rotation, at)
   if not member.will_ride(road, rotation.pace, shelter) {
-    pace = member.best_pace(road, 0, if member.job == :ease { idle_effort } else { 200 })
+    pace = member.best_pace(road, 0, if member.job == :ease { idle_effort } else { all_out })
     proof if pace <= rotation.pace {
       easier_is_welcome(member, road, pace, 0, rotation.pace, shelter)
     }
@@ -400,6 +460,15 @@ pub fn plan(pack: [Member], road: Road) -> List<Move> {
       and result[setter].pace == choose_rotation(pack, road).pace
   }
 
+  // An escort who's at the front never drops his own leader.
+  claim every at, move in result {
+    every leader in 0..pack.size {
+      if move.place == :front and pack[at].escorts(pack[leader]) and pack[leader].job != :guard {
+        result[leader].place != :dropped
+      }
+    }
+  }
+
   // Any shelter beyond the pack's own is cover from his guards, and only from those who stay.
   claim every at, move in result {
     open = open_shelter(pack, road, choose_rotation(pack, road).crew, at)
@@ -431,6 +500,23 @@ pub fn plan(pack: [Member], road: Road) -> List<Move> {
       rotation.pace,
       shelter_of(pack, road, rotation, at),
     )
+  }
+
+  prove every leader in 0..pack.size {
+    if pack[leader].job != :guard and hanging_on_pace(pack, road, leader) <= rotation.pace {
+      moves[leader].place != :dropped
+    }
+  } by {
+    if not rotation.crew.has(leader) {
+      easier_is_welcome(
+        pack[leader],
+        road,
+        hanging_on_pace(pack, road, leader),
+        wheel_shelter(pack, road, leader),
+        rotation.pace,
+        shelter_of(pack, road, rotation, leader),
+      )
+    }
   }
 
   prove clocks.has(crew_clock_ms)

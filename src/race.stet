@@ -191,6 +191,7 @@ fn Race.members(self, ids: [RiderId], is_chasing: Bool) -> List<Member> {
     clock_ms: @racers[id].clock_ms,
     team: team_of(id),
     is_leader: @is_leader(id),
+    is_escort: @racers[id].order == :guard and not @is_leader(id),
   })
 }
 

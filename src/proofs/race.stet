@@ -16,7 +16,8 @@ spec fn Race.is_member(self, id: RiderId, member: Member) -> Bool {
     and member.clock_ms == racer.clock_ms
     and member.team == team_of(id)
     and member.is_leader == (@leaders[team_of(id)] == id)
-    and (member.job != :guard or (racer.order == :guard and not member.is_leader))
+    and member.is_escort == (racer.order == :guard and not member.is_leader)
+    and (member.job != :guard or member.is_escort)
     and (member.job != :ease or racer.order is :ease | :guard)
 }
 
