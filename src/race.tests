@@ -169,6 +169,23 @@ test "guards tow a starving leader at a pace that he can hold" {
   expect towed.racers[captain].clock_ms + 30_000 < alone.racers[captain].clock_ms
 }
 
+test "a dropped marker chases, if the guard beside him is someone else's or is starving" {
+  marker: RiderId = each(climber, captain)
+  var sitting = race_over([(5, flat)])
+  for id in [marker, engine] { sitting.racers[id].clock_ms = 120_000 }
+  if marker == captain {
+    sitting.racers[engine].burn_fuel(0)
+    sitting.racers[engine].rations = 0
+  }
+
+  sitting.give(marker, :mark)
+  var guarding = copy sitting
+  guarding.give(engine, :guard)
+  ride(edit sitting, 5)
+  ride(edit guarding, 5)
+  expect guarding.racers[marker].clock_ms == sitting.racers[marker].clock_ms
+}
+
 test "a guard who's behind his leader eases, and gets no lift up the road" {
   var race = race_over([(4, steep)])
   race.give(climber, :push)
