@@ -89,7 +89,7 @@ fn effort_on(road: Road, effort: Int) -> Int {
   if road.grade >= climbing_grade and effort < 100 { effort + 10 } else { effort }
 }
 
-fn Member.escorts(self, other: Member) -> Bool {
+pub fn Member.escorts(self, other: Member) -> Bool {
   @is_escort and other.is_leader and other.team == @team
 }
 

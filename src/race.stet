@@ -184,6 +184,15 @@ fn Race.jumps(self, id: RiderId, group: [RiderId]) -> Bool {
 fn Race.members(self, ids: [RiderId], is_chasing: Bool) -> List<Member> {
   claim result.size == ids.size and every at, id in ids { @is_member(id, result[at]) }
 
+  // A marker who's behind chases, unless a guard of his own is chasing for him, and isn't hungry.
+  claim every at, id in ids {
+    if is_chasing and @racers[id].order == :mark and result[at].job != :push {
+      any guard in result {
+        guard.escorts(result[at]) and guard.job == :push and not guard.legs.is_hungry()
+      }
+    }
+  }
+
   ids.map(id => Member {
     weight: @racers[id].weight,
     legs: @racers[id].legs,
