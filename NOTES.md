@@ -22,6 +22,7 @@
 - A group's attackers, and the markers who follow them, ride apart from the rest of it, and shelter only each other.
 - An attack lasts three furlongs. Then the rider leads, or in the last 15 miles pushes, until he's told otherwise. After a fetch, he goes back to his earlier order.
 - To give cover, a guard needs half his burst, and has to hold the pace. A third guard adds none. A guard who's behind his leader, or whose leader has gone with an attack, eases, and one in a group ahead is beside him from the next furlong. A guard sets no pace that his leader can't hold on a wheel.
+- A marker who's alone, or behind the favorites, rides flat out. Off the climbs, a leader leaves that chase to a guard beside him, unless the guard is hungry.
 - A group where nobody works still rolls along, and a rider who's sitting with no wheel to follow rides a steady pace.
 - Each rider starts with one ration, carries at most two, and eats one at the end of any furlong when he has room, after any food has been handed out. With no fuel he can still crawl.
 - Each rider's form varies by up to 1.2% from day to day, and isn't shown.

@@ -151,6 +151,14 @@ fn Race.wait_for_leaders(edit self) {
   }
 }
 
+// Whether a rider who has been dropped can leave the chase to his guards.
+fn Race.is_towed(self, id: RiderId, group: [RiderId]) -> Bool {
+  guards = group.filter(other => team_of(other) == team_of(id) and @racers[other].order == :guard)
+  @is_leader(id)
+    and @road().grade < climbing_grade
+    and guards.any(guard => not @racers[guard].legs.is_hungry())
+}
+
 // What a rider's order comes to just now. `is_chasing` says that his group is behind the favorites.
 fn Race.job_of(self, id: RiderId, group: [RiderId], is_chasing: Bool) -> Job {
   racer = @racers[id]
@@ -161,11 +169,8 @@ fn Race.job_of(self, id: RiderId, group: [RiderId], is_chasing: Bool) -> Job {
     :ease => :ease
     :fetch => :fetch
     :attack => :attack
-    :mark => {
-      is_towed = @road().grade < climbing_grade
-        and group.any(other => team_of(other) == team_of(id) and @racers[other].order == :guard)
-      if group.size == 1 or (is_chasing and not is_towed) { :push } else { :wheels }
-    }
+    :mark if group.size == 1 or (is_chasing and not @is_towed(id, group)) => :push
+    :mark => :wheels
     :guard if @is_leader(id) => :wheels
     :guard if not group.has(@leaders[team_of(id)]) => :ease
     :guard if is_chasing => :push
