@@ -103,6 +103,17 @@ test "a marker goes with a contender's attack, and lets a helper go" {
   expect race.group_of(captain) == if attacker == rival_captain { 0 } else { 1 }
 }
 
+test "markers don't follow a starving contender's attack out of the back of the bunch" {
+  var race = race_over([(1, flat)])
+  race.racers[captain].burn_fuel(0)
+  race.racers[captain].rations = 0
+  race.give(engine, :push)
+  race.give(rival_captain, :mark)
+  race.give(captain, :attack)
+  ride(edit race, 1)
+  expect race.group_of(rival_captain) == 0 and race.group_of(captain) == 1
+}
+
 test "a marker who's left on his own keeps racing, even ahead of the favorites" {
   var race = race_over([(5, steep)])
   race.give(captain, :attack)
