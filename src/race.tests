@@ -301,6 +301,32 @@ test "every furlong keeps the rules of the road" (
   }
 }
 
+// The attacker may be too spent to get away, or the bunch too fast. The markers are fresh.
+test "following an attack never costs a marker time" (
+  fuel: Percent,
+  burst: Percent,
+  workers: List<RiderId>,
+  road: Road,
+) {
+  var sitting = race_over([(1, road)])
+  for id in workers { sitting.give(id, :push) }
+  for id in roster.captains() { sitting.give(id, :sit) }
+  sitting.give(captain, :attack)
+  sitting.racers[captain].burn_fuel(fuel)
+  edit legs = sitting.racers[captain].legs
+  work = legs.steady_joules(20_000) + legs.burst * (100 - burst) / 100
+  if legs.can_spend(work, 20_000) { legs.spend(work, 20_000) }
+
+  var marking = copy sitting
+  markers = roster.captains().filter(id => id != captain)
+  for id in markers { marking.give(id, :mark) }
+  sitting.ride_furlong()
+  marking.ride_furlong()
+  for id in markers {
+    expect marking.racers[id].clock_ms <= sitting.racers[id].clock_ms
+  }
+}
+
 test "a team that's starved, split and fed again keeps the rules of the road" {
   var race = race_over([(2, flat), (2, steep), (3, Road { wind: :cross })])
   for id in 0..14 {
