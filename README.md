@@ -29,10 +29,10 @@ The first five are about `Race.ride_furlong`, which the game calls for every fur
 - **Fatigue carries over.** Nothing lowers it during a stage, and a rider starts each stage with more than half of what he finished the last one with.
 - **Looking at the race doesn't change it,** and nor does a line that's refused.
 
-The proofs take the cost of the road (`Road.work`), a rider's threshold and the amounts of shelter as they're written. They say nothing about a call that panics.
+The proofs take the cost of the road (`Road.work`), a rider's threshold, the amounts of shelter, and whether an attack is fast enough to follow, as they're written. They say nothing about a call that panics.
 
 ## What's only tested
-Those three formulas; how fast a pack chooses to go; that riding tires a rider, and that a night eases him; what else each order does; the contenders, form, the route and the rivals' tactics; the order of places on a stage, and ties overall; and all that's printed. src/race.tests also checks the first five rules after every furlong of generated races, and test/run.sh plays whole tours, and adds up the printed times.
+Those four formulas; how fast a pack chooses to go; that riding tires a rider, and that a night eases him; what else each order does; the contenders, form, the route and the rivals' tactics; the order of places on a stage, and ties overall; and all that's printed. src/race.tests also checks the first five rules after every furlong of generated races, and test/run.sh plays whole tours, and adds up the printed times.
 
 The ranges of numbers and indexes are checked at run time wherever they aren't proved.
 

@@ -178,12 +178,30 @@ fn Race.job_of(self, id: RiderId, group: [RiderId], is_chasing: Bool) -> Job {
   }
 }
 
-// Attackers leave their group, and so does anyone who's marking a contender among them.
+// Whether the attackers in a rider's group are faster than the rest of it, if nobody follows them.
+fn Race.is_attack_getting_away(self, id: RiderId) -> Bool {
+  on_road = @groups()
+  place = groups.find(on_road, id)
+  attackers = on_road[place].filter(other => @racers[other].order == :attack)
+  others = on_road[place].filter(other => @racers[other].order != :attack)
+  attack = pack.choose_rotation(@members(attackers, is_chasing: false), @road())
+  chase =
+    pack.choose_rotation(@members(others, is_chasing: place > @find_favorites(on_road)), @road())
+  attack.pace < chase.pace
+}
+
+// Attackers leave their group. If they're getting away, so does anyone who's marking a contender
+// among them.
 fn Race.jumps(self, id: RiderId, group: [RiderId]) -> Bool {
-  @racers[id].order == :attack
-    or (@racers[id].order == :mark and group.any(other => {
-      @racers[other].order == :attack and @contenders.has(other) and team_of(other) != team_of(id)
-    }))
+  claim if @is_group_of(id, group) { result == @goes_clear(id) }
+
+  if @racers[id].order != :mark { return @racers[id].order == :attack }
+
+  is_threatened = group.any(other => {
+    @racers[other].order == :attack and @contenders.has(other) and team_of(other) != team_of(id)
+  })
+
+  is_threatened and @is_attack_getting_away(id)
 }
 
 fn Race.members(self, ids: [RiderId], is_chasing: Bool) -> List<Member> {
@@ -243,6 +261,10 @@ fn Race.plan_furlong(self) -> Moves {
     invariant moves.size == field_size and @is_fair_so_far(moves)
     invariant every other in 0..on_road.size {
       every id in on_road[other] { (moves[id] is not none) == (other < place) }
+    }
+
+    prove every id in group { @is_group_of(id, group) } by {
+      group_is_those_together(on_road, @clocks(), place, id)
     }
 
     jumpers = group.filter(id => @jumps(id, group))

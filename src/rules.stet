@@ -1,5 +1,6 @@
 // The rules of the road, in the words that the claims on `Race.ride_furlong` use. None of this
-// runs, and it's kept apart from the code that it judges.
+// runs, and it's kept apart from the code that it judges. It does take that code's word for whether
+// an attack is getting away, which only the tests check.
 part of race
 
 // Each rider is just as he was, apart from his orders.
@@ -28,15 +29,17 @@ spec fn Race.after_waiting(self) -> Race {
 
 spec fn Race.last_moves(self) -> [Move?] { @racers.map(racer => racer.last_move) }
 
-// He attacks, or he's marking and a rival contender attacks from his group.
+// He attacks, or he's marking and a rival contender is in an attack that's leaving his group.
 spec fn Race.goes_clear(self, id: RiderId) -> Bool {
   @racers[id].order == :attack
-    or (@racers[id].order == :mark and any rival: RiderId {
-      are_together(@clocks(), id, rival)
-        and @racers[rival].order == :attack
-        and @contenders.has(rival)
-        and team_of(rival) != team_of(id)
-    })
+    or (@racers[id].order == :mark
+      and any rival: RiderId {
+        are_together(@clocks(), id, rival)
+          and @racers[rival].order == :attack
+          and @contenders.has(rival)
+          and team_of(rival) != team_of(id)
+      }
+      and @is_attack_getting_away(id))
 }
 
 // A group rides as one pack, apart from those who go clear, who make a second.

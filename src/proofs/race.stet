@@ -1,6 +1,10 @@
 // How the claims on `pack.plan`, which sees one pack, become claims on the whole race.
 part of race
 
+spec fn Race.is_group_of(self, id: RiderId, group: [RiderId]) -> Bool {
+  every other: RiderId { group.has(other) == are_together(@clocks(), id, other) }
+}
+
 // These riders are all of one pack, each of them once.
 spec fn Race.is_pack(self, ids: [RiderId]) -> Bool {
   has_no_repeats(ids) and every id in ids {
@@ -33,18 +37,14 @@ proof fn group_makes_two_packs(
   others: [RiderId],
 ) {
   require is_split_of(on_road, race.clocks()) and 0 <= place < on_road.size
-  require jumpers == on_road[place].filter(id => race.jumps(id, on_road[place]))
+  require jumpers == on_road[place].filter(id => race.goes_clear(id))
   require others == on_road[place].filter(id => not jumpers.has(id))
   claim race.is_pack(jumpers) and race.is_pack(others)
 
   group = on_road[place]
-  prove every id in group {
-    every other: RiderId { group.has(other) == are_together(race.clocks(), id, other) }
-  } by {
+  prove every id in group { race.is_group_of(id, group) } by {
     group_is_those_together(on_road, race.clocks(), place, id)
   }
-
-  prove every id in group { race.jumps(id, group) == race.goes_clear(id) }
 
   prove every id: RiderId { jumpers.has(id) == (group.has(id) and race.goes_clear(id)) }
   prove every id: RiderId {
