@@ -56,6 +56,20 @@ test "a dropped leader is urgent, and the last climb is announced" {
   expect heard.count(item => item.text.contains("is first over")) == 2
 }
 
+test "the rider who leads over a hill is first over it, and not one in his wheel" {
+  var tour = after_stages(2), heard = List<News>()
+  tour.give(3, :push)
+  while not heard.any(item => item.text.contains("first over")) { heard = next_mile(edit tour) }
+  expect heard.any(item => item.text.starts_with("Duval* is first over"))
+}
+
+test "a team whose volunteer is too spent to take a turn isn't said to be working" {
+  var tour = Tour(1, 1)
+  tour.give(1, :push)
+  while tour.race.racers[1].last_move?.place != :wheels { tour.ride_mile() }
+  expect gaps(tour) == "  A  front  56 riders, with all the contenders\n"
+}
+
 test "the finish names the winner" {
   tour = after_stages(1)
   expect finish_line(tour, 0).starts_with(name(tour, tour.results[0].placed[0]) + " wins in")
