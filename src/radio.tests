@@ -70,6 +70,34 @@ test "a team whose volunteer is too spent to take a turn isn't said to be workin
   expect gaps(tour) == "  A  front  56 riders, with all the contenders\n"
 }
 
+fn was_in_the_wind(tour: Tour, id: RiderId) -> Bool {
+  tour.race.racers[id].last_move?.place == :front
+}
+
+test "all through a tour, whoever the radio puts at the front was there" {
+  var tour = Tour(each(1..=3), 1)
+  while not tour.is_over() {
+    tour.direct_teams(is_assisted: true)
+    heard = next_mile(edit tour)
+    clocks = tour.race.clocks()
+    level = everyone().filter(id => clocks[id] == clocks.min())
+    for item in heard.filter(item => item.text.contains(" is first over ")) {
+      first =
+        level.first_where(id => item.text.starts_with(name(tour, id))) else panic("{item.text}")
+      expect was_in_the_wind(tour, first) or not level.any(id => was_in_the_wind(tour, id))
+    }
+
+    for group in tour.race.groups() {
+      report = who_is_working(tour.race, group)
+      for id in group.filter(id => report.contains(wording.team_name(id))) {
+        expect group.any(mate => team_of(mate) == team_of(id) and was_in_the_wind(tour, mate))
+      }
+    }
+
+    if tour.race.is_over() { tour.finish_stage() }
+  }
+}
+
 test "the finish names the winner" {
   tour = after_stages(1)
   expect finish_line(tour, 0).starts_with(name(tour, tour.results[0].placed[0]) + " wins in")
