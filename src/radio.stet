@@ -34,10 +34,20 @@ fn who_is_in(tour: Tour, group: [RiderId]) -> Text {
   "{group.size} riders, with {names(tour, contenders)}"
 }
 
+fn took_a_turn(race: Race, id: RiderId) -> Bool { race.racers[id].last_move?.place == :front }
+
+// Riders in a bunch share one clock, and then the first is one who's in the wind.
+fn first_on_the_road(race: Race) -> RiderId {
+  everyone().min_by(id => (race.racers[id].clock_ms, not took_a_turn(race, id)))
+    else panic("there are riders")
+}
+
 fn who_is_working(race: Race, group: [RiderId]) -> Text {
   var teams = List<Text>()
   for id in group.sorted() {
-    if race.racers[id].order is :lead | :push { teams.push_unique(wording.team_name(id)) }
+    if race.racers[id].order is :lead | :push and took_a_turn(race, id) {
+      teams.push_unique(wording.team_name(id))
+    }
   }
 
   if group.size <= most_names or teams.is_empty() { return "" }
@@ -182,7 +192,7 @@ fn road_news(tour: Tour) -> List<News> {
   var news = List<News>()
   for at, climb in climbs {
     if climb.top == tour.race.mile() and not tour.race.is_over() {
-      first = tour.race.groups()[0][0]
+      first = first_on_the_road(tour.race)
       news.push(News { text: "{name(tour, first)} is first over {climb.name}." })
     }
 
