@@ -59,6 +59,13 @@ test "a guard who's made leader stops guarding" {
   expect tour.race.racers[6].order == :mark
 }
 
+test "a guard who's sent for food and then made leader still brings it" {
+  var tour = Tour(7, 1)
+  for line in ["guard e", "fetch e", "leader e"] { _ = say(edit tour, line) }
+  expect say(edit tour, "go 1").contains("Eklund* brings food")
+  expect tour.race.racers[4].order == :mark
+}
+
 test "a guard who runs out of fuel stops covering his leader" {
   var tour = Tour(1, 1)
   _ = say(edit tour, "guard eklund")
