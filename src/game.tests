@@ -66,6 +66,18 @@ test "a guard who's sent for food and then made leader still brings it" {
   expect tour.race.racers[4].order == :mark
 }
 
+test "a new leader's guarding becomes marking, and every other order stands" {
+  var tour = Tour(7, 1)
+  for order in [each(Order.all), each(Order.all)] { _ = say(edit tour, "{order.name} d e") }
+  before = copy tour.race.racers
+  _ = say(edit tour, "leader e")
+  for id, racer in tour.race.racers {
+    orders: List<Order> = [before[id].order, before[id].standing_order()]
+    expect [racer.order, racer.standing_order()][..]
+      == orders.map(order => if id == 4 and order == :guard { Order.mark } else { order })
+  }
+}
+
 test "a guard who runs out of fuel stops covering his leader" {
   var tour = Tour(1, 1)
   _ = say(edit tour, "guard eklund")
