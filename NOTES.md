@@ -18,7 +18,7 @@
 - An overall tie goes to the lower sum of stage places, and then to the better place in the latest stage.
 - A rider who's behind those doing the work closes up by at most 4% of a furlong's time. One who's up to three seconds ahead of them drifts back to them, and one who's further ahead holds their pace.
 - The contenders are named each morning: the overall leader, and each captain (and the player's leader) who's within eight minutes of the best captain. The favorites are the group with the most contenders.
-- The player's leader starts each stage marking, and the others sitting. The choice of leader lasts from day to day. After `auto MILES`, the assistant's last orders stand.
+- The player's leader starts each stage marking, and the others sitting. The choice of leader lasts from day to day, and a guard who's made leader marks instead. After `auto MILES`, the assistant's last orders stand.
 - A group's attackers, and the markers who follow them, ride apart from the rest of it, and shelter only each other. A marker follows only while the attack is faster than the rest of the group. If he then can't hold it, he's in the wind on his own.
 - An attack lasts three furlongs. Then the rider leads, or in the last 15 miles pushes, until he's told otherwise. After a fetch, he goes back to his earlier order.
 - To give cover, a guard needs half his burst, and has to hold the pace. A third guard adds none. A guard who's behind his leader, or whose leader has gone with an attack, eases, and one in a group ahead is beside him from the next furlong. A guard sets no pace that his leader can't hold on a wheel.

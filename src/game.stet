@@ -96,7 +96,6 @@ fn act(edit tour: Tour, action: Action) -> Text {
     }
     :make_leader(id) => {
       tour.make_leader(id)
-      if tour.race.racers[id].standing_order() == :guard { tour.give(id, :mark) }
       "{tour.riders[id].name} is now your leader.\n"
     }
     :go(miles) => ride(edit tour, miles else miles_to_bulletin(to_go), is_assisted: false)

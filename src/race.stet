@@ -94,7 +94,14 @@ pub fn Race.groups(self) -> List<Group> {
 }
 
 pub fn Race.is_leader(self, id: RiderId) -> Bool { @leaders[team_of(id)] == id }
-pub fn Race.make_leader(edit self, id: RiderId) { @leaders[team_of(id)] = id }
+
+// He can't guard himself, so he marks instead, once any errand is done.
+pub fn Race.make_leader(edit self, id: RiderId) {
+  @leaders[team_of(id)] = id
+  edit racer = @racers[id]
+  if racer.order == :guard { racer.order = :mark }
+  if edit racer.resumes is some(next) and next.order == :guard { next.order = :mark }
+}
 
 // Returns the position of the group with the most of these riders, or the first such group.
 pub fn Race.find_most_of(self, on_road: [Group], riders: [RiderId]) -> Int {
