@@ -22,7 +22,7 @@ The first five are about `Race.ride_furlong`, which the game calls for every fur
 - **Each rider makes one move a furlong,** and his clock goes on by just the time that it takes. The only other change to a clock is that a guard in a group ahead of his leader's waits for him. Nobody is ever lifted up the road.
 - **Nobody spends more energy than he has.** His move is priced at the cost of the road. All work above a crawl comes out of his fuel, all work above his threshold also comes out of his burst, and neither goes below zero. Burst refills when he's below his threshold, by no more than he held back. Fuel rises only by a ration that he carried, or that a teammate in his group has just fetched. He eats one whenever he has one and has room, and just that one leaves his pocket.
 - **Shelter comes from the same group.** Each rider is in exactly one group, which ends at just the gaps of more than three seconds. A group rides as one pack, apart from its attackers and those who follow them, who make a second. A rider is sheltered only if another of his pack takes turns in the wind, and that rider stays with the pack. He has more than a bunch's 38% only if one of his own guards stays too.
-- **A rider who can't afford the pace drops back.** One rider at the front sets a pack's pace. Each of the others keeps up with him and pays for it, or else is slower than him and has no shelter. The one exception is a rider at most three seconds ahead of him, who may drift back to him.
+- **A rider who can't afford the pace drops back.** One rider at the front sets a pack's pace. Each of the others keeps up with him and pays for it, or else is slower than him and has no shelter. The one exception is a rider at most three seconds ahead of him, who may drift back to him. Nobody is dropped from a pace that he could ride alone, unless he's easing, or is a guard whose leader isn't in the pack.
 - **A guard never drops his own leader.** While he's taking turns in the wind in his leader's pack, the leader stays with it.
 - **Only the guards who stay count toward a leader's cover,** and a rider who can afford the pace in his shelter isn't dropped, unless he's easing. These two are about `pack.plan`, which is proved to get each rider's true weight, legs, clock and team. That it gets the right job for each order is only tested.
 - **Overall times are the exact sum of stage times.** Clocks start each stage at zero, and at the line each rider gets one place, and the time of the first rider in his group. His total is always the sum of his times in the results, which never change once they're in, and the standings list everyone in the order of those sums.

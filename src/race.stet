@@ -212,7 +212,10 @@ fn Race.jumps(self, id: RiderId, group: [RiderId]) -> Bool {
 }
 
 fn Race.members(self, ids: [RiderId], is_chasing: Bool) -> List<Member> {
-  claim result.size == ids.size and every at, id in ids { @is_member(id, result[at]) }
+  claim result.size == ids.size
+  claim if @is_pack(ids) {
+    every at, id in ids { @is_member(id, result[at]) }
+  }
 
   // A marker who's behind chases, unless a guard of his own is chasing for him, and isn't hungry.
   claim every at, id in ids {

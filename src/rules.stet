@@ -39,6 +39,7 @@ spec fn Race.goes_clear(self, id: RiderId) -> Bool {
           and @contenders.has(rival)
           and team_of(rival) != team_of(id)
       }
+      and @is_attack_getting_away(id) returns _
       and @is_attack_getting_away(id))
 }
 
@@ -114,9 +115,15 @@ spec fn Race.has_a_pacesetter(self, moves: [Move?], id: RiderId) -> Bool {
   }
 }
 
+// He has been told to ease, or he's a guard whose leader isn't in his pack.
+spec fn Race.may_ease(self, id: RiderId) -> Bool {
+  @racers[id].order == :ease
+    or (@racers[id].order == :guard and not @share_a_pack(id, @leaders[team_of(id)]))
+}
+
 // A rider who stays loses no time to the pacesetter, except to drift back to him from at most three
-// seconds ahead. One who's dropped loses time and shelter. Unless he's easing, as a guard without
-// his leader does too, that's only if he couldn't ride the pace alone.
+// seconds ahead. One who's dropped loses time and shelter. Unless he may ease, that's only if he
+// couldn't ride the pace alone.
 spec fn Race.keeps_up_or_drops(self, id: RiderId, move: Move, setter: RiderId, pace: Pace) -> Bool {
   racer = @racers[id]
   if move.place != :dropped {
@@ -127,8 +134,7 @@ spec fn Race.keeps_up_or_drops(self, id: RiderId, move: Move, setter: RiderId, p
   road = @stage.miles.get(@furlongs_done / 8) else return false
   move.pace > pace
     and move.shelter == 0
-    and (racer.order is :ease | :guard
-      or not racer.legs.can_spend(road.work(racer.weight, pace, 0), pace))
+    and (@may_ease(id) or not racer.legs.can_spend(road.work(racer.weight, pace, 0), pace))
 }
 
 // A teammate's errand ends with this furlong, and they're in the same group when it does.

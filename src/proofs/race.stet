@@ -22,7 +22,7 @@ spec fn Race.is_member(self, id: RiderId, member: Member) -> Bool {
     and member.is_leader == (@leaders[team_of(id)] == id)
     and member.is_escort == (racer.order == :guard and not member.is_leader)
     and (member.job != :guard or member.is_escort)
-    and (member.job != :ease or racer.order is :ease | :guard)
+    and (member.job != :ease or @may_ease(id))
 }
 
 spec fn Race.is_fair_so_far(self, moves: [Move?]) -> Bool {
@@ -108,6 +108,8 @@ proof fn stays_fair(race: Race, before: [Move?], after: [Move?], ids: [RiderId])
     if move_of(before, id) is some(move) {
       prove race.is_sheltered_by_his_pack(after, id, move)
       prove race.is_covered_by_his_guard(after, id, move)
+      prove race.keeps_to_his_leader(after, id, move)
+      prove race.has_a_pacesetter(after, id)
     }
   }
 }
