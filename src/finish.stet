@@ -32,6 +32,15 @@ pub spec fn is_time_of(clocks: Clocks, id: RiderId, seconds: Int) -> Bool {
   }
 }
 
+spec fn is_in_order_of_groups(clocks: Clocks, placed: [RiderId]) -> Bool {
+  every later in 0..placed.size {
+    every earlier in 0..later {
+      clocks[placed[earlier]] < clocks[placed[later]]
+        or are_together(clocks, placed[earlier], placed[later])
+    }
+  }
+}
+
 // As in real racing, a whole group gets the time of its first rider, in whole seconds.
 pub fn judge(race: Race, edit rng: Rng) -> StageResult {
   require race.is_over()
@@ -39,13 +48,29 @@ pub fn judge(race: Race, edit rng: Rng) -> StageResult {
   claim every id: RiderId { is_time_of(race.clocks(), id, result.seconds[id]) }
   claim is_permutation(result.placed, everyone())
 
+  // Nobody is placed ahead of a rider from an earlier group.
+  claim is_in_order_of_groups(race.clocks(), result.placed)
+
   luck = List.filled_by(field_size, _ => rng.below(20))
   on_road = race.groups()
   var result = StageResult { placed: [], seconds: List.filled(field_size, 0) }
   for place, group in on_road {
     invariant is_permutation(result.placed, on_road[..place].flat_map(each => each))
+    invariant is_in_order_of_groups(race.clocks(), result.placed)
+    invariant every id in result.placed {
+      every behind in place..on_road.size {
+        every other in on_road[behind] { race.clocks()[id] < race.clocks()[other] }
+      }
+    }
+
     invariant every earlier in on_road[..place] {
       every id in earlier { is_time_of(race.clocks(), id, result.seconds[id]) }
+    }
+
+    prove every id in group {
+      every other in group { are_together(race.clocks(), id, other) }
+    } by {
+      group_is_those_together(on_road, race.clocks(), place, id)
     }
 
     result.placed += group.sorted_by(id => -sprint_score(race, group, id, luck[id]))
