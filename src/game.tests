@@ -87,6 +87,14 @@ test "a guard who runs out of fuel stops covering his leader" {
   expect arden.last_move?.shelter == 38
 }
 
+test "asking for a page only shows it" {
+  var tour = Tour(7, 1)
+  _ = say(edit tour, "auto")
+  line =
+    each("help", "?", "status", "route", "tour", "standings", "results", "results 1", "times a")
+  expect respond(edit tour, line) is :showed(_)
+}
+
 test "the help names every order" {
   expect Order.all.all(order => help.contains("  {order.name} WHO"))
 }

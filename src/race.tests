@@ -180,6 +180,16 @@ test "guards tow a starving leader at a pace that he can hold" {
   expect towed.racers[captain].clock_ms + 30_000 < alone.racers[captain].clock_ms
 }
 
+test "a dropped leader leaves the chase to his guard, except on a climb" {
+  (road, place) = each((flat, pack.Place.wheels), (steep, pack.Place.front))
+  var race = race_over([(1, road)])
+  for id in [captain, engine] { race.racers[id].clock_ms = 120_000 }
+  race.give(captain, :mark)
+  race.give(engine, :guard)
+  race.ride_furlong()
+  expect race.racers[captain].last_move?.place == place
+}
+
 test "a dropped marker chases, if the guard beside him is someone else's or is starving" {
   marker: RiderId = each(climber, captain)
   var sitting = race_over([(5, flat)])
