@@ -16,7 +16,8 @@ fn profile(stage: Stage) -> Text {
   var heights: List<Int> = [0]
   for mile in stage.miles { heights.push(heights[heights.size - 1] + mile.grade) }
   lowest = heights.min() else panic("the start has a height")
-  relief = max((heights.max() else lowest) - lowest, least_relief)
+  highest = heights.max() else panic("the start has a height")
+  relief = max(highest - lowest, least_relief)
   heights[1..].chunks(miles_per_bar)
     .map(stretch => {
       peak = stretch.max() else panic("a chunk isn't empty")
