@@ -2,6 +2,9 @@
 
 ## Open questions
 - SPEC.md doesn't say what becomes of a rider with nothing left. Here he crawls to the finish: nobody abandons, and there's no time limit.
+- It doesn't say how fast riders go when nobody works. Here a pack rolls at the pace of its middle rider, so a pair who are both sitting, or marking at the front of the race, go at the weaker one's pace, however spent he is. And a rider alone is faster on `sit` (92% of his threshold on the flat) than on `lead` (84%). The alternative is that nobody rides slower than he would alone.
+- It says that shelter comes from the same group, but not from where in it. Here a long line of riders is sheltered even if those working are at its tail. The alternative is to split the line where they are.
+- A guard who waits for his leader gets no burst back for the wait, however long it is. It could count as rest.
 - It doesn't ask for saved games, so there are none. A seed and the same lines of input replay a tour exactly.
 
 ## What must always hold
@@ -25,6 +28,7 @@
 - A marker who's alone, or behind the favorites, rides flat out. Off the climbs, a leader leaves that chase to a guard beside him, unless the guard is hungry.
 - A group where nobody works still rolls along, and a rider who's sitting with no wheel to follow rides a steady pace.
 - Each rider starts with one ration, carries at most two, and eats one at the end of any furlong when he has room, after any food has been handed out. With no fuel he can still crawl.
-- Each rider's form varies by up to 1.2% from day to day, and isn't shown.
-- Bulletins come every five miles, at ten to go, every two in the last ten, and every mile in the last three. Urgent news cuts `go` short, but not `auto`.
+- After the first stage, each rider's form on the day is up to 1.2% above or below his usual power, and isn't shown.
+- Bulletins come every five miles, and then with 10, 8, 6, 4, 2 and 1 to go. After a stop at an odd number under ten, they come every two miles down to three, and then every mile. Urgent news cuts `go` short, but not `auto`.
+- The radio says that a team is working if a rider of theirs, told to lead or push, took a turn in the last furlong. Of riders who top a climb together, the first is one who was in the wind.
 - The end of input ends the game, as `quit` does.

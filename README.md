@@ -1,6 +1,6 @@
 # Seven Riders, Three Weeks
 
-Direct a cycling team through a generated tour of 21 stages, at a terminal. Your captain is the third strongest of eight, so to win you have to spend his six helpers: to shelter him, feed him, chase his rivals and set up his attacks. What they spend today, they'll miss tomorrow.
+Direct a cycling team through a generated tour of 21 stages, at a terminal. Your captain is the third strongest of eight for his weight, so to win you have to spend his six helpers: to shelter him, feed him, chase his rivals and set up his attacks. What they spend today, they'll miss tomorrow.
 
     stet build
     tmp/main                       # a new tour
@@ -24,10 +24,10 @@ The first five are about `Race.ride_furlong`, which the game calls for every fur
 - **Shelter comes from the same group.** Each rider is in exactly one group, which ends at just the gaps of more than three seconds. A group rides as one pack, apart from its attackers and those who follow them, who make a second. A rider is sheltered only if another of his pack takes turns in the wind, and that rider stays with the pack. He has more than a bunch's 38% only if one of his own guards stays too.
 - **A rider who can't afford the pace drops back.** One rider at the front sets a pack's pace. Each of the others keeps up with him and pays for it, or else is slower than him and has no shelter. The one exception is a rider at most three seconds ahead of him, who may drift back to him. Nobody is dropped from a pace that he could ride alone, unless he's easing, or is a guard whose leader isn't in the pack.
 - **A guard never drops his own leader.** While he's taking turns in the wind in his leader's pack, the leader stays with it.
-- **Only the guards who stay count toward a leader's cover,** and a rider who can afford the pace in his shelter isn't dropped, unless he's easing. These two are about `pack.plan`, which is proved to get each rider's true weight, legs, clock and team. That it gets the right job for each order is only tested.
+- **Only the guards who stay count toward a leader's cover,** and a rider who can afford the pace in his shelter isn't dropped, unless he's easing. These two are about `pack.plan`, which is proved to get each rider's true weight, legs, clock and team. That it gets the right job for each order is only tested, with one exception: a marker whose group is taken to be chasing is proved to get a flat-out job, unless a guard of his who isn't hungry has one.
 - **Overall times are the exact sum of stage times.** Clocks start each stage at zero, and at the line each rider gets the time of the first rider in his group, and one place, which is behind all of the earlier groups. His total is always the sum of his times in the results, which never change once they're in, and the standings list everyone in the order of those sums.
 - **Fatigue carries over.** Nothing lowers it during a stage, and a rider starts each stage with more than half of what he finished the last one with.
-- **Looking at the race doesn't change it,** and nor does a line that's refused.
+- **Looking at the race doesn't change it,** and nor does a line that's refused. Which lines are only looking is tested.
 
 The proofs take the cost of the road (`Road.work`), a rider's threshold, the amounts of shelter, and whether an attack is fast enough to follow, as they're written. They say nothing about a call that panics.
 
