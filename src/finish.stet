@@ -76,6 +76,7 @@ pub fn judge(race: Race, edit rng: Rng) -> StageResult {
     result.placed += group.sorted_by(id => -sprint_score(race, group, id, luck[id]))
     seconds = race.racers[group[0]].clock_ms / 1000
     prove every at in 0..group.size { race.clocks()[group[0]] <= race.clocks()[group[at]] } by {
+      // A group is listed from its front.
       unbroken_is_sorted(group, race.clocks(), 0, at)
     }
 

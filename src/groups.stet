@@ -75,7 +75,6 @@ pub fn on_road(clocks: Clocks) -> List<Group> {
       every id in earlier { clocks[id] + 3_000 < clocks[group[0]] }
     }
 
-    invariant are_apart(groups, clocks)
     invariant every i in 0..at - group.size {
       any earlier in groups { earlier.has(ids[i]) }
     }

@@ -183,7 +183,6 @@ fn idle_rotation(pack: [Member], road: Road) -> Rotation {
     easier_is_welcome(pack[at], road, paces[at], 0, pace, 0)
   }
 
-  prove paces.has(pace)
   Rotation { crew: positions(pack).filter(at => paces[at] <= pace), pace }
 }
 
@@ -355,10 +354,6 @@ fn move_of(pack: [Member], road: Road, rotation: Rotation, crew_clock_ms: Size, 
     pace = member.best_pace(road, 0, if member.job == :ease { idle_effort } else { all_out })
     proof if pace <= rotation.pace {
       easier_is_welcome(member, road, pace, 0, rotation.pace, shelter)
-    }
-
-    proof if member.can_ride(road, rotation.pace, 0) {
-      easier_is_affordable(member, road, rotation.pace, 0, rotation.pace, shelter)
     }
 
     return Move { place: :dropped, pace, shelter: 0, work: road.work(member.weight, pace, 0) }

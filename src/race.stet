@@ -394,8 +394,6 @@ fn Race.count_down_orders(edit self) {
       @racers[other].rations == if is_fed { pocket_size } else { start.racers[other].rations }
     }
 
-    prove @clocks() == start.clocks()
-
     @count_down(id)
   }
 }

@@ -49,8 +49,11 @@ proof fn two_groups_are_apart(
 
   group = groups[ahead]
   tail = clocks[group[group.size - 1]]
+
+  // The group ahead ends at its tail,
   prove every at in 0..group.size { clocks[group[at]] <= tail }
 
+  // and nobody passes in the three seconds after that.
   prove every id in 0..field_size { clocks[id] <= tail or clocks[id] > tail + 3_000 }
 
   prove not has_rider_soon_after(clocks, tail)

@@ -109,7 +109,6 @@ proof fn stays_fair(race: Race, before: [Move?], after: [Move?], ids: [RiderId])
       prove race.is_sheltered_by_his_pack(after, id, move)
       prove race.is_covered_by_his_guard(after, id, move)
       prove race.keeps_to_his_leader(after, id, move)
-      prove race.has_a_pacesetter(after, id)
     }
   }
 }
