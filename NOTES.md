@@ -1,11 +1,7 @@
 # Notes
 
 ## Open questions
-- SPEC.md doesn't say what becomes of a rider with nothing left. Here he crawls to the finish: nobody abandons, and there's no time limit.
-- It doesn't say how fast riders go when nobody works. Here a pack rolls at the pace of its middle rider, so a pair who are both sitting, or marking at the front of the race, go at the weaker one's pace, however spent he is. And a rider alone is faster on `sit` (92% of his threshold on the flat) than on `lead` (84%). The alternative is that nobody rides slower than he would alone.
-- It says that shelter comes from the same group, but not from where in it. Here a long line of riders is sheltered even if those working are at its tail. The alternative is to split the line where they are.
-- A guard who waits for his leader gets no burst back for the wait, however long it is. It could count as rest.
-- It doesn't ask for saved games, so there are none. A seed and the same lines of input replay a tour exactly.
+- SPEC.md doesn't say how fast riders go when nobody works. Here a pack rolls at the pace of its middle rider, so a pair who are both sitting, or marking at the front of the race, go at the weaker one's pace, however spent he is. And a rider alone is faster on `sit` (92% of his threshold on the flat) than on `lead` (84%). The alternative is that nobody rides slower than he would alone.
 
 ## What must always hold
 1. A rider gets shelter only from others in the same group, who stay with it. That goes for a guard's cover too.
@@ -20,15 +16,18 @@
 - A gap of more than three seconds ends a group. At the line, a whole group gets its first rider's time, in whole seconds, and a sprint decides the places. There are no time bonuses.
 - An overall tie goes to the lower sum of stage places, and then to the better place in the latest stage.
 - A rider who's behind those doing the work closes up by at most 4% of a furlong's time. One who's up to three seconds ahead of them drifts back to them, and one who's further ahead holds their pace.
+- A long line of riders is sheltered wherever in it the workers are, even at its tail.
 - The contenders are named each morning: the overall leader, and each captain (and the player's leader) who's within eight minutes of the best captain. The favorites are the group with the most contenders.
 - The player's leader starts each stage marking, and the others sitting. The choice of leader lasts from day to day, and a guard who's made leader marks instead. After `auto MILES`, the assistant's last orders stand.
 - A group's attackers, and the markers who follow them, ride apart from the rest of it, and shelter only each other. A marker follows only while the attack is faster than the rest of the group. If he then can't hold it, he's in the wind on his own.
 - An attack lasts three furlongs. Then the rider leads, or in the last 15 miles pushes, until he's told otherwise. After a fetch, he goes back to his earlier order.
-- To give cover, a guard needs half his burst, and has to hold the pace. A third guard adds none. A guard who's behind his leader, or whose leader has gone with an attack, eases, and one in a group ahead is beside him from the next furlong. A guard sets no pace that his leader can't hold on a wheel.
+- To give cover, a guard needs half his burst, and has to hold the pace. A third guard adds none. A guard who's behind his leader, or whose leader has gone with an attack, eases, and one in a group ahead is beside him from the next furlong, with no burst back for the wait. A guard sets no pace that his leader can't hold on a wheel.
 - A marker who's alone, or behind the favorites, rides flat out. Off the climbs, a leader leaves that chase to a guard beside him, unless the guard is hungry.
 - A group where nobody works still rolls along, and a rider who's sitting with no wheel to follow rides a steady pace.
-- Each rider starts with one ration, carries at most two, and eats one at the end of any furlong when he has room, after any food has been handed out. With no fuel he can still crawl.
+- Each rider starts with one ration, carries at most two, and eats one at the end of any furlong when he has room, after any food has been handed out.
+- A rider with no fuel crawls to the finish. Nobody abandons, and there's no time limit.
 - After the first stage, each rider's form on the day is up to 1.2% above or below his usual power, and isn't shown.
 - Bulletins come every five miles, and then with 10, 8, 6, 4, 2 and 1 to go. After a stop at an odd number under ten, they come every two miles down to three, and then every mile. Urgent news cuts `go` short, but not `auto`.
 - The radio says that a team is working if a rider of theirs, told to lead or push, took a turn in the last furlong. Of riders who top a climb together, the first is one who was in the wind.
+- There are no saved games. A seed and the same lines of input replay a tour exactly.
 - The end of input ends the game, as `quit` does.
