@@ -87,6 +87,17 @@ test "a guard who runs out of fuel stops covering his leader" {
   expect arden.last_move?.shelter == 38
 }
 
+test "a fit rider who's sitting doesn't crawl along with a starving teammate" {
+  var tour = Tour(1, 1)
+  _ = say(edit tour, "push b")
+  while tour.race.mile() < 52 { _ = say(edit tour, "go 1") }
+  for line in ["leader b", "guard e", "go 1", "leader a", "sit b e"] { _ = say(edit tour, line) }
+  expect tour.race.racers[1].legs.fuel_percent() == 0 and not tour.race.racers[4].legs.is_hungry()
+
+  while tour.results.is_empty() { _ = say(edit tour, "go") }
+  expect tour.results[0].seconds[4] + 300 < tour.results[0].seconds[1]
+}
+
 test "asking for a page only shows it" {
   var tour = Tour(7, 1)
   _ = say(edit tour, "auto")

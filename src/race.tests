@@ -281,6 +281,65 @@ test "a starving team all eat when the food arrives, whoever brings it" {
   expect race.racers[..7].all(racer => racer.rations == 1 and not racer.legs.is_hungry())
 }
 
+// These riders are a group of their own, ten minutes behind the rest.
+fn Race.leave_behind(edit self, ids: [RiderId]) {
+  for id in ids { @racers[id].clock_ms = 600_000 }
+}
+
+fn Race.starve(edit self, ids: [RiderId]) {
+  for id in ids {
+    @racers[id].burn_fuel(0)
+    @racers[id].rations = 0
+  }
+}
+
+fn Race.next_pace(self, id: RiderId) -> Pace {
+  move = @plan_furlong()[id] else panic("every rider has a move")
+  move.pace
+}
+
+fn pace_beside_his_double(id: RiderId) -> Pace {
+  var race = race_over([(1, flat)])
+  race.racers[id + 1] = race.racers[id]
+  race.leave_behind([id, id + 1])
+  race.next_pace(id)
+}
+
+test "a fresh rider who's sitting with starving ones rides as he would beside his double" {
+  starving: List<RiderId> = each([climber], [rival_climber], [climber, rival_climber])
+  var race = race_over([(1, flat)])
+  race.starve(starving)
+  race.leave_behind(starving + [engine])
+  expect race.next_pace(engine) == pace_beside_his_double(engine)
+}
+
+test "on a climb, a fresh rider who's sitting leaves a starving one within a mile" {
+  var race = race_over([(1, Road { grade: 70 })])
+  race.starve([climber])
+  race.leave_behind([climber, engine])
+  ride(edit race, 1)
+  expect race.group_of(engine) < race.group_of(climber)
+}
+
+test "a starving rival's guards don't hold back a fresh rider" {
+  guards: List<RiderId> = [rival_climber, rival_climber + 1]
+  var race = race_over([(1, flat)])
+  race.starve([rival_captain])
+  race.leave_behind(guards + [rival_captain, engine])
+  for id in guards { race.give(id, :guard) }
+  expect race.next_pace(engine) <= pace_beside_his_double(engine)
+}
+
+test "three starving riders who are sitting roll to the finish, behind the stronger two" {
+  trio: List<RiderId> = [climber, engine, sprinter]
+  var race = race_over([(10, flat)])
+  race.starve(trio)
+  race.leave_behind(trio)
+  ride(edit race, 10)
+  expect race.is_over() and race.groups()[1].sorted() == trio
+  expect trio.count(id => race.racers[id].last_move?.place == :front) == 2
+}
+
 type Percent = Int where 0 <= it <= 100
 type Gap = Int where 0 <= it <= 12_000
 
