@@ -1,5 +1,6 @@
 // Races on made-up roads, for the tests of several modules.
 import random
+import ./legs { Legs }
 import ./race { Race }
 import ./road { Road, furlongs_per_mile }
 import ./roster { Rider }
@@ -22,6 +23,11 @@ pub fn race_over(parts: [(Int, Road)]) -> Race {
 
 pub fn ride(edit race: Race, miles: Int) {
   for _ in 0..miles * furlongs_per_mile { race.ride_furlong() }
+}
+
+// He rides a little below his threshold, with nothing to eat, until his fuel is down to this.
+pub fn burn_fuel(edit legs: Legs, percent: Int) {
+  while legs.fuel_percent() > percent { legs.spend(190 * 240 + min(7_000, legs.fuel), 240_000) }
 }
 
 // A one-week tour, some of whose stages the assistant has directed.

@@ -207,6 +207,13 @@ spec fn holds_own_pace(pack: [Member], road: Road, rotation: Rotation) -> Bool {
   }
 }
 
+// He isn't hungry, and nor is any leader that he's guarding in this pack.
+spec fn is_unhindered(pack: [Member], member: Member) -> Bool {
+  not member.legs.is_hungry() and every leader in pack {
+    if member.escorts(leader) { not leader.legs.is_hungry() }
+  }
+}
+
 // Tries the strongest volunteer alone, then the strongest two, and so on. A volunteer who would
 // only slow the others down sits in.
 pub fn choose_rotation(pack: [Member], road: Road) -> Rotation {
@@ -214,6 +221,13 @@ pub fn choose_rotation(pack: [Member], road: Road) -> Rotation {
   claim every at in result.crew { 0 <= at < pack.size }
   claim holds_own_pace(pack, road, result)
   claim every at in result.crew { result.pace >= pace_limit(pack, road, at) }
+
+  // Hunger doesn't hold back a pack that has a rider who's free of it.
+  claim if pack.size > 1 and pack.any(member => is_unhindered(pack, member)) {
+    any at in 0..pack.size {
+      is_unhindered(pack, pack[at]) and result.pace <= idle_pace(pack, road, at)
+    }
+  }
 
   volunteers = volunteers_in(pack, road)
   var best = idle_rotation(pack, road)

@@ -1,3 +1,4 @@
+import ./fixtures { burn_fuel }
 import ./legs { Watts }
 
 const flat = Road {}
@@ -104,4 +105,59 @@ test "whoever gives shelter stays with the pack" (first: Member, others: List<Me
 
     if move.place == :dropped { expect move.pace > rotation.pace }
   }
+}
+
+table Stomach | fuel: Int {
+  full        | 100
+  just_enough | 30
+  just_hungry | 29
+  hungry      | 10
+  empty       | 0
+}
+
+// Few teams, so that guards often meet their leaders.
+type Team = Int where 0 <= it < 3
+data Entry { watts: Watts, weight: Kilograms, stomach: Stomach, team: Team, is_guard: Bool }
+
+// They're all sitting, and the first of each team is its leader.
+fn pack_of(entries: [Entry]) -> List<Member> {
+  var pack = List<Member>()
+  for entry in entries {
+    var rider = member(:wheels, entry.watts, entry.weight)
+    burn_fuel(edit rider.legs, entry.stomach.fuel)
+    rider.team = entry.team
+    rider.is_leader = pack.all(other => other.team != entry.team)
+    rider.is_escort = entry.is_guard and not rider.is_leader
+    pack.push(rider)
+  }
+
+  pack
+}
+
+// Takes away the weakest and the strongest in turn, until one is left.
+fn middle_pace(pack: [Member], road: Road, riders: [Int]) -> Pace {
+  var paces = riders.map(at => idle_pace(pack, road, at)).sorted()
+  while paces.size > 1 {
+    _ = paces.pop()
+    if paces.size > 1 { _ = paces.remove(0) }
+  }
+
+  paces[0]
+}
+
+test "a pack where nobody works rolls at the middle pace of those whom hunger doesn't slow" (
+  first: Entry,
+  second: Entry,
+  others: List<Entry>,
+  road: Road,
+) {
+  pack = pack_of([first, second] + others)
+  hungry = positions(pack).filter(at => pack[at].legs.fuel < 210_000)
+  hungry_teams = hungry.filter(at => pack[at].is_leader).map(at => pack[at].team)
+  counted = positions(pack).filter(at => {
+    not hungry.has(at) and not (pack[at].is_escort and hungry_teams.has(pack[at].team))
+  })
+
+  expected = middle_pace(pack, road, if counted.is_empty() { positions(pack) } else { counted })
+  expect plan(pack, road).all(move => move.pace == expected or move.place == :dropped)
 }

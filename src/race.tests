@@ -245,13 +245,7 @@ test "food takes a mile in the wind, and reaches only teammates in the same grou
   expect race.racers[engine].order == :guard
 }
 
-// He rides a little below his threshold, with nothing to eat, until his fuel is down to this.
-fn Racer.burn_fuel(edit self, percent: Int) {
-  while @legs.fuel_percent() > percent {
-    work = 190 * 240 + min(7_000, @legs.fuel)
-    @legs.spend(work, 240_000)
-  }
-}
+fn Racer.burn_fuel(edit self, percent: Int) { fixtures.burn_fuel(edit @legs, percent) }
 
 test "a carrier's fuel comes only from the rations that he eats" {
   var race = race_over([(5, flat)])
