@@ -1,7 +1,7 @@
 # Notes
 
 ## Open questions
-- SPEC.md doesn't say how fast riders go when nobody works. Here a pack rolls at the pace of its middle rider, so a pair who are both sitting, or marking at the front of the race, go at the weaker one's pace, however spent he is. And a rider alone is faster on `sit` (92% of his threshold on the flat) than on `lead` (84%). The alternative is that nobody rides slower than he would alone.
+- SPEC.md doesn't say how fast riders go when nobody works. Here a rider alone is faster on `sit` (92% of his threshold on the flat) than on `lead` (84%). The alternative is that nobody rides slower than he would alone.
 
 ## What must always hold
 1. A rider gets shelter only from others in the same group, who stay with it. That goes for a guard's cover too.
@@ -23,7 +23,8 @@
 - An attack lasts three furlongs. Then the rider leads, or in the last 15 miles pushes, until he's told otherwise. After a fetch, he goes back to his earlier order.
 - To give cover, a guard needs half his burst, and has to hold the pace. A third guard adds none. A guard who's behind his leader, or whose leader has gone with an attack, eases, and one in a group ahead is beside him from the next furlong, with no burst back for the wait. A guard sets no pace that his leader can't hold on a wheel.
 - A marker who's alone, or behind the favorites, rides flat out. Off the climbs, a leader leaves that chase to a guard beside him, unless the guard is hungry.
-- A group where nobody works still rolls along, and a rider who's sitting with no wheel to follow rides a steady pace.
+- A group where nobody works rolls at its middle rider's pace, or the stronger's of two, which may be slower than a rider alone. Hungry riders, and the guards of a hungry leader who's in the pack, aren't counted, unless that leaves nobody.
+- A rider who's sitting with no wheel to follow rides a steady pace.
 - Each rider starts with one ration, carries at most two, and eats one at the end of any furlong when he has room, after any food has been handed out.
 - A rider with no fuel crawls to the finish. Nobody abandons, and there's no time limit.
 - After the first stage, each rider's form on the day is up to 1.2% above or below his usual power, and isn't shown.

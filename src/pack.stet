@@ -158,7 +158,13 @@ fn crew_shelter(pack_size: Int, crew_size: Int) -> Shelter {
   draft(pack_size) * (crew_size - 1) / crew_size
 }
 
+fn is_slowed_by_hunger(pack: [Member], member: Member) -> Bool {
+  member.legs.is_hungry()
+    or (member.is_escort and pack.any(leader => member.escorts(leader) and leader.legs.is_hungry()))
+}
+
 // The stronger half of a pack keeps it rolling, at a pace that each of them could hold alone.
+// Riders who are slowed by hunger only count if there's nobody else.
 fn idle_rotation(pack: [Member], road: Road) -> Rotation {
   require pack.size > 0
   claim result.crew.size > 0
@@ -167,6 +173,11 @@ fn idle_rotation(pack: [Member], road: Road) -> Rotation {
   }
 
   claim every at in result.crew { result.pace >= pace_limit(pack, road, at) }
+  claim if pack.size > 1 and pack.any(member => is_unhindered(pack, member)) {
+    any at in 0..pack.size {
+      is_unhindered(pack, pack[at]) and result.pace == idle_pace(pack, road, at)
+    }
+  }
 
   if pack is [member] and member.job != :ease and not member.is_escort {
     return Rotation {
@@ -175,15 +186,16 @@ fn idle_rotation(pack: [Member], road: Road) -> Rotation {
     }
   }
 
-  paces = positions(pack).map(at => idle_pace(pack, road, at))
-  pace = paces.sorted()[pack.size / 2]
-  prove every at in 0..pack.size {
-    if paces[at] <= pace { pack[at].will_ride(road, pace, 0) }
-  } by {
-    easier_is_welcome(pack[at], road, paces[at], 0, pace, 0)
+  var counted = positions(pack).filter(at => not is_slowed_by_hunger(pack, pack[at]))
+  if counted.is_empty() { counted = positions(pack) }
+  offers = counted.map(at => (idle_pace(pack, road, at), at))
+  (pace, _) = offers.sorted()[(offers.size - 1) / 2]
+  crew = offers.filter(((his, _)) => his <= pace).map(((_, at)) => at)
+  prove every at in crew { pack[at].will_ride(road, pace, 0) } by {
+    easier_is_welcome(pack[at], road, idle_pace(pack, road, at), 0, pace, 0)
   }
 
-  Rotation { crew: positions(pack).filter(at => paces[at] <= pace), pace }
+  Rotation { crew, pace }
 }
 
 fn positions(pack: [Member]) -> List<Int> { List.filled_by(pack.size, at => at) }
@@ -235,7 +247,10 @@ pub fn choose_rotation(pack: [Member], road: Road) -> Rotation {
     pack[at].will_ride(road, best.pace, open_shelter(pack, road, best.crew, at))
   }
 
+  spec idle = best.pace
   for size in 1..=min(volunteers.size, largest_rotation) {
+    invariant best.pace <= idle
+
     crew = volunteers[..size]
     shelter = crew_shelter(pack.size, size)
     pace = crew.map(at => offered_pace(pack, road, at, shelter)).max() else panic("an empty crew")
