@@ -107,6 +107,35 @@ test "whoever gives shelter stays with the pack" (first: Member, others: List<Me
   }
 }
 
+fn Member.with_fuel(self, percent: Int) -> Member {
+  var legs = copy @legs
+  burn_fuel(edit legs, percent)
+  Member { ..self, legs }
+}
+
+fn leader_with_fuel(percent: Int) -> Member {
+  Member { ..member(), team: 1, is_leader: true }.with_fuel(percent)
+}
+
+fn escort(job: Job) -> Member { Member { ..member(job), team: 1, is_escort: true } }
+
+test "a starving leader's guard doesn't hold a rotation of others to his leader's pace" {
+  others = [member(:tempo, watts: 300), member(:tempo, watts: 300), leader_with_fuel(0)]
+  expect plan(others + [escort(:push)], flat)[0].pace <= plan(others + [member()], flat)[0].pace
+}
+
+test "a hungry leader's guard isn't held back by starving riders of another team" {
+  pair: List<Member> = [escort(:guard), leader_with_fuel(29)]
+  expect plan(pair + List.filled(3, member().with_fuel(0)), flat)[0].pace
+    == plan(pair, flat)[0].pace
+}
+
+test "a rider who's just ahead of a hungry worker doesn't sit up for him" {
+  worker = Member { ..member(:push).with_fuel(10), clock_ms: 3_000 }
+  moves = plan([member(), worker], flat)
+  expect moves[1].place == :front and moves[0].pace == plan([member(), member()], flat)[0].pace
+}
+
 table Stomach | fuel: Int {
   full        | 100
   just_enough | 30
