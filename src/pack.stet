@@ -173,11 +173,6 @@ fn idle_rotation(pack: [Member], road: Road) -> Rotation {
   }
 
   claim every at in result.crew { result.pace >= pace_limit(pack, road, at) }
-  claim if pack.size > 1 and pack.any(member => is_unhindered(pack, member)) {
-    any at in 0..pack.size {
-      is_unhindered(pack, pack[at]) and result.pace == idle_pace(pack, road, at)
-    }
-  }
 
   if pack is [member] and member.job != :ease and not member.is_escort {
     return Rotation {
@@ -219,10 +214,17 @@ spec fn holds_own_pace(pack: [Member], road: Road, rotation: Rotation) -> Bool {
   }
 }
 
-// He isn't hungry, and nor is any leader that he's guarding in this pack.
-spec fn is_unhindered(pack: [Member], member: Member) -> Bool {
-  not member.legs.is_hungry() and every leader in pack {
-    if member.escorts(leader) { not leader.legs.is_hungry() }
+// A hungry rider may hold back only his own guards, whether he does it himself or through a guard.
+spec fn may_hold_back(pack: [Member], other: Member, member: Member) -> Bool {
+  (not other.legs.is_hungry() or member.escorts(other)) and every leader in pack {
+    if other.escorts(leader) and leader.legs.is_hungry() { member.escorts(leader) }
+  }
+}
+
+// Whether a rider who may hold this member back would roll along no faster than this pace.
+spec fn is_no_hungry_pace(pack: [Member], road: Road, member: Member, pace: Pace) -> Bool {
+  any other in 0..pack.size {
+    may_hold_back(pack, pack[other], member) and pace <= idle_pace(pack, road, other)
   }
 }
 
@@ -234,11 +236,8 @@ pub fn choose_rotation(pack: [Member], road: Road) -> Rotation {
   claim holds_own_pace(pack, road, result)
   claim every at in result.crew { result.pace >= pace_limit(pack, road, at) }
 
-  // Hunger doesn't hold back a pack that has a rider who's free of it.
-  claim if pack.size > 1 and pack.any(member => is_unhindered(pack, member)) {
-    any at in 0..pack.size {
-      is_unhindered(pack, pack[at]) and result.pace <= idle_pace(pack, road, at)
-    }
+  claim every member in pack {
+    pack.size == 1 or member.legs.is_hungry() or is_no_hungry_pace(pack, road, member, result.pace)
   }
 
   volunteers = volunteers_in(pack, road)
@@ -489,6 +488,18 @@ pub fn plan(pack: [Member], road: Road) -> List<Move> {
     every leader in 0..pack.size {
       if move.place == :front and pack[at].escorts(pack[leader]) and pack[leader].job != :guard {
         result[leader].place != :dropped
+      }
+    }
+  }
+
+  // A hungry rider never holds back one who isn't hungry, other than his own guards. Nor does such
+  // a rider drift back to him.
+  claim every at, move in result {
+    if pack.size > 1 and not pack[at].legs.is_hungry() and move.place != :dropped {
+      is_no_hungry_pace(pack, road, pack[at], move.pace) or any other in 0..pack.size {
+        may_hold_back(pack, pack[other], pack[at])
+          and result[other].place == :front
+          and pack[other].clock_ms > pack[at].clock_ms
       }
     }
   }

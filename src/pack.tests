@@ -174,6 +174,26 @@ fn middle_pace(pack: [Member], road: Road, riders: [Int]) -> Pace {
   paces[0]
 }
 
+fn is_hungry(rider: Member) -> Bool { rider.legs.fuel < 210_000 }
+
+// The hungry leader whom this rider guards, if there is one.
+fn hungry_leader_of(pack: [Member], at: Int) -> Int? {
+  pack.find_where(other => {
+    pack[at].is_escort and other.is_leader and other.team == pack[at].team and is_hungry(other)
+  })
+}
+
+fn unhindered(pack: [Member]) -> List<Int> {
+  positions(pack).filter(at => not is_hungry(pack[at]) and hungry_leader_of(pack, at) is none)
+}
+
+// A hungry leader, and those of his guards who aren't hungry.
+fn party_of(pack: [Member], leader: Int) -> List<Int> {
+  positions(pack).filter(at => {
+    at == leader or (hungry_leader_of(pack, at) == leader and not is_hungry(pack[at]))
+  })
+}
+
 test "a pack where nobody works rolls at the middle pace of those whom hunger doesn't slow" (
   first: Entry,
   second: Entry,
@@ -181,12 +201,35 @@ test "a pack where nobody works rolls at the middle pace of those whom hunger do
   road: Road,
 ) {
   pack = pack_of([first, second] + others)
-  hungry = positions(pack).filter(at => pack[at].legs.fuel < 210_000)
-  hungry_teams = hungry.filter(at => pack[at].is_leader).map(at => pack[at].team)
-  counted = positions(pack).filter(at => {
-    not hungry.has(at) and not (pack[at].is_escort and hungry_teams.has(pack[at].team))
-  })
+  counted = unhindered(pack)
+  var expected = middle_pace(pack, road, if counted.is_empty() { positions(pack) } else { counted })
+  for at, rider in pack {
+    // Even if everyone counts, a guard is no slower than he would be in his leader's party.
+    if counted.is_empty() and not is_hungry(rider) and hungry_leader_of(pack, at) is some(leader) {
+      expected = min(expected, middle_pace(pack, road, party_of(pack, leader)))
+    }
+  }
 
-  expected = middle_pace(pack, road, if counted.is_empty() { positions(pack) } else { counted })
   expect plan(pack, road).all(move => move.pace == expected or move.place == :dropped)
+}
+
+type Lag = Int where 0 <= it <= 4_000
+
+test "whatever the hungry and their guards do, it costs the others nothing" (
+  entries: List<(Entry, Job, Lag)>,
+  road: Road,
+) {
+  var quiet = pack_of(entries.map(((entry, _, _)) => entry))
+  var busy = copy quiet
+  others = unhindered(quiet)
+  if others.is_empty() { return }
+
+  for at, (_, job, lag) in entries {
+    busy[at].job = job
+    if others.has(at) { quiet[at].job = job } else { busy[at].clock_ms = lag }
+  }
+
+  moves = plan(busy, road)
+  pace = choose_rotation(quiet, road).pace
+  expect others.all(at => moves[at].pace <= pace or moves[at].place == :dropped)
 }
