@@ -1,6 +1,7 @@
 # Notes
 
 ## Open questions
+- If every rider in a pack is hungry or guards a hungry leader, they all count toward its middle pace. But then the hungry could hold back someone else's guard, against rule 7. So such a pack is never slower than it would be if left to one leader and his guards who aren't hungry. Is that what's wanted?
 - SPEC.md doesn't say how fast riders go when nobody works. Here a rider alone is faster on `sit` (92% of his threshold on the flat) than on `lead` (84%). The alternative is that nobody rides slower than he would alone.
 
 ## What must always hold
@@ -10,12 +11,13 @@
 4. Overall times are the exact sum of stage times, and the lowest total leads.
 5. Burst refills on the road, but fatigue only eases overnight, and some of it carries into tomorrow.
 6. A line that's refused changes nothing, and looking at the race doesn't change it.
+7. A hungry rider never holds back one who isn't hungry, other than his own guards.
 
 ## Other rules
 - There are eight teams of seven. A week has seven stages and ends on a summit, and there's a rest day between weeks, which counts as a second night.
 - A gap of more than three seconds ends a group. At the line, a whole group gets its first rider's time, in whole seconds, and a sprint decides the places. There are no time bonuses.
 - An overall tie goes to the lower sum of stage places, and then to the better place in the latest stage.
-- A rider who's behind those doing the work closes up by at most 4% of a furlong's time. One who's up to three seconds ahead of them drifts back to them, and one who's further ahead holds their pace.
+- A rider who's behind those doing the work closes up by at most 4% of a furlong's time. One who's up to three seconds ahead of them drifts back to them, and one who's further ahead holds their pace. If he isn't hungry, and they're all hungry or guard another rider who is, he doesn't sit up: he keeps the pace that the pack would have without them, until they reach him.
 - A long line of riders is sheltered wherever in it the workers are, even at its tail.
 - The contenders are named each morning: the overall leader, and each captain (and the player's leader) who's within eight minutes of the best captain. The favorites are the group with the most contenders.
 - The player's leader starts each stage marking, and the others sitting. The choice of leader lasts from day to day, and a guard who's made leader marks instead. After `auto MILES`, the assistant's last orders stand.
@@ -23,7 +25,7 @@
 - An attack lasts three furlongs. Then the rider leads, or in the last 15 miles pushes, until he's told otherwise. After a fetch, he goes back to his earlier order.
 - To give cover, a guard needs half his burst, and has to hold the pace. A third guard adds none. A guard who's behind his leader, or whose leader has gone with an attack, eases, and one in a group ahead is beside him from the next furlong, with no burst back for the wait. A guard sets no pace that his leader can't hold on a wheel.
 - A marker who's alone, or behind the favorites, rides flat out. Off the climbs, a leader leaves that chase to a guard beside him, unless the guard is hungry.
-- A group where nobody works rolls at its middle rider's pace, or the stronger's of two, which may be slower than a rider alone. Hungry riders, and the guards of a hungry leader who's in the pack, aren't counted, unless that leaves nobody.
+- A group where nobody works rolls at its middle rider's pace, or the stronger's of two, which may be slower than a rider alone. Hungry riders, and the guards of a hungry leader who's in the pack, aren't counted, unless that leaves nobody. If they offer to work, they take turns only when that makes the pack no slower.
 - A rider who's sitting with no wheel to follow rides a steady pace.
 - Each rider starts with one ration, carries at most two, and eats one at the end of any furlong when he has room, after any food has been handed out.
 - A rider with no fuel crawls to the finish. Nobody abandons, and there's no time limit.

@@ -163,11 +163,32 @@ fn is_slowed_by_hunger(pack: [Member], member: Member) -> Bool {
     or (member.is_escort and pack.any(leader => member.escorts(leader) and leader.legs.is_hungry()))
 }
 
-// The stronger half of a pack keeps it rolling, at a pace that each of them could hold alone.
-// Riders who are slowed by hunger only count if there's nobody else.
-fn idle_rotation(pack: [Member], road: Road) -> Rotation {
-  require pack.size > 0
+// The riders who may hold back a member who isn't hungry: those whom hunger doesn't slow, and if
+// he's a guard, his own leader and any fellow guards who aren't hungry.
+fn company_of(pack: [Member], member: Member) -> List<Int> {
+  claim are_among(result, pack)
+  claim every at in result { may_hold_back(pack, pack[at], member) }
+  claim if pack.has(member) and not member.legs.is_hungry() { result.size > 0 }
+
+  positions(pack).filter(at => {
+    other = pack[at]
+    is_fellow_guard = member.is_escort and other.is_escort and other.team == member.team
+    not is_slowed_by_hunger(pack, other)
+      or member.escorts(other)
+      or (is_fellow_guard and not other.legs.is_hungry())
+  })
+}
+
+spec fn are_among(riders: [Int], pack: [Member]) -> Bool {
+  every at in riders { 0 <= at < pack.size }
+}
+
+// The stronger half of these riders keep the pack rolling, at a pace that each of them could hold
+// alone. Those who are slowed by hunger only count if there's nobody else.
+fn idle_rotation(pack: [Member], road: Road, riders: [Int]) -> Rotation {
+  proved require riders.size > 0 and are_among(riders, pack)
   claim result.crew.size > 0
+  claim pack.size == 1 or any at in riders { result.pace == idle_pace(pack, road, at) }
   claim every at in result.crew {
     0 <= at < pack.size and pack[at].will_ride(road, result.pace, 0)
   }
@@ -181,8 +202,8 @@ fn idle_rotation(pack: [Member], road: Road) -> Rotation {
     }
   }
 
-  var counted = positions(pack).filter(at => not is_slowed_by_hunger(pack, pack[at]))
-  if counted.is_empty() { counted = positions(pack) }
+  var counted = riders.filter(at => not is_slowed_by_hunger(pack, pack[at]))
+  if counted.is_empty() { counted = riders }
   offers = counted.map(at => (idle_pace(pack, road, at), at))
   (pace, _) = offers.sorted()[(offers.size - 1) / 2]
   crew = offers.filter(((his, _)) => his <= pace).map(((_, at)) => at)
@@ -196,12 +217,12 @@ fn idle_rotation(pack: [Member], road: Road) -> Rotation {
 fn positions(pack: [Member]) -> List<Int> { List.filled_by(pack.size, at => at) }
 
 // Those who offer to work, from the strongest down.
-fn volunteers_in(pack: [Member], road: Road) -> List<Int> {
+fn volunteers_in(pack: [Member], road: Road, riders: [Int]) -> List<Int> {
   claim every at in result { 0 <= at < pack.size and pack[at].job.effort is not none }
   claim result.size < 2 or result[0] != result[1]
 
   positions(pack)
-    .filter(at => pack[at].job.effort is not none)
+    .filter(at => pack[at].job.effort is not none and riders.has(at))
     .map(at => (offered_pace(pack, road, at, 0), at))
     .sorted()
     .map(((_, at)) => at)
@@ -221,6 +242,15 @@ spec fn may_hold_back(pack: [Member], other: Member, member: Member) -> Bool {
   }
 }
 
+// Whether one of the crew who may hold this member back is behind him on the road.
+spec fn has_crew_to_wait_for(pack: [Member], crew: [Int], member: Member) -> Bool {
+  any other in 0..pack.size {
+    crew.has(other)
+      and may_hold_back(pack, pack[other], member)
+      and pack[other].clock_ms > member.clock_ms
+  }
+}
+
 // Whether a rider who may hold this member back would roll along no faster than this pace.
 spec fn is_no_hungry_pace(pack: [Member], road: Road, member: Member, pace: Pace) -> Bool {
   any other in 0..pack.size {
@@ -228,20 +258,18 @@ spec fn is_no_hungry_pace(pack: [Member], road: Road, member: Member, pace: Pace
   }
 }
 
-// Tries the strongest volunteer alone, then the strongest two, and so on. A volunteer who would
-// only slow the others down sits in.
-pub fn choose_rotation(pack: [Member], road: Road) -> Rotation {
-  require pack.size > 0
+// Of these riders, tries the strongest volunteer alone, then the strongest two, and so on. A
+// volunteer who would only slow the others down sits in.
+fn rotation_among(pack: [Member], road: Road, riders: [Int]) -> Rotation {
+  proved require riders.size > 0 and are_among(riders, pack)
   claim every at in result.crew { 0 <= at < pack.size }
   claim holds_own_pace(pack, road, result)
   claim every at in result.crew { result.pace >= pace_limit(pack, road, at) }
 
-  claim every member in pack {
-    pack.size == 1 or member.legs.is_hungry() or is_no_hungry_pace(pack, road, member, result.pace)
-  }
+  claim pack.size == 1 or any at in riders { result.pace <= idle_pace(pack, road, at) }
 
-  volunteers = volunteers_in(pack, road)
-  var best = idle_rotation(pack, road)
+  volunteers = volunteers_in(pack, road, riders)
+  var best = idle_rotation(pack, road, riders)
   prove every at in best.crew {
     pack[at].will_ride(road, best.pace, open_shelter(pack, road, best.crew, at))
   }
@@ -268,6 +296,41 @@ pub fn choose_rotation(pack: [Member], road: Road) -> Rotation {
     }
 
     if pace <= best.pace { best = Rotation { crew, pace } }
+  }
+
+  best
+}
+
+// How the pack would go if it were left to the company of a member who isn't hungry.
+fn company_rotation(pack: [Member], road: Road, at: Int) -> Rotation {
+  proved require 0 <= at < pack.size and not pack[at].legs.is_hungry()
+  claim holds_own_pace(pack, road, result)
+  claim every other in result.crew { result.pace >= pace_limit(pack, road, other) }
+  claim pack.size == 1 or is_no_hungry_pace(pack, road, pack[at], result.pace)
+
+  rotation_among(pack, road, company_of(pack, pack[at]))
+}
+
+// Hungry riders and their guards have a say in the pace only if that makes it no slower.
+pub fn choose_rotation(pack: [Member], road: Road) -> Rotation {
+  require pack.size > 0
+  claim every at in result.crew { 0 <= at < pack.size }
+  claim holds_own_pace(pack, road, result)
+  claim every at in result.crew { result.pace >= pace_limit(pack, road, at) }
+  claim every member in pack {
+    pack.size == 1 or member.legs.is_hungry() or is_no_hungry_pace(pack, road, member, result.pace)
+  }
+
+  var best = rotation_among(pack, road, positions(pack))
+  if not pack.any(member => member.legs.is_hungry()) { return best }
+
+  // All those whom hunger doesn't slow have the same company, so one speaks for them.
+  spokesman = pack.find_where(member => not is_slowed_by_hunger(pack, member))
+  for at, member in pack {
+    if at == spokesman or (is_slowed_by_hunger(pack, member) and not member.legs.is_hungry()) {
+      his = company_rotation(pack, road, at)
+      if his.pace < best.pace { best = his }
+    }
   }
 
   best
@@ -361,6 +424,25 @@ fn closing_pace(pace: Pace, behind_ms: Int) -> Pace {
   (pace - min(behind_ms, pace / 25)).clamp(fastest_ms, slowest_ms)
 }
 
+// The slowest that a member will go to drift back to the crew. If he isn't hungry, and he'd only be
+// waiting for riders outside his company, he rides on at its pace until they reach him.
+fn drift_limit(pack: [Member], road: Road, crew: [Int], crew_clock_ms: Size, at: Int) -> Pace {
+  proved require 0 <= at < pack.size
+  claim if pack.size > 1 and not pack[at].legs.is_hungry() and pack[at].clock_ms < crew_clock_ms {
+    is_no_hungry_pace(pack, road, pack[at], result) or has_crew_to_wait_for(pack, crew, pack[at])
+  }
+
+  member = pack[at]
+  if member.legs.is_hungry() or member.clock_ms >= crew_clock_ms { return slowest_ms }
+
+  awaited = company_of(pack, member).filter(other => pack[other].clock_ms >= crew_clock_ms)
+  if awaited.any(other => crew.has(other)) {
+    slowest_ms
+  } else {
+    company_rotation(pack, road, at).pace
+  }
+}
+
 fn move_of(pack: [Member], road: Road, rotation: Rotation, crew_clock_ms: Size, at: Int) -> Move {
   require 0 <= at < pack.size
   claim is_paid_for(pack[at], road, result)
@@ -370,6 +452,12 @@ fn move_of(pack: [Member], road: Road, rotation: Rotation, crew_clock_ms: Size, 
   claim keeps_up_or_drops(pack[at], road, result, crew_clock_ms, rotation.pace)
   claim if result.place != :dropped and pack[at].clock_ms == crew_clock_ms {
     result.pace == rotation.pace
+  }
+
+  claim if pack.size > 1 and not pack[at].legs.is_hungry() and result.place != :dropped {
+    result.pace <= rotation.pace
+      or is_no_hungry_pace(pack, road, pack[at], result.pace)
+      or has_crew_to_wait_for(pack, rotation.crew, pack[at])
   }
 
   claim result.shelter == 0 or result.shelter == shelter_of(pack, road, rotation, at)
@@ -387,7 +475,10 @@ fn move_of(pack: [Member], road: Road, rotation: Rotation, crew_clock_ms: Size, 
     return Move { place: :dropped, pace, shelter: 0, work: road.work(member.weight, pace, 0) }
   }
 
-  closing = closing_pace(rotation.pace, member.clock_ms - crew_clock_ms)
+  closing = min(
+    closing_pace(rotation.pace, member.clock_ms - crew_clock_ms),
+    drift_limit(pack, road, rotation.crew, crew_clock_ms, at),
+  )
   pace = if member.will_ride(road, closing, shelter) { closing } else { rotation.pace }
   place: Place = if rotation.crew.has(at) { :front } else { :wheels }
   Move { place, pace, shelter, work: road.work(member.weight, pace, shelter) }
@@ -496,11 +587,8 @@ pub fn plan(pack: [Member], road: Road) -> List<Move> {
   // a rider drift back to him.
   claim every at, move in result {
     if pack.size > 1 and not pack[at].legs.is_hungry() and move.place != :dropped {
-      is_no_hungry_pace(pack, road, pack[at], move.pace) or any other in 0..pack.size {
-        may_hold_back(pack, pack[other], pack[at])
-          and result[other].place == :front
-          and pack[other].clock_ms > pack[at].clock_ms
-      }
+      is_no_hungry_pace(pack, road, pack[at], move.pace)
+        or has_crew_to_wait_for(pack, choose_rotation(pack, road).crew, pack[at])
     }
   }
 
