@@ -98,6 +98,18 @@ test "a fit rider who's sitting doesn't crawl along with a starving teammate" {
   expect tour.results[0].seconds[4] + 300 < tour.results[0].seconds[1]
 }
 
+test "after an attack, sitting gains no more time than leading" {
+  clocks = ["lead e", "sit e"].map(order => {
+    var tour = Tour(1, 1)
+    for line in ["attack e", "go 1", order] { _ = say(edit tour, line) }
+    while tour.race.mile() < 9 { _ = say(edit tour, "go 1") }
+    expect tour.race.groups()[0] == [4]
+    tour.race.racers[4].clock_ms
+  })
+
+  expect clocks[0] == clocks[1]
+}
+
 test "asking for a page only shows it" {
   var tour = Tour(7, 1)
   _ = say(edit tour, "auto")

@@ -334,6 +334,23 @@ test "three starving riders who are sitting roll to the finish, behind the stron
   expect trio.count(id => race.racers[id].last_move?.place == :front) == 2
 }
 
+test "a rider alone takes the same time on sit as on lead" {
+  (road, lead_ms) = each(
+    (flat, 690_495),
+    (Road { wind: :head }, 795_793),
+    (Road { wind: :tail }, 604_630),
+    (Road { wind: :cross }, 709_880),
+    (Road { grade: 70 }, 1_402_494),
+    (Road { grade: -70 }, 417_365),
+  )
+
+  var race = race_over([(5, road)])
+  race.leave_behind([engine])
+  race.give(engine, each(Order.lead, Order.sit))
+  ride(edit race, 5)
+  expect race.racers[engine].clock_ms == 600_000 + lead_ms
+}
+
 type Percent = Int where 0 <= it <= 100
 type Gap = Int where 0 <= it <= 12_000
 
