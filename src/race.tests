@@ -407,6 +407,22 @@ test "following an attack never costs a marker time" (
   }
 }
 
+test "alone, on any road and any legs, sitting and fetching go just as fast as leading" (
+  id: RiderId,
+  legs: Legs,
+  road: Road,
+) {
+  paces = [Order.lead, :sit, :fetch].map(order => {
+    var race = race_over([(1, road)])
+    race.racers[id].legs = legs
+    race.leave_behind([id])
+    race.give(id, order)
+    race.next_pace(id)
+  })
+
+  expect paces[1] == paces[0] and paces[2] == paces[0]
+}
+
 test "a team that's starved, split and fed again keeps the rules of the road" {
   var race = race_over([(2, flat), (2, steep), (3, Road { wind: :cross })])
   for id in 0..14 {
