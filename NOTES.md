@@ -2,7 +2,6 @@
 
 ## Open questions
 - If every rider in a pack is hungry or guards a hungry leader, they all count toward its middle pace. But then the hungry could hold back someone else's guard, against rule 7. So such a pack is never slower than it would be if left to one leader and his guards who aren't hungry. Is that what's wanted?
-- SPEC.md doesn't say how fast riders go when nobody works. Here a rider alone is faster on `sit` (92% of his threshold on the flat) than on `lead` (84%). The alternative is that nobody rides slower than he would alone.
 
 ## What must always hold
 1. A rider gets shelter only from others in the same group, who stay with it. That goes for a guard's cover too.
@@ -12,6 +11,7 @@
 5. Burst refills on the road, but fatigue only eases overnight, and some of it carries into tomorrow.
 6. A line that's refused changes nothing, and looking at the race doesn't change it.
 7. A hungry rider never holds back one who isn't hungry, other than his own guards.
+8. Alone, with the same legs on the same road, a rider is never faster on `sit` than on `lead`.
 
 ## Other rules
 - There are eight teams of seven. A week has seven stages and ends on a summit, and there's a rest day between weeks, which counts as a second night.
@@ -26,7 +26,7 @@
 - To give cover, a guard needs half his burst, and has to hold the pace. A third guard adds none. A guard who's behind his leader, or whose leader has gone with an attack, eases, and one in a group ahead is beside him from the next furlong, with no burst back for the wait. A guard sets no pace that his leader can't hold on a wheel.
 - A marker who's alone, or behind the favorites, rides flat out. Off the climbs, a leader leaves that chase to a guard beside him, unless the guard is hungry.
 - A group where nobody works rolls at its middle rider's pace, or the stronger's of two, which may be slower than a rider alone. Hungry riders, and the guards of a hungry leader who's in the pack, aren't counted, unless that leaves nobody. If they offer to work, they take turns only when that makes the pack no slower.
-- A rider who's sitting with no wheel to follow rides a steady pace.
+- A rider alone who's sitting or fetching rides just the pace that he would on `lead`, on any road.
 - Each rider starts with one ration, carries at most two, and eats one at the end of any furlong when he has room, after any food has been handed out.
 - A rider with no fuel crawls to the finish. Nobody abandons, and there's no time limit.
 - After the first stage, each rider's form on the day is up to 1.2% above or below his usual power, and isn't shown.

@@ -12,15 +12,15 @@ pub table Job | effort: Int? {
   ease        | none
   guard       | none
   fetch       | none
-  tempo       | 84
+  tempo       | steady_effort
   push        | 104
   attack      | 100  // and a fifth of a full burst for each furlong
 }
 
-const idle_effort = 68   // when nobody offers more
-const alone_effort = 92  // for a rider who has no wheel to follow
-const ease_limit = 88    // A rider who's easing lets the pack go rather than work harder.
-const all_out = 200      // as hard as his burst allows
+const steady_effort = 84  // for a rider who leads, or has no wheel to follow
+const idle_effort = 68    // when nobody offers more
+const ease_limit = 88     // A rider who's easing lets the pack go rather than work harder.
+const all_out = 200       // as hard as his burst allows
 const largest_rotation = 8
 const echelon_size = 8  // the riders who fit across the road in a crosswind
 
@@ -198,7 +198,7 @@ fn idle_rotation(pack: [Member], road: Road, riders: [Int]) -> Rotation {
   if pack is [member] and member.job != :ease and not member.is_escort {
     return Rotation {
       crew: [0],
-      pace: member.best_pace(road, 0, member.job.effort else alone_effort),
+      pace: member.best_pace(road, 0, effort_on(road, member.job.effort else steady_effort)),
     }
   }
 

@@ -24,7 +24,7 @@ test "a rider alone has no shelter, whatever he's doing" {
 }
 
 test "a rider who's sitting with no wheel to follow rides steadily, and one who's easing doesn't" {
-  (job, percent) = each((Job.wheels, 92), (Job.ease, 68))
+  (job, percent) = each((Job.wheels, 84), (Job.ease, 68))
   move = plan([member(job)], flat)[0]
   expect percent * 4 - 1 <= move.work * 1000 / move.pace <= percent * 4
 }
