@@ -1,4 +1,6 @@
 import ./fixtures { flat, race_over, ride, riders, steep }
+import ./road { Road }
+import ./roster { Rider }
 
 test "a bunch shares one time, and a sprinter wins it" (seed: Int) {
   var race = race_over([(2, flat)]), rng = random.new(seed)
@@ -55,4 +57,39 @@ test "a lead-out helps a sprinter, and a rider who's easing doesn't sprint" {
   var rng = random.new(1)
   race.give(6, :ease)
   expect judge(race, edit rng).place_of(6) == 56
+}
+
+fn race_ridden_by(field: [Rider], miles: Int, road: Road) -> Race {
+  var race = Race(race_over([(miles, road)]).stage, field, roster.captains())
+  ride(edit race, miles)
+  race
+}
+
+// The riders in the order of their places, and together where they were in a dead heat. A sprint
+// begins by drawing each rider's luck, so the same seed gives that again here.
+fn heats(race: Race, seed: Int) -> List<List<RiderId>> {
+  var rng = random.new(seed), again = random.new(seed)
+  on_road = race.groups()
+  marks = everyone().map(id => {
+    place = groups.find(on_road, id)
+    (place, -sprint_score(race, on_road[place], id, again.below(20)))
+  })
+
+  placed = judge(race, edit rng).placed
+  expect placed.map(id => marks[id]).is_sorted()
+  placed.chunks_by(id => marks[id]).map(heat => copy heat)
+}
+
+test "of two riders who are alike, the first team's and the last's share the dead heats" {
+  var field = riders(), winners = List<RiderId>()
+  field[55] = field[6]
+  race = race_ridden_by(field, 1, flat)
+  for seed in 0..2_000 {
+    heat = heats(race, seed).first_where(heat => heat.has(6) and heat.has(55)) else continue
+    expect heats(race, seed).has(heat)
+    winners.push(heat.filter(id => id is 6 | 55)[0])
+  }
+
+  expect winners.size >= 50
+  expect winners.size <= 3 * winners.count(id => id == 6) <= 2 * winners.size
 }
