@@ -93,3 +93,30 @@ test "of two riders who are alike, the first team's and the last's share the dea
   expect winners.size >= 50
   expect winners.size <= 3 * winners.count(id => id == 6) <= 2 * winners.size
 }
+
+// Alike riders tie often, and for every place. The hill makes two groups of them.
+test "in dead heats for any place, no rider is favored, and nor is any order of three" {
+  climber = riders()[1]
+  field = everyone().map(id => Rider { ..climber, weight: if id % 2 == 0 { 60 } else { 90 } })
+  race = race_ridden_by(field, 3, steep)
+  expect race.groups().size == 2
+
+  var won = List.filled(field_size, 0), lost = List.filled(field_size, 0)
+  var orders = Map<List<Int>, Int>()
+  for seed in 0..600 {
+    for heat in heats(race, seed) {
+      for at, id in heat {
+        won[id] += heat.size - 1 - at
+        lost[id] += at
+      }
+
+      if heat.size == 3 {
+        orders.increment(heat.map(id => heat.count(other => other < id)))
+      }
+    }
+  }
+
+  expect everyone().all(id => 0 < won[id] <= 2 * lost[id] and lost[id] <= 2 * won[id])
+  trios = orders.values().sum()
+  expect orders.size == 6 and orders.all((_, times) => trios <= 9 * times <= 2 * trios)
+}
