@@ -12,10 +12,11 @@
 6. A line that's refused changes nothing, and looking at the race doesn't change it.
 7. A hungry rider never holds back one who isn't hungry, other than his own guards.
 8. Alone, with the same legs on the same road, a rider is never faster on `sit` than on `lead`.
+9. No rider's chance in a sprint depends on where he or his team is listed.
 
 ## Other rules
 - There are eight teams of seven. A week has seven stages and ends on a summit, and there's a rest day between weeks, which counts as a second night.
-- A gap of more than three seconds ends a group. At the line, a whole group gets its first rider's time, in whole seconds, and a sprint decides the places. There are no time bonuses.
+- A gap of more than three seconds ends a group. At the line, a whole group gets its first rider's time, in whole seconds, and a sprint decides the places. A dead heat, for any place, is settled by a draw that gives each of those riders the same chance. There are no time bonuses.
 - An overall tie goes to the lower sum of stage places, and then to the better place in the latest stage.
 - A rider who's behind those doing the work closes up by at most 4% of a furlong's time. One who's up to three seconds ahead of them drifts back to them, and one who's further ahead holds their pace. If he isn't hungry, and they're all hungry or guard another rider who is, he doesn't sit up: he keeps the pace that the pack would have without them, until they reach him.
 - A long line of riders is sheltered wherever in it the workers are, even at its tail.

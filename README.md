@@ -33,7 +33,7 @@ The first five are about `Race.ride_furlong`, which the game calls for every fur
 The proofs take the cost of the road (`Road.work`), a rider's threshold, the amounts of shelter, the pace at which he'd roll along, and whether an attack is fast enough to follow, as they're written. They say nothing about a call that panics.
 
 ## What's only tested
-Those five formulas; how fast a pack otherwise chooses to go, and that a rider alone is no faster on `sit` than on `lead`; that riding tires a rider, and that a night eases him; what else each order does; the contenders, form, the route and the rivals' tactics; the order of places within a group, and ties overall; and all that's printed. src/race.tests also checks most of the first five rules after every furlong of generated races, and test/run.sh plays whole tours, and adds up the printed times.
+Those five formulas; how fast a pack otherwise chooses to go, and that a rider alone is no faster on `sit` than on `lead`; that riding tires a rider, and that a night eases him; what else each order does; the contenders, form, the route and the rivals' tactics; the order of places within a group, the fairness of the draw in a dead heat, and ties overall; and all that's printed. src/race.tests also checks most of the first five rules after every furlong of generated races, and test/run.sh plays whole tours, and adds up the printed times.
 
 The ranges of numbers and indexes are checked at run time wherever they aren't proved.
 

@@ -52,6 +52,11 @@ pub fn judge(race: Race, edit rng: Rng) -> StageResult {
   claim is_in_order_of_groups(race.clocks(), result.placed)
 
   luck = List.filled_by(field_size, _ => rng.below(20))
+
+  // A dead heat goes to the lower lot. No two are the same, so the order of the list never counts.
+  var lots = everyone()
+  rng.shuffle(edit lots)
+
   on_road = race.groups()
   var result = StageResult { placed: [], seconds: List.filled(field_size, 0) }
   for place, group in on_road {
@@ -73,7 +78,7 @@ pub fn judge(race: Race, edit rng: Rng) -> StageResult {
       group_is_those_together(on_road, race.clocks(), place, id)
     }
 
-    result.placed += group.sorted_by(id => -sprint_score(race, group, id, luck[id]))
+    result.placed += group.sorted_by(id => (-sprint_score(race, group, id, luck[id]), lots[id]))
     seconds = race.racers[group[0]].clock_ms / 1000
     prove every at in 0..group.size { race.clocks()[group[0]] <= race.clocks()[group[at]] } by {
       // A group is listed from its front.

@@ -105,8 +105,8 @@ test "the finish names the winner" {
 
 // When two contenders behind came together, the radio used to say that they had all got back.
 test "riders are only said to be back if they've reached a contender who was ahead of them" {
-  var tour = after_stages(each(5, 6))
-  while not tour.race.is_over() {
+  var tour = Tour(each(1..=4), 1)
+  while not tour.is_over() {
     tour.direct_teams(is_assisted: true)
     before = copy tour.race
     heard = next_mile(edit tour).filter(item => item.text.ends_with("back with the favorites."))
@@ -118,5 +118,7 @@ test "riders are only said to be back if they've reached a contender who was ahe
           and groups.find(now, other) >= groups.find(now, id)
       })
     }
+
+    if tour.race.is_over() { tour.finish_stage() }
   }
 }
