@@ -1,4 +1,4 @@
-import ./fixtures { after_stages }
+import ./fixtures { after_stages, flat, race_over, ride }
 
 // Unless a test has the other cars give orders, the bunch only rolls along.
 fn next_mile(edit tour: Tour) -> List<News> {
@@ -121,4 +121,37 @@ test "riders are only said to be back if they've reached a contender who was ahe
 
     if tour.race.is_over() { tour.finish_stage() }
   }
+}
+
+// The news of a catch, if these riders were up the road a mile ago.
+fn catch_of(tour: Tour, ids: [RiderId]) -> News {
+  var before = race_over([(2, flat)])
+  for id in ids { before.give(id, :attack) }
+  ride(edit before, 1)
+  news(before, tour).first_where(item => item.text.ends_with("caught.")) else panic("no catch")
+}
+
+const rival_helpers: List<RiderId> = [8, 9, 10, 11, 12, 13, 15, 16, 17, 18, 19]
+
+test "of eleven who are caught, the radio names those who matter, from the front" {
+  var tour = Tour(1, 1)
+  for id in 1..=4 { tour.give(id, :push) }
+  while tour.race.racers[0].clock_ms <= tour.race.racers[5].clock_ms {
+    tour.give(0, :fetch)  // This tires Arden, until he slips behind Ferro.
+    tour.ride_mile()
+  }
+
+  expect catch_of(tour, [RiderId(0), 5] + rival_helpers[..9])
+    == News { text: "Ferro*, Arden* and 9 others are caught.", is_urgent: true }
+  expect catch_of(tour, rival_helpers) == News { text: "11 riders are caught." }
+}
+
+test "six riders are all named, and a seventh is counted unless he matters" {
+  tour = Tour(1, 1)
+  six = rival_helpers[..6]
+  expect catch_of(tour, six).text == "{names(tour, six)} are caught."
+  expect catch_of(tour, [0, 1, 2, 3, 4, 5, 8]).text
+    == "Arden*, Brandt*, Costa*, Duval*, Eklund*, Ferro* and 1 other are caught."
+  expect catch_of(tour, [0, 1, 2, 3, 4, 5, 7]).text
+    == "Arden*, Brandt*, Costa*, Duval*, Eklund*, Ferro* and {name(tour, 7)} are caught."
 }
