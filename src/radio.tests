@@ -155,3 +155,41 @@ test "six riders are all named, and a seventh is counted unless he matters" {
   expect catch_of(tour, [0, 1, 2, 3, 4, 5, 7]).text
     == "Arden*, Brandt*, Costa*, Duval*, Eklund*, Ferro* and {name(tour, 7)} are caught."
 }
+
+fn matters(tour: Tour, id: RiderId) -> Bool { id < 7 or tour.race.contenders.has(id) }
+
+fn riders_named(tour: Tour, line: Str) -> List<RiderId> {
+  line.words().filter_map(word => {
+    everyone().first_where(id => name(tour, id) == word.trim_chars(ascii_set(",.!")))
+  })
+}
+
+test "a line about any riders names those who matter, in order, and counts the rest" (
+  first: RiderId,
+  others: List<RiderId>,
+) {
+  tour = Tour(1, 1)
+  ids = Set.of([first] + others).keys()
+  line = say(tour, ids, "is", "are")
+  named = riders_named(tour, line)
+  expect named == ids.filter(id => ids.size <= 6 or matters(tour, id))
+
+  counts = line.words().filter_map(word => word.to_int())
+  expect counts.size == Int(named.size < ids.size) and named.size + counts.sum() == ids.size
+  expect line.ends_with(if ids.size == 1 { " is" } else { " are" })
+}
+
+test "all through a tour, a line about more than six riders names only those who matter" {
+  var tour = Tour(each(1, 13), 1)
+  while not tour.is_over() {
+    tour.direct_teams(is_assisted: true)
+    for item in next_mile(edit tour) + [time_check(tour)] {
+      named = riders_named(tour, item.text)
+      if named.size > 6 or item.text.contains(" other") {
+        expect named.all(id => matters(tour, id))
+      }
+    }
+
+    if tour.race.is_over() { tour.finish_stage() }
+  }
+}
