@@ -2,6 +2,7 @@
 
 ## Open questions
 - If every rider in a pack is hungry or guards a hungry leader, they all count toward its middle pace. But then the hungry could hold back someone else's guard, against rule 7. So such a pack is never slower than it would be if left to one leader and his guards who aren't hungry. Is that what's wanted?
+- A long radio line keeps its names "in the order that they have now", which is taken to mean the order that the line already had. For a catch that's the roster's order, which could never give the owner's example, "Ferro*, Arden* and 9 others are caught." So a catch of more than six goes by the order on the road. Should every long line, or none?
 
 ## What must always hold
 1. A rider gets shelter only from others in the same group, who stay with it. That goes for a guard's cover too.
@@ -32,6 +33,7 @@
 - A rider with no fuel crawls to the finish. Nobody abandons, and there's no time limit.
 - After the first stage, each rider's form on the day is up to 1.2% above or below his usual power, and isn't shown.
 - Bulletins come every five miles, and then with 10, 8, 6, 4, 2 and 1 to go. After a stop at an odd number under ten, they come every two miles down to three, and then every mile. Urgent news cuts `go` short, but not `auto`.
+- A radio line about more than six riders names only the contenders and the player's riders, however many they are, and counts any others: "and 9 others", "and 1 other", or with nobody to name, "11 riders". The list of groups has its own rule: it names a group of up to four, and the contenders in a larger one.
 - The radio says that a team is working if a rider of theirs, told to lead or push, took a turn in the last furlong. Of riders who top a climb together, the first is one who was in the wind.
 - There are no saved games. A seed and the same lines of input replay a tour exactly.
 - The end of input ends the game, as `quit` does.

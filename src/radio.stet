@@ -7,7 +7,8 @@ import ./roster { RiderId, everyone, player_team, team_of }
 import ./tour { Tour }
 import ./wording { duration, miles, name, names, series }
 
-const most_names = 4
+const most_names = 4  // in the list of groups
+const most_names_in_news = 6
 const split_size = 8  // Fewer riders than this going out of the back isn't news.
 
 // Urgent news stops the race for new orders.
@@ -97,8 +98,18 @@ pub fn time_check(tour: Tour) -> News {
   News { text: "{say(tour, on_road[0], "leads", "lead")} the favorites by {gap}." }
 }
 
+// Of many riders, the radio names those that it follows, and counts the rest.
+fn roll_call(tour: Tour, ids: [RiderId]) -> Text {
+  named = ids.filter(id => is_followed(tour, id))
+  others = ids.size - named.size
+  if ids.size <= most_names_in_news or others == 0 { return names(tour, ids) }
+  if named.is_empty() { return "{others} riders" }
+
+  series(named.map(id => name(tour, id)) + [others.with_noun("other", "others")])
+}
+
 fn say(tour: Tour, ids: [RiderId], singular: Str, plural: Str) -> Text {
-  "{names(tour, ids)} {if ids.size == 1 { singular } else { plural }}"
+  "{roll_call(tour, ids)} {if ids.size == 1 { singular } else { plural }}"
 }
 
 // For each rider, -1 if he's ahead of the group with most of these riders, 0 if he's in it, and 1
@@ -129,7 +140,8 @@ fn group_news(before: Race, tour: Tour) -> List<News> {
     news.push(News { text: "{say(tour, clear, "has", "have")} a gap.", is_urgent: true })
   }
 
-  caught = everyone().filter(id => was[id] < 0 and now[id] >= 0)
+  var caught = everyone().filter(id => was[id] < 0 and now[id] >= 0)
+  if caught.size > most_names_in_news { caught.sort_by(id => tour.race.racers[id].clock_ms) }
   if not caught.is_empty() {
     is_urgent = caught.any(id => team_of(id) == player_team)
     news.push(News { text: "{say(tour, caught, "is", "are")} caught.", is_urgent })
