@@ -19,7 +19,7 @@
 - There are eight teams of seven. A week has seven stages and ends on a summit, and there's a rest day between weeks, which counts as a second night.
 - A gap of more than three seconds ends a group. At the line, a whole group gets its first rider's time, in whole seconds, and a sprint decides the places. A dead heat, for any place, is settled by a draw that gives each of those riders the same chance. There are no time bonuses.
 - An overall tie goes to the lower sum of stage places, and then to the better place in the latest stage.
-- A rider who's behind those doing the work closes up by at most 4% of a furlong's time. One who's up to three seconds ahead of them drifts back to them, and one who's further ahead holds their pace. If he isn't hungry, and they're all hungry or guard another rider who is, he doesn't sit up: he keeps the pace that the pack would have without them, until they reach him.
+- A rider who's behind those doing the work closes up by at most 4% of a furlong's time. One who's up to three seconds ahead of them drifts back to them, and one who's further ahead holds their pace. But one who isn't hungry doesn't sit up for the hungry or their guards, unless he guards the same leader. He keeps the pace that the pack would have without them, until they reach him.
 - A long line of riders is sheltered wherever in it the workers are, even at its tail.
 - The contenders are named each morning: the overall leader, and each captain (and the player's leader) who's within eight minutes of the best captain. The favorites are the group with the most contenders.
 - The player's leader starts each stage marking, and the others sitting. The choice of leader lasts from day to day, and a guard who's made leader marks instead. After `auto MILES`, the assistant's last orders stand.

@@ -25,7 +25,7 @@ The first five are about `Race.ride_furlong`, which the game calls for every fur
 - **A rider who can't afford the pace drops back.** One rider at the front sets a pack's pace. Each of the others keeps up with him and pays for it, or else is slower than him and has no shelter. The one exception is a rider at most three seconds ahead of him, who may drift back to him. Nobody is dropped from a pace that he could ride alone, unless he's easing, or is a guard whose leader isn't in the pack.
 - **A guard never drops his own leader.** While he's taking turns in the wind in his leader's pack, the leader stays with it.
 - **Only the guards who stay count toward a leader's cover,** and a rider who can afford the pace in his shelter isn't dropped, unless he's easing. These two are about `pack.plan`, which is proved to get each rider's true weight, legs, clock and team. That it gets the right job for each order is only tested, with one exception: a marker whose group is taken to be chasing is proved to get a flat-out job, unless a guard of his who isn't hungry has one.
-- **A hungry rider doesn't set a slow pace for one who isn't hungry, other than his own guards,** and nor does his guard. Unless such a rider is dropped, he goes at least as fast as some rider who may hold him back would roll along, or else there's one of those at work behind him, to drift back to. This is about `pack.plan` too. That the pace is the middle rider's, and that the hungry don't slow a faster rotation of others, are only tested.
+- **A hungry rider doesn't hold others to his crawl, apart from his own guards.** Leave out the hungry and their guards, and a pack goes at least as fast as the slowest of the rest would roll along. For a guard who isn't hungry, his own leader and fellow guards are among that rest. A rider who isn't hungry drifts back below that pace only if one of the rest is working behind him. This is about `pack.plan` too. That the pace is the middle rider's, and that the hungry don't slow a faster rotation of others, are only tested.
 - **Overall times are the exact sum of stage times.** Clocks start each stage at zero, and at the line each rider gets the time of the first rider in his group, and one place, which is behind all of the earlier groups. His total is always the sum of his times in the results, which never change once they're in, and the standings list everyone in the order of those sums.
 - **Fatigue carries over.** Nothing lowers it during a stage, and a rider starts each stage with more than half of what he finished the last one with.
 - **Looking at the race doesn't change it,** and nor does a line that's refused. Which lines count as looking is only tested.

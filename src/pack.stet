@@ -265,7 +265,6 @@ fn rotation_among(pack: [Member], road: Road, riders: [Int]) -> Rotation {
   claim every at in result.crew { 0 <= at < pack.size }
   claim holds_own_pace(pack, road, result)
   claim every at in result.crew { result.pace >= pace_limit(pack, road, at) }
-
   claim pack.size == 1 or any at in riders { result.pace <= idle_pace(pack, road, at) }
 
   volunteers = volunteers_in(pack, road, riders)
