@@ -1,8 +1,7 @@
 # Notes
 
 ## Open questions
-- If every rider in a pack is hungry or guards a hungry leader, they all count toward its middle pace. But then the hungry could hold back someone else's guard, against rule 7. So such a pack is never slower than it would be if left to one leader and his guards who aren't hungry. Is that what's wanted?
-- A long radio line keeps its names "in the order that they have now", which is taken to mean the order that the line already had. For a catch that's the roster's order, which could never give the owner's example, "Ferro*, Arden* and 9 others are caught." So a catch of more than six goes by the order on the road. Should every long line, or none?
+None.
 
 ## What must always hold
 1. A rider gets shelter only from others in the same group, who stay with it. That goes for a guard's cover too.
@@ -14,26 +13,41 @@
 7. A hungry rider never holds back one who isn't hungry, other than his own guards.
 8. Alone, with the same legs on the same road, a rider is never faster on `sit` than on `lead`.
 9. No rider's chance in a sprint depends on where he or his team is listed.
+10. In a time trial, a rider's clock and energy depend only on the road, and on the legs and orders of those who started with him.
+11. In a team trial, nobody gets a better time than his team's.
 
 ## Other rules
 - There are eight teams of seven. A week has seven stages and ends on a summit, and there's a rest day between weeks, which counts as a second night.
-- A gap of more than three seconds ends a group. At the line, a whole group gets its first rider's time, in whole seconds, and a sprint decides the places. A dead heat, for any place, is settled by a draw that gives each of those riders the same chance. There are no time bonuses.
+- A gap of more than three seconds ends a group. At the line of a road stage, a whole group gets its first rider's time, in whole seconds, and a sprint decides the places. A dead heat, for any place, is settled by a draw that gives each of those riders the same chance. There are no time bonuses.
 - An overall tie goes to the lower sum of stage places, and then to the better place in the latest stage.
 - A rider who's behind those doing the work closes up by at most 4% of a furlong's time. One who's up to three seconds ahead of them drifts back to them, and one who's further ahead holds their pace. But one who isn't hungry doesn't sit up for the hungry or their guards, unless he guards the same leader. He keeps the pace that the pack would have without them, until they reach him.
 - A long line of riders is sheltered wherever in it the workers are, even at its tail.
 - The contenders are named each morning: the overall leader, and each captain (and the player's leader) who's within eight minutes of the best captain. The favorites are the group with the most contenders.
-- The player's leader starts each stage marking, and the others sitting. The choice of leader lasts from day to day, and a guard who's made leader marks instead. After `auto MILES`, the assistant's last orders stand.
+- The player's leader starts each road stage marking, and the others sitting. The choice of leader lasts from day to day, and a guard who's made leader marks instead. After `auto MILES`, the assistant's last orders stand.
 - A group's attackers, and the markers who follow them, ride apart from the rest of it, and shelter only each other. A marker follows only while the attack is faster than the rest of the group. If he then can't hold it, he's in the wind on his own.
-- An attack lasts three furlongs. Then the rider leads, or in the last 15 miles pushes, until he's told otherwise. After a fetch, he goes back to his earlier order.
+- An attack lasts three furlongs. Then the rider leads, or in a time trial or the last 15 miles pushes, until he's told otherwise. After a fetch, he goes back to his earlier order.
 - To give cover, a guard needs half his burst, and has to hold the pace. A third guard adds none. A guard who's behind his leader, or whose leader has gone with an attack, eases, and one in a group ahead is beside him from the next furlong, with no burst back for the wait. A guard sets no pace that his leader can't hold on a wheel.
 - A marker who's alone, or behind the favorites, rides flat out. Off the climbs, a leader leaves that chase to a guard beside him, unless the guard is hungry.
-- A group where nobody works rolls at its middle rider's pace, or the stronger's of two, which may be slower than a rider alone. Hungry riders, and the guards of a hungry leader who's in the pack, aren't counted, unless that leaves nobody. If they offer to work, they take turns only when that makes the pack no slower.
+- A group where nobody works rolls at its middle rider's pace, or the stronger's of two, which may be slower than a rider alone. Hungry riders, and the guards of a hungry leader who's in the pack, aren't counted, unless that leaves nobody. Even then, the pack is never slower than it would be if left to one leader and his guards who aren't hungry. If the hungry or their guards offer to work, they take turns only when that makes the pack no slower.
 - A rider alone who's sitting or fetching rides just the pace that he would on `lead`, on any road.
 - Each rider starts with one ration, carries at most two, and eats one at the end of any furlong when he has room, after any food has been handed out.
 - A rider with no fuel crawls to the finish. Nobody abandons, and there's no time limit.
 - After the first stage, each rider's form on the day is up to 1.2% above or below his usual power, and isn't shown.
 - Bulletins come every five miles, and then with 10, 8, 6, 4, 2 and 1 to go. After a stop at an odd number under ten, they come every two miles down to three, and then every mile. Urgent news cuts `go` short, but not `auto`.
-- A radio line about more than six riders names only the contenders and the player's riders, however many they are, and counts any others: "and 9 others", "and 1 other", or with nobody to name, "11 riders". The list of groups has its own rule: it names a group of up to four, and the contenders in a larger one.
+- A radio line about more than six riders names only the contenders and the player's riders, however many they are, and counts any others: "and 9 others", "and 1 other", or with nobody to name, "11 riders". It keeps its names in the order that a short line would have, except that a catch of more than six goes by the order on the road. The list of groups has its own rule: it names a group of up to four, and the contenders in a larger one.
 - The radio says that a team is working if a rider of theirs, told to lead or push, took a turn in the last furlong. Of riders who top a climb together, the first is one who was in the wind.
 - There are no saved games. A seed and the same lines of input replay a tour exactly.
 - The end of input ends the game, as `quit` does.
+
+### Time trials
+- One of each week's second to sixth stages is a time trial, for teams in week one and for single riders after that. The other six are two flat stages, two in the hills and two in the mountains. A trial is 15 to 20 miles long, counting its one hill of a mile or two and the descent.
+- A starter is a team or a single rider. Each is timed from its own start, and no group spans two starters.
+- In a team trial, all seven start on `push`. In the other kind, the leader starts on `push` and the rest on `sit`.
+- Each starter's first group takes the place of the favorites, even if it's one rider who has attacked. A marker behind it chases, and a guard tows his leader there. In the first group, a guard only gives cover.
+- `fetch` is refused in any trial, and `guard` in one for single riders.
+- Rivals and the assistant ride a team trial to win it, and send help to a dropped leader. In the other kind, their contenders push, one helper may push for the stage, and the rest ease, even a leader who's no longer a contender.
+- A single rider gets his own time. A team's time is its fourth rider's, and goes to him, to those ahead of him and to the rest of his group. A later group gets its first rider's time. All are rounded down to whole seconds, and a gap between two starters is the difference of their rounded times.
+- There's no sprint. Places go by those times before rounding, then by each rider's own clock, and then by the draw.
+- A team trial's result lists the teams before the riders, each where its best rider is placed. The first rider's team wins, and that counts as one stage win.
+- A bulletin compares the starters' times at that mile: the eight teams by their fourth riders and then the player's groups, or else the best three riders, the contenders and the player's riders. Starters who are exactly level share a place. Groups are lettered from the front of their own starter.
+- The radio reports only the player's riders attacking, being dropped from the team's first group, getting back to it or going hungry. It's urgent if the leader is dropped or hungry. The time check gives the best starter, and the place and gap of the player's team or leader.
