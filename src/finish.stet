@@ -26,9 +26,11 @@ fn sprint_score(race: Race, group: [RiderId], id: RiderId, luck: Int) -> Int {
 // Whether this is the time of the first rider in his group, in whole seconds.
 pub spec fn is_time_of(clocks: Clocks, id: RiderId, seconds: Int) -> Bool {
   any first: RiderId {
-    are_together(clocks, id, first) and seconds == clocks[first] / 1000 and every other: RiderId {
-      if are_together(clocks, id, other) { clocks[first] <= clocks[other] }
-    }
+    are_together(clocks, :mass, id, first)
+      and seconds == clocks[first] / 1000
+      and every other: RiderId {
+        if are_together(clocks, :mass, id, other) { clocks[first] <= clocks[other] }
+      }
   }
 }
 
@@ -36,14 +38,14 @@ spec fn is_in_order_of_groups(clocks: Clocks, placed: [RiderId]) -> Bool {
   every later in 0..placed.size {
     every earlier in 0..later {
       clocks[placed[earlier]] < clocks[placed[later]]
-        or are_together(clocks, placed[earlier], placed[later])
+        or are_together(clocks, :mass, placed[earlier], placed[later])
     }
   }
 }
 
 // As in real racing, a whole group gets the time of its first rider, in whole seconds.
 pub fn judge(race: Race, edit rng: Rng) -> StageResult {
-  require race.is_over()
+  require race.is_over() and not race.stage.is_trial()
   claim result.seconds.size == field_size
   claim every id: RiderId { is_time_of(race.clocks(), id, result.seconds[id]) }
   claim is_permutation(result.placed, everyone())
@@ -73,20 +75,20 @@ pub fn judge(race: Race, edit rng: Rng) -> StageResult {
     }
 
     prove every id in group {
-      every other in group { are_together(race.clocks(), id, other) }
+      every other in group { are_together(race.clocks(), race.start(), id, other) }
     } by {
-      group_is_those_together(on_road, race.clocks(), place, id)
+      group_is_those_together(on_road, race.clocks(), race.start(), place, id)
     }
 
     result.placed += group.sorted_by(id => (-sprint_score(race, group, id, luck[id]), lots[id]))
     seconds = race.racers[group[0]].clock_ms / 1000
     prove every at in 0..group.size { race.clocks()[group[0]] <= race.clocks()[group[at]] } by {
       // A group is listed from its front.
-      unbroken_is_sorted(group, race.clocks(), 0, at)
+      unbroken_is_sorted(group, race.clocks(), race.start(), 0, at)
     }
 
     prove every id in group { is_time_of(race.clocks(), id, seconds) } by {
-      group_is_those_together(on_road, race.clocks(), place, id)
+      group_is_those_together(on_road, race.clocks(), race.start(), place, id)
     }
 
     spec before = result.seconds

@@ -4,7 +4,7 @@ import ./legs { Legs }
 import ./race { Race }
 import ./road { Road, furlongs_per_mile }
 import ./roster { Rider }
-import ./route { Stage }
+import ./route { Stage, Terrain }
 import ./tour { Tour }
 
 pub const flat = Road {}
@@ -16,9 +16,9 @@ pub fn riders() -> List<Rider> {
 }
 
 // Each part is a number of miles, and the road for them.
-pub fn race_over(parts: [(Int, Road)]) -> Race {
+pub fn race_over(parts: [(Int, Road)], terrain: Terrain = :flat) -> Race {
   miles = parts.flat_map(((length, road)) => List.filled(length, road))
-  Race(Stage { from: "Here", to: "There", terrain: :flat, miles }, riders(), roster.captains())
+  Race(Stage { from: "Here", to: "There", terrain, miles }, riders(), roster.captains())
 }
 
 pub fn ride(edit race: Race, miles: Int) {

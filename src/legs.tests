@@ -38,3 +38,6 @@ test "a rider who doesn't eat fades, and at last can only crawl" {
   legs.eat()
   expect legs.can_spend(380 * 20, twenty_seconds)
 }
+
+// For the tests of other modules.
+pub fn tire(edit legs: Legs, percent: Percent) { legs.fatigue = exhaustion * percent / 100 }

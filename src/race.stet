@@ -3,8 +3,8 @@
 part rules, proofs/race
 
 import ./groups {
-  Clocks, Group, are_together, group_is_those_together, groups_match_the_road, has_no_repeats,
-  is_split_of,
+  Clocks, Group, Start, are_together, group_is_those_together, groups_match_the_road,
+  has_no_repeats, is_split_of,
 }
 import ./legs { Legs }
 import ./pack { Job, Member, Move }
@@ -77,6 +77,8 @@ pub fn Race.road(self) -> Road {
   @stage.miles[@mile()]
 }
 
+pub fn Race.start(self) -> Start { @stage.terrain.start }
+
 pub fn Race.clocks(self) -> Clocks {
   claim every id in 0..field_size { result[id] == @racers[id].clock_ms }
 
@@ -87,10 +89,10 @@ pub fn Race.clocks(self) -> Clocks {
 
 pub fn Race.groups(self) -> List<Group> {
   claim every group in result { group.size > 0 }
-  claim is_split_of(result, @clocks())
+  claim is_split_of(result, @clocks(), @start())
   claim is_permutation(result.flat_map(group => group), everyone())
 
-  groups.on_road(@clocks())
+  groups.on_road(@clocks(), @start())
 }
 
 pub fn Race.is_leader(self, id: RiderId) -> Bool { @leaders[team_of(id)] == id }
@@ -110,6 +112,19 @@ pub fn Race.find_most_of(self, on_road: [Group], riders: [RiderId]) -> Int {
 }
 
 pub fn Race.find_favorites(self, on_road: [Group]) -> Int { @find_most_of(on_road, @contenders) }
+
+// For each group, whether it's behind the favorites. In a time trial, each starter's first group
+// takes their place.
+fn Race.are_chasing(self, on_road: [Group]) -> List<Bool> {
+  if @stage.is_trial() {
+    return List.filled_by(on_road.size, place => {
+      place > 0 and @start().joins(on_road[place - 1][0], on_road[place][0])
+    })
+  }
+
+  favorites = @find_favorites(on_road)
+  List.filled_by(on_road.size, place => place > favorites)
+}
 
 // The order that he's on, or that he'll go back to after his attack or his errand.
 pub fn Racer.standing_order(self) -> Order { @resumes?.order else @order }
@@ -147,6 +162,7 @@ fn Race.wait_for_leaders(edit self) {
     proof groups_match_the_road(
       on_road,
       before.clocks(),
+      before.start(),
       groups.find(on_road, id),
       id,
       groups.find(on_road, leader),
@@ -192,8 +208,7 @@ fn Race.is_attack_getting_away(self, id: RiderId) -> Bool {
   attackers = on_road[place].filter(other => @racers[other].order == :attack)
   others = on_road[place].filter(other => @racers[other].order != :attack)
   attack = pack.choose_rotation(@members(attackers, is_chasing: false), @road())
-  chase =
-    pack.choose_rotation(@members(others, is_chasing: place > @find_favorites(on_road)), @road())
+  chase = pack.choose_rotation(@members(others, is_chasing: @are_chasing(on_road)[place]), @road())
   attack.pace < chase.pace
 }
 
@@ -264,7 +279,7 @@ fn Race.plan_furlong(self) -> Moves {
   claim every id: RiderId { @is_fair(result, id) }
 
   on_road = @groups()
-  favorites = @find_favorites(on_road)
+  are_chasing = @are_chasing(on_road)
   var moves: Moves = List.filled(field_size, none)
   for place, group in on_road {
     // The groups ahead of this one have fair moves, and the rest have none yet.
@@ -274,7 +289,7 @@ fn Race.plan_furlong(self) -> Moves {
     }
 
     prove every id in group { @is_group_of(id, group) } by {
-      group_is_those_together(on_road, @clocks(), place, id)
+      group_is_those_together(on_road, @clocks(), @start(), place, id)
     }
 
     jumpers = group.filter(id => @jumps(id, group))
@@ -284,7 +299,7 @@ fn Race.plan_furlong(self) -> Moves {
     @plan_pack(edit moves, jumpers, is_chasing: false)
     proof stays_fair(self, first, moves, jumpers)
     spec second = moves
-    @plan_pack(edit moves, others, is_chasing: place > favorites)
+    @plan_pack(edit moves, others, is_chasing: are_chasing[place])
     proof stays_fair(self, second, moves, others)
   }
 
@@ -326,14 +341,15 @@ fn Race.hand_out_food(edit self, carrier: RiderId) {
   // It fills their pockets, and gives nobody any energy until he eats it.
   claim every id: RiderId {
     before = (old @racers)[id]
-    is_fed = team_of(id) == team_of(carrier) and are_together((old self).clocks(), carrier, id)
+    is_fed = team_of(id) == team_of(carrier)
+      and are_together((old self).clocks(), (old self).start(), carrier, id)
     @racers[id] == Racer { ..before, rations: if is_fed { pocket_size } else { before.rations } }
   }
 
   on_road = @groups()
   place = groups.find(on_road, carrier)
   fed = on_road[place].filter(id => team_of(id) == team_of(carrier))
-  proof group_is_those_together(on_road, @clocks(), place, carrier)
+  proof group_is_those_together(on_road, @clocks(), @start(), place, carrier)
   spec racers = @racers
   for at, id in fed {
     invariant every other: RiderId {

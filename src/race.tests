@@ -1,4 +1,5 @@
 import ./fixtures { flat, race_over, ride, steep }
+import ./legs { tire }
 
 // The player's riders.
 const captain = 0
@@ -355,14 +356,14 @@ type Percent = Int where 0 <= it <= 100
 type Gap = Int where 0 <= it <= 12_000
 
 // How a rider begins a generated race, if not fresh and on the line.
-data Start { id: RiderId, behind_ms: Gap, fuel: Percent, has_food: Bool }
+data Outset { id: RiderId, behind_ms: Gap, fuel: Percent, has_food: Bool }
 
 // A few riders, from two teams, so that orders often meet.
 type Few = Int where 0 <= it < 14
 
 // Any rider may get any order at any furlong, on any road. The groups are worked out afresh here.
 test "every furlong keeps the rules of the road" (
-  starts: List<Start>,
+  starts: List<Outset>,
   turns: List<(RiderId, Few, Order, u8)>,
   road: Road,
 ) {
@@ -505,4 +506,71 @@ fn expect_fair_energy(before: Racer, after: Racer, move: Move, road: Road, is_fe
   eaten = Int(pocket > 0 and fuel_left <= 450_000)
   expect fuel_left >= 0 and after.legs.fuel == fuel_left + eaten * 250_000
   expect after.rations == pocket - eaten
+}
+
+// Time trials.
+
+fn Race.give_all(edit self, ids: [RiderId], order: Order) {
+  for id in ids { @give(id, order) }
+}
+
+const own_team: List<RiderId> = roster.members_of(0)
+
+test "a team rides the same trial whether its rivals push or ease" {
+  var pushed = race_over([(8, flat), (2, steep), (2, Road { grade: -80 }), (6, flat)], :team_trial)
+  pushed.give_all(everyone(), :push)
+  var eased = copy pushed
+  eased.give_all(everyone()[7..], :ease)
+  while not pushed.is_over() {
+    pushed.ride_furlong()
+    eased.ride_furlong()
+    expect pushed.racers[..7] == eased.racers[..7]
+  }
+
+  expect pushed.racers[rival_captain].clock_ms < eased.racers[rival_captain].clock_ms
+}
+
+test "two single riders who are alike keep level, unsheltered, at the pace of a rider who leads" {
+  parts = [(9, Road { wind: :head }), (2, steep), (2, Road { grade: -80 }), (7, flat)]
+  var trial = race_over(parts, :solo_trial), stage = race_over(parts)
+  trial.racers[engine + 1] = trial.racers[engine]
+  stage.racers[engine].clock_ms = 3_600_000
+  stage.give(engine, :lead)
+  while not trial.is_over() {
+    trial.ride_furlong()
+    stage.ride_furlong()
+    expect trial.racers[engine].order == :sit and trial.racers[engine] == trial.racers[engine + 1]
+    expect trial.racers.all(racer => racer.last_move?.shelter == 0)
+    expect trial.racers[engine].clock_ms == stage.racers[engine].clock_ms - 3_600_000
+  }
+}
+
+test "in a team trial, a marker chases only if he's behind his own team's first group" {
+  team = roster.members_of(each(0, 3, 7))
+  var race = race_over([(1, flat)], :team_trial)
+  race.leave_behind(team)
+  race.give_all(team, :mark)
+  race.racers[team[5]].clock_ms += 10_000
+  race.racers[team[6]].clock_ms += 10_000
+  expect race.are_chasing(race.groups()).count(is_chasing => is_chasing) == 1
+
+  var pushing = copy race
+  pushing.give_all(team[..5], :sit)
+  pushing.give_all(team[5..], :push)
+  expect race.plan_furlong() == pushing.plan_furlong()
+}
+
+test "a team is slower with tired helpers, though its captain is as fresh" {
+  times = [10, 40].map(percent => {
+    var race = race_over([(18, flat)], :team_trial)
+    for id in own_team {
+      tire(edit race.racers[id].legs, if id == captain { 10 } else { percent })
+    }
+
+    race.give_all(own_team, :push)
+    ride(edit race, 18)
+    race.clocks()[..7].sorted()[3]
+  })
+
+  expect times[0] + 10_000 < times[1]
 }

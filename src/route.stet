@@ -1,15 +1,18 @@
 // Generates the tour's stages.
 import random { Rng }
+import ./groups { Start }
 import ./road { Road, Wind }
 
 pub const stages_per_week = 7
 
 pub type Weeks = Int where 1 <= it <= 3
 
-pub table Terrain | title: Str {
-  flat            | "flat"
-  hills           | "hills"
-  mountains       | "mountains"
+pub table Terrain | title: Str        | start: Start {
+  flat            | "flat"            | :mass
+  hills           | "hills"           | :mass
+  mountains       | "mountains"       | :mass
+  team_trial      | "team time trial" | :teams
+  solo_trial      | "time trial"      | :singles
 }
 
 // `foot` and `top` are in miles from the start, and `grade` is the average.
@@ -116,6 +119,7 @@ pub fn generate(edit rng: Rng, weeks: Weeks) -> List<Stage> {
           ends_at_summit = day == stages_per_week - 1 or rng.chance(0.4)
           stage.add_mountains(edit rng, edit names, ends_at_summit)
         }
+        :team_trial | :solo_trial => panic("no week has a time trial yet")
       }
 
       town = stage.to
@@ -129,3 +133,5 @@ pub fn generate(edit rng: Rng, weeks: Weeks) -> List<Stage> {
 pub fn Stage.climb_at(self, mile: Int) -> read Climb? {
   @climbs.first_where(climb => climb.foot <= mile < climb.top)
 }
+
+pub fn Stage.is_trial(self) -> Bool { @terrain.start != :mass }

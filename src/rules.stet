@@ -15,8 +15,8 @@ pub spec fn Race.has_riders_of(self, before: Race) -> Bool {
 // group ahead of his leader's, and so waits for him.
 spec fn Race.start_ms(self, id: RiderId) -> Size {
   leader = @leaders[team_of(id)]
-  is_up_the_road =
-    @racers[id].clock_ms < @racers[leader].clock_ms and not are_together(@clocks(), id, leader)
+  is_up_the_road = @racers[id].clock_ms < @racers[leader].clock_ms
+    and not are_together(@clocks(), @start(), id, leader)
   @racers[if @racers[id].order == :guard and is_up_the_road { leader } else { id }].clock_ms
 }
 
@@ -34,7 +34,7 @@ spec fn Race.goes_clear(self, id: RiderId) -> Bool {
   @racers[id].order == :attack
     or (@racers[id].order == :mark
       and any rival: RiderId {
-        are_together(@clocks(), id, rival)
+        are_together(@clocks(), @start(), id, rival)
           and @racers[rival].order == :attack
           and @contenders.has(rival)
           and team_of(rival) != team_of(id)
@@ -46,7 +46,7 @@ spec fn Race.goes_clear(self, id: RiderId) -> Bool {
 // A group rides as one pack, apart from those who go clear, who make a second.
 spec fn Race.share_a_pack(self, a: RiderId, b: RiderId) -> Bool {
   opaque
-  are_together(@clocks(), a, b) and @goes_clear(a) == @goes_clear(b)
+  are_together(@clocks(), @start(), a, b) and @goes_clear(a) == @goes_clear(b)
 }
 
 spec fn move_of(moves: [Move?], id: RiderId) -> Move? {
@@ -143,7 +143,7 @@ spec fn Race.brings_food(self, carrier: RiderId, id: RiderId, clocks: Clocks) ->
     and @racers[carrier].resumes is some(errand)
     and errand.in_furlongs <= 1
     and team_of(id) == team_of(carrier)
-    and are_together(clocks, carrier, id)
+    and are_together(clocks, @start(), carrier, id)
 }
 
 spec fn Race.is_fed(self, id: RiderId, clocks: Clocks) -> Bool {

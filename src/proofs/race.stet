@@ -2,7 +2,9 @@
 part of race
 
 spec fn Race.is_group_of(self, id: RiderId, group: [RiderId]) -> Bool {
-  every other: RiderId { group.has(other) == are_together(@clocks(), id, other) }
+  every other: RiderId {
+    group.has(other) == are_together(@clocks(), @start(), id, other)
+  }
 }
 
 // These riders are all of one pack, each of them once.
@@ -36,14 +38,14 @@ proof fn group_makes_two_packs(
   jumpers: [RiderId],
   others: [RiderId],
 ) {
-  require is_split_of(on_road, race.clocks()) and 0 <= place < on_road.size
+  require is_split_of(on_road, race.clocks(), race.start()) and 0 <= place < on_road.size
   require jumpers == on_road[place].filter(id => race.goes_clear(id))
   require others == on_road[place].filter(id => not jumpers.has(id))
   claim race.is_pack(jumpers) and race.is_pack(others)
 
   group = on_road[place]
   prove every id in group { race.is_group_of(id, group) } by {
-    group_is_those_together(on_road, race.clocks(), place, id)
+    group_is_those_together(on_road, race.clocks(), race.start(), place, id)
   }
 
   prove every id: RiderId { jumpers.has(id) == (group.has(id) and race.goes_clear(id)) }
