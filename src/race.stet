@@ -9,7 +9,7 @@ import ./groups {
 import ./legs { Legs }
 import ./pack { Job, Member, Move }
 import ./road { Kilograms, Pace, Road, climbing_grade, furlongs_per_mile }
-import ./roster { Rider, RiderId, everyone, field_size, team_count, team_of }
+import ./roster { Rider, RiderId, everyone, field_size, player_team, team_count, team_of }
 import ./route { Stage }
 
 pub const pocket_size = 2  // in rations
@@ -18,6 +18,13 @@ const attack_furlongs = 3
 const fetch_furlongs = 8
 
 pub type Order = sit | mark | guard | lead | push | attack | fetch | ease
+
+// A time trial has no food to fetch, and a single rider has nobody to guard.
+pub table is_allowed(order: Order, start: Start) -> Bool {
+  :fetch | :teams or :singles => false
+  :guard | :singles           => false
+  _      | _                  => true
+}
 
 // What a rider will do when his attack or his errand is over.
 pub data Resumption { order: Order, in_furlongs: Int }
@@ -46,6 +53,10 @@ pub type Race {
 }
   claim @racers.size == field_size
   claim every racer in @racers { racer.rations <= pocket_size }
+  claim every racer in @racers {
+    is_allowed(racer.order, @stage.terrain.start)
+      and is_allowed(racer.standing_order(), @stage.terrain.start)
+  }
   claim @leaders.size == team_count and every team, id in @leaders { team_of(id) == team }
   // Whatever happens in a stage, no clock goes back, and no fatigue eases.
   claim every method {
@@ -130,7 +141,14 @@ fn Race.are_chasing(self, on_road: [Group]) -> List<Bool> {
 pub fn Racer.standing_order(self) -> Order { @resumes?.order else @order }
 
 pub fn Race.give(edit self, id: RiderId, order: Order) {
-  follow_through: Order = if @miles_to_go() <= finale_miles { :push } else { :lead }
+  require is_allowed(order, @start())
+
+  follow_through: Order = if @stage.is_trial() or @miles_to_go() <= finale_miles {
+    :push
+  } else {
+    :lead
+  }
+
   edit racer = @racers[id]
   if racer.order == order { return }
 
@@ -141,6 +159,15 @@ pub fn Race.give(edit self, id: RiderId, order: Order) {
   }
 
   racer.order = order
+}
+
+// Gives the orders that stand until a team car gives others. Everyone else starts out sitting.
+pub fn Race.line_up(edit self) {
+  match @start() {
+    :mass => @give(@leaders[player_team], :mark)
+    :teams => for id in everyone() { @give(id, :push) }
+    :singles => for id in copy @leaders { @give(id, :push) }
+  }
 }
 
 // A guard who is up the road from his leader sits up until the leader reaches him.

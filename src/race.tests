@@ -1,5 +1,6 @@
 import ./fixtures { flat, race_over, ride, steep }
 import ./legs { tire }
+import ./route { Terrain }
 
 // The player's riders.
 const captain = 0
@@ -358,6 +359,12 @@ type Gap = Int where 0 <= it <= 12_000
 // How a rider begins a generated race, if not fresh and on the line.
 data Outset { id: RiderId, behind_ms: Gap, fuel: Percent, has_food: Bool }
 
+fn Racer.set_out(edit self, start: Outset) {
+  @burn_fuel(start.fuel)
+  @clock_ms = start.behind_ms
+  @rations = Int(start.has_food)
+}
+
 // A few riders, from two teams, so that orders often meet.
 type Few = Int where 0 <= it < 14
 
@@ -367,17 +374,11 @@ test "every furlong keeps the rules of the road" (
   turns: List<(RiderId, Few, Order, u8)>,
   road: Road,
 ) {
-  var race = race_over([(12, road)])
-  for start in starts {
-    edit racer = race.racers[start.id]
-    racer.burn_fuel(start.fuel)
-    racer.clock_ms = start.behind_ms
-    racer.rations = Int(start.has_food)
-  }
+  var race = race_over([(12, road)], each(Terrain.flat, Terrain.team_trial, Terrain.solo_trial))
+  for start in starts { race.racers[start.id].set_out(start) }
 
   for (id, other, order, furlongs) in turns.first_items(24) {
-    race.give(id, order)
-    race.give(other, order)
+    if is_allowed(order, race.start()) { race.give_all([id, other], order) }
     for _ in 0..furlongs % 5 { ride_and_check(edit race) }
   }
 }
@@ -446,7 +447,7 @@ fn ride_and_check(edit race: Race) {
   race.ride_furlong()
 
   clocks = before.racers.map(racer => racer.clock_ms)
-  waited = group_numbers(clocks)
+  waited = group_numbers(clocks, before.stage.terrain)
   starts = everyone().map(id => {
     leader = before.leaders[id / 7]
     clocks[
@@ -457,17 +458,29 @@ fn ride_and_check(edit race: Race) {
   moves = race.racers.map(racer => racer.last_move else panic("he has just moved"))
   expect race.racers.map(racer => racer.clock_ms)
     == everyone().map(id => starts[id] + moves[id].pace)
-  expect_fair_moves(before, group_numbers(starts), moves)
+  expect_fair_moves(before, group_numbers(starts, before.stage.terrain), moves)
   for id in everyone() {
     is_fed = race.deliveries[before.deliveries.size..].any(delivery => delivery.fed.has(id))
     expect_fair_energy(before.racers[id], race.racers[id], moves[id], before.road(), is_fed)
   }
 }
 
-// A group ends at a rider who has nobody within three seconds behind him.
-fn group_numbers(clocks: [Size]) -> List<Size> {
-  tails = clocks.filter(tail => not clocks.any(clock => tail < clock <= tail + 3_000))
-  clocks.map(clock => Set.of(tails.filter(tail => tail < clock)).size)
+// A group ends at a rider who has nobody of the same starter within three seconds behind him.
+fn group_numbers(clocks: [Size], terrain: Terrain) -> List<Size> {
+  starter_size = match terrain {
+    :flat | :hills | :mountains => 56
+    :team_trial => 7
+    :solo_trial => 1
+  }
+
+  var numbers = List<Size>()
+  for starter in clocks.chunks(starter_size) {
+    tails = starter.filter(tail => not starter.any(clock => tail < clock <= tail + 3_000))
+    first = numbers.size
+    numbers += starter.map(clock => Size(first + Set.of(tails.filter(tail => tail < clock)).size))
+  }
+
+  numbers
 }
 
 fn expect_fair_moves(before: Race, group_of: [Size], moves: [Move]) {
@@ -515,6 +528,82 @@ fn Race.give_all(edit self, ids: [RiderId], order: Order) {
 }
 
 const own_team: List<RiderId> = roster.members_of(0)
+
+test "a whole team starts a trial on push, and of single riders only the leader" {
+  (terrain, orders) = each(
+    (Terrain.team_trial, "push push push push push push push"),
+    (Terrain.solo_trial, "sit sit push sit sit sit sit"),
+  )
+
+  var race = race_over([(1, flat)], terrain)
+  for id in [2, 9] { race.make_leader(id) }
+  race.line_up()
+  for team in race.racers[..14].chunks(7) {
+    expect team.map(racer => racer.order.name).join(" ") == orders
+  }
+}
+
+test "in a trial, an attack ends in a push however far there is to go" {
+  var race = race_over([(20, flat)], each(Terrain.team_trial, Terrain.solo_trial))
+  race.give(engine, :attack)
+  ride(edit race, 1)
+  expect race.racers[engine].order == :push
+}
+
+test "in a team trial, a guard waits for his leader, and tows him to the finish" {
+  order = each(Order.push, Order.mark, Order.sit)
+  var alone = race_over([(15, flat)], :team_trial)
+  alone.line_up()
+  alone.give(captain, order)
+  alone.racers[captain].clock_ms = 60_000
+  var race = copy alone
+  race.give(engine, :guard)
+  while not race.is_over() {
+    alone.ride_furlong()
+    race.ride_furlong()
+    expect race.groups()[1].sorted() == [captain, engine] and race.groups()[0].size == 5
+    expect race.racers[engine].last_move?.place == :front
+    expect race.racers[captain].last_move?.shelter != 0
+  }
+
+  // A marker leaves all the work to his guard, who alone is no faster than a captain.
+  expect race.racers[captain].clock_ms < alone.racers[captain].clock_ms or order == :mark
+}
+
+// Two races begin alike for one starter, and his riders get the same orders. All else may differ.
+test "in a trial, nothing that another starter has or does changes a rider" (
+  is_for_teams: Bool,
+  rider: RiderId,
+  starts: List<(Outset, Legs)>,
+  turns: List<(RiderId, Order, Order, u8)>,
+  road: Road,
+) {
+  terrain: Terrain = if is_for_teams { :team_trial } else { :solo_trial }
+  own = if is_for_teams { roster.members_of(team_of(rider)) } else { [rider] }
+  var race = race_over([(12, road)], terrain)
+  race.line_up()
+  var other = Race { ..race, contenders: own }
+  for (start, legs) in starts {
+    other.racers[start.id].legs = legs
+    other.racers[start.id].clock_ms = start.behind_ms
+    race.racers[own[start.id % own.size]].set_out(start)
+  }
+
+  for id in own { other.racers[id] = race.racers[id] }
+  for (id, order, own_order, furlongs) in turns.first_items(24) {
+    if not own.has(id) and is_allowed(order, race.start()) { other.give(id, order) }
+    if is_allowed(own_order, race.start()) {
+      race.give(own[id % own.size], own_order)
+      other.give(own[id % own.size], own_order)
+    }
+
+    for _ in 0..furlongs % 5 {
+      race.ride_furlong()
+      other.ride_furlong()
+      expect own.all(mate => race.racers[mate] == other.racers[mate])
+    }
+  }
+}
 
 test "a team rides the same trial whether its rivals push or ease" {
   var pushed = race_over([(8, flat), (2, steep), (2, Road { grade: -80 }), (6, flat)], :team_trial)

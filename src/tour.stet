@@ -56,7 +56,7 @@ pub fn Tour.follows_rest_day(self) -> Bool {
 
 fn Tour.brief_teams(edit self) {
   @plans = List.filled_by(team_count, _ => director.draw_plan(edit @rng, @race.stage.terrain))
-  @race.give(@leader(), :mark)
+  @race.line_up()
 }
 
 pub fn Tour.give(edit self, id: RiderId, order: Order) {
