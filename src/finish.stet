@@ -1,8 +1,10 @@
 // Turns the end of a race into a stage result.
 import random { Rng }
-import ./groups { Clocks, are_together, group_is_those_together, unbroken_is_sorted }
+import ./groups { Clocks, Start, are_together, group_is_those_together, unbroken_is_sorted }
 import ./race { Race }
 import ./roster { RiderId, everyone, field_size, team_of }
+
+const counting_rider = 4  // A team's time is that of its fourth rider.
 
 pub data StageResult {
   placed: List<RiderId>,  // from the winner down
@@ -23,14 +25,42 @@ fn sprint_score(race: Race, group: [RiderId], id: RiderId, luck: Int) -> Int {
   speed + luck + (if has_lead_out { 8 } else { 0 }) - hanging_back - behind
 }
 
-// Whether this is the time of the first rider in his group, in whole seconds.
-pub spec fn is_time_of(clocks: Clocks, id: RiderId, seconds: Int) -> Bool {
-  any first: RiderId {
-    are_together(clocks, :mass, id, first)
-      and seconds == clocks[first] / 1000
-      and every other: RiderId {
-        if are_together(clocks, :mass, id, other) { clocks[first] <= clocks[other] }
-      }
+spec fn is_first_in_group_of(clocks: Clocks, start: Start, id: RiderId, first: RiderId) -> Bool {
+  are_together(clocks, start, id, first) and every other: RiderId {
+    if are_together(clocks, start, id, other) { clocks[first] <= clocks[other] }
+  }
+}
+
+spec fn teammates_in_by(clocks: Clocks, id: RiderId, ms: Int) -> Int {
+  range_list(0, 7).count(at => clocks[team_of(id) * 7 + at] <= ms)
+}
+
+spec fn is_fourth_in_team_of(clocks: Clocks, id: RiderId, fourth: RiderId) -> Bool {
+  team_of(fourth) == team_of(id)
+    and teammates_in_by(clocks, id, clocks[fourth] - 1) < 4
+    and teammates_in_by(clocks, id, clocks[fourth]) >= 4
+}
+
+// Whether a rider gets the time on the clock of `timed`. That's the first of his group, or in a
+// team trial his team's fourth, if he isn't in a later group. A single rider gets his own.
+spec fn is_timed_by(clocks: Clocks, start: Start, id: RiderId, timed: RiderId) -> Bool {
+  match start {
+    :mass => is_first_in_group_of(clocks, start, id, timed)
+    :singles => timed == id
+    :teams => any fourth: RiderId {
+      is_fourth_in_team_of(clocks, id, fourth)
+        and if clocks[id] <= clocks[fourth] or are_together(clocks, start, id, fourth) {
+          timed == fourth
+        } else {
+          is_first_in_group_of(clocks, start, id, timed)
+        }
+    }
+  }
+}
+
+pub spec fn is_time_of(clocks: Clocks, start: Start, id: RiderId, seconds: Int) -> Bool {
+  any timed: RiderId {
+    is_timed_by(clocks, start, id, timed) and seconds == clocks[timed] / 1000
   }
 }
 
@@ -43,21 +73,28 @@ spec fn is_in_order_of_groups(clocks: Clocks, placed: [RiderId]) -> Bool {
   }
 }
 
+// A dead heat goes to the lower lot. No two are the same, so the order of the list never counts.
+fn draw_lots(edit rng: Rng) -> List<RiderId> {
+  var lots = everyone()
+  rng.shuffle(edit lots)
+  lots
+}
+
 // As in real racing, a whole group gets the time of its first rider, in whole seconds.
-pub fn judge(race: Race, edit rng: Rng) -> StageResult {
-  require race.is_over() and not race.stage.is_trial()
+fn judge_road_stage(race: Race, edit rng: Rng) -> StageResult {
+  proved require not race.stage.is_trial()
   claim result.seconds.size == field_size
-  claim every id: RiderId { is_time_of(race.clocks(), id, result.seconds[id]) }
+  claim every id: RiderId {
+    is_time_of(race.clocks(), race.start(), id, result.seconds[id])
+  }
+
   claim is_permutation(result.placed, everyone())
 
   // Nobody is placed ahead of a rider from an earlier group.
   claim is_in_order_of_groups(race.clocks(), result.placed)
 
   luck = List.filled_by(field_size, _ => rng.below(20))
-
-  // A dead heat goes to the lower lot. No two are the same, so the order of the list never counts.
-  var lots = everyone()
-  rng.shuffle(edit lots)
+  lots = draw_lots(edit rng)
 
   on_road = race.groups()
   var result = StageResult { placed: [], seconds: List.filled(field_size, 0) }
@@ -71,7 +108,9 @@ pub fn judge(race: Race, edit rng: Rng) -> StageResult {
     }
 
     invariant every earlier in on_road[..place] {
-      every id in earlier { is_time_of(race.clocks(), id, result.seconds[id]) }
+      every id in earlier {
+        is_time_of(race.clocks(), race.start(), id, result.seconds[id])
+      }
     }
 
     prove every id in group {
@@ -87,7 +126,7 @@ pub fn judge(race: Race, edit rng: Rng) -> StageResult {
       unbroken_is_sorted(group, race.clocks(), race.start(), 0, at)
     }
 
-    prove every id in group { is_time_of(race.clocks(), id, seconds) } by {
+    prove every id in group { is_time_of(race.clocks(), race.start(), id, seconds) } by {
       group_is_those_together(on_road, race.clocks(), race.start(), place, id)
     }
 
@@ -102,6 +141,54 @@ pub fn judge(race: Race, edit rng: Rng) -> StageResult {
   }
 
   result
+}
+
+// The time so far of a rider's starter in a time trial, which is his team's or else his own.
+pub fn starter_ms(race: Race, id: RiderId) -> Size {
+  if race.start() != :teams { return race.racers[id].clock_ms }
+
+  roster.members_of(team_of(id))
+    .map(mate => race.racers[mate].clock_ms)
+    .sorted()[counting_rider - 1]
+}
+
+// A rider's time in a trial, before rounding. It's his starter's, unless his group came in later.
+fn trial_ms(race: Race, id: RiderId) -> Size {
+  on_road = race.groups()
+  first = on_road[groups.find(on_road, id)][0]
+  max(starter_ms(race, id), race.racers[first].clock_ms)
+}
+
+// There's no sprint against the clock.
+fn judge_trial(race: Race, edit rng: Rng) -> StageResult {
+  lots = draw_lots(edit rng)
+  times = everyone().map(id => trial_ms(race, id))
+  StageResult {
+    placed: everyone().sorted_by(id => (times[id], race.racers[id].clock_ms, lots[id])),
+    seconds: times.map(ms => ms / 1000),
+  }
+}
+
+pub fn judge(race: Race, edit rng: Rng) -> StageResult {
+  require race.is_over()
+  claim result.seconds.size == field_size
+  claim every id: RiderId {
+    is_time_of(race.clocks(), race.start(), id, result.seconds[id])
+  }
+
+  claim is_permutation(result.placed, everyone())
+
+  // On a road stage, nobody is placed ahead of a rider from an earlier group.
+  claim race.stage.is_trial() or is_in_order_of_groups(race.clocks(), result.placed)
+
+  // In a team trial, nobody gets a better time than his team's: four of them were in by then.
+  claim every id: RiderId {
+    if race.start() == :teams {
+      teammates_in_by(race.clocks(), id, result.seconds[id] * 1000 + 999) >= 4
+    }
+  }
+
+  if race.stage.is_trial() { judge_trial(race, edit rng) } else { judge_road_stage(race, edit rng) }
 }
 
 pub fn StageResult.place_of(self, id: RiderId) -> Int {

@@ -1,6 +1,8 @@
 import ./fixtures { flat, race_over, ride, riders, steep }
+import ./race { put_at }
 import ./road { Road }
 import ./roster { Rider }
+import ./route { Terrain }
 
 test "a bunch shares one time, and a sprinter wins it" (seed: Int) {
   var race = race_over([(2, flat)]), rng = random.new(seed)
@@ -119,4 +121,68 @@ test "in dead heats for any place, no rider is favored, and nor is any order of 
   expect everyone().all(id => 0 < won[id] <= 2 * lost[id] and lost[id] <= 2 * won[id])
   trios = orders.values().sum()
   expect orders.size == 6 and orders.all((_, times) => trios <= 9 * times <= 2 * trios)
+}
+
+// The first riders finish in these times, and everyone else takes an hour.
+fn trial_result(terrain: Terrain, clocks: [Size], seed: Int) -> StageResult {
+  var race = race_over([(1, flat)], terrain), rng = random.new(seed)
+  put_at(edit race, 1, clocks + List.filled(field_size - clocks.size, 3_600_000))
+  judge(race, edit rng)
+}
+
+test "a team's time is its fourth rider's, and a later group has its own" (seed: Int) {
+  // These are 38:10.2, 38:11.0, 38:20.9, 38:21.4, 38:24.0, 38:40.7 and 38:42.0.
+  team: List<Size> = [2_290_200, 2_291_000, 2_300_900, 2_301_400, 2_304_000, 2_320_700, 2_322_000]
+  result = trial_result(:team_trial, team + List.filled(7, 2_301_100), seed)
+  expect result.seconds[..7] == [2_301, 2_301, 2_301, 2_301, 2_301, 2_320, 2_320]
+  expect result.seconds[7..14].all(seconds => seconds == 2_301)
+  expect result.placed[..7].sorted() == roster.members_of(1)
+  expect result.placed[7..14] == roster.members_of(0)
+}
+
+test "a single rider gets his own time, and there's no sprint" (seed: Int) {
+  var clocks = List.filled(7, Size(3_600_000))
+  clocks[1] = 2_467_200  // a climber, in 41:07.2
+  clocks[6] = 2_467_900  // a sprinter
+  clocks[4] = 2_469_000  // an engine
+  result = trial_result(:solo_trial, clocks, seed)
+  expect result.placed[..3] == [1, 6, 4]
+  expect result.placed[..3].map(id => result.seconds[id]) == [2_467, 2_467, 2_469]
+}
+
+test "a dead heat in a trial is drawn for, and any rider may win it" {
+  terrain = each(Terrain.team_trial, Terrain.solo_trial)
+  var wins = List.filled(field_size, 0)
+  for seed in 0..1_120 { wins[trial_result(terrain, [], seed).placed[0]] += 1 }
+  expect wins.all(count => 5 <= count <= 40)
+}
+
+// This walks down one team's clocks as they cross the line.
+fn plain_team_times(clocks: [Size]) -> List<Size> {
+  line = clocks.sorted()
+  var times = Map<Size, Size>(), time = line[3]
+  for at, clock in line {
+    if at > 3 and clock - line[at - 1] > 3_000 { time = clock }
+    times[clock] = time
+  }
+
+  clocks.map(clock => times.get(clock) else panic("he has crossed the line"))
+}
+
+test "a trial's times and places agree with a plain reckoning" (
+  tenths: [u8; field_size],
+  seed: Int,
+) {
+  clocks = tenths.map(count => Size(2_000_000 + Int(count) * 100))
+  terrain = each(Terrain.team_trial, Terrain.solo_trial)
+  times = if terrain == :solo_trial {
+    copy clocks
+  } else {
+    clocks.chunks(7).list().flat_map(team => plain_team_times(team))
+  }
+
+  result = trial_result(terrain, clocks, seed)
+  expect result.seconds == times.map(ms => ms / 1000)
+  expect result.placed.sorted() == everyone()
+  expect result.placed.map(id => (times[id], clocks[id])).is_sorted()
 }

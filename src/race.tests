@@ -663,3 +663,9 @@ test "a team is slower with tired helpers, though its captain is as fresh" {
 
   expect times[0] + 10_000 < times[1]
 }
+
+// For the tests of other modules, this puts the riders at a mile, with these clocks.
+pub fn put_at(edit race: Race, mile: Int, clocks: [Size]) {
+  race.furlongs_done = mile * furlongs_per_mile
+  for id, clock in clocks { race.racers[id].clock_ms = clock }
+}

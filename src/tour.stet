@@ -131,7 +131,12 @@ pub fn Tour.finish_stage(edit self) {
 
   // Its times are read off the clocks of the race that has just ended.
   claim every id: RiderId {
-    is_time_of((old @race).clocks(), id, @results[@results.size - 1].seconds[id])
+    is_time_of(
+      (old @race).clocks(),
+      (old @race).start(),
+      id,
+      @results[@results.size - 1].seconds[id],
+    )
   }
 
   // Tomorrow's clocks start from nothing, so no time is counted twice.
