@@ -1,6 +1,7 @@
 // The rival team cars, and the player's assistant. They give the same orders that the player can,
 // once a mile. Of another team's riders they know only what the radio says, and not their energy.
 import random { Rng }
+import ./finish { counting_rider }
 import ./groups { Group }
 import ./race { Order, Race, finale_miles }
 import ./road { climbing_grade }
@@ -12,13 +13,14 @@ import ./standings { Standings }
 pub type Plan = breakaway | sprint | overall | quiet
 
 table plan_for(terrain: Terrain, roll: Int) -> Plan {
-  :flat      | 0..=3 => :sprint
-  :flat      | 4     => :overall
-  :hills     | 0     => :sprint
-  :hills     | 1..=3 => :overall
-  :mountains | 0..=4 => :overall
-  _          | 9     => :quiet
-  _          | _     => :breakaway
+  :flat       | 0..=3 => :sprint
+  :flat       | 4     => :overall
+  :hills      | 0     => :sprint
+  :hills      | 1..=3 => :overall
+  :mountains  | 0..=4 => :overall
+  :solo_trial | 0..=4 => :quiet
+  _           | 9     => :quiet
+  _           | _     => :breakaway
 }
 
 pub fn draw_plan(edit rng: Rng, terrain: Terrain) -> Plan { plan_for(terrain, rng.below(10)) }
@@ -208,9 +210,7 @@ fn View.escort_orders(self, edit rng: Rng, escort: [RiderId]) -> List<(RiderId, 
   orders
 }
 
-// Returns an order for each of the team's riders who isn't busy with an attack or an errand.
-pub fn View.orders(self, edit rng: Rng) -> List<(RiderId, Order)> {
-  free = roster.members_of(@team).filter(id => @race.racers[id].resumes is none)
+fn View.road_orders(self, edit rng: Rng, free: [RiderId]) -> List<(RiderId, Order)> {
   escort = free.filter(id => id != @leader() and @place(id) == @place(@leader()))
   jobs = Map.of_pairs(@escort_orders(edit rng, escort))
   free.map(id => {
@@ -224,4 +224,50 @@ pub fn View.orders(self, edit rng: Rng) -> List<(RiderId, Order)> {
 
     (id, order)
   })
+}
+
+// The helpers who tow a leader who's losing time in a team trial: any who are with him, and all
+// that the team can spare from up the road. He always gets at least one.
+fn View.rescuers(self) -> List<RiderId> {
+  helpers = roster.members_of(@team).filter(id => id != @leader())
+  beside = helpers.filter(id => @place(id) == @place(@leader()))
+  ahead = helpers.filter(id => @place(id) < @place(@leader()))
+  spare = max(ahead.size - counting_rider, Int(beside.is_empty()))
+  beside + ahead.sorted_by(id => (-@place(id), @strength(id))).first_items(spare)
+}
+
+// The clock stops on the fourth rider, so those ahead of him gain more by coming back to share the
+// work. They do that at once for their leader, and otherwise when they're over the hill.
+fn View.team_trial_order(self, id: RiderId) -> Order {
+  fourth = roster.members_of(@team).map(mate => @place(mate)).sorted()[counting_rider - 1]
+  is_helping = if @place(@leader()) > fourth {
+    @rescuers().has(id)
+  } else {
+    @place(id) < @place(@leader())
+  }
+
+  if is_helping { return :guard }
+  if @place(id) < fourth and not @is_climbing() { :sit } else { :push }
+}
+
+// He's picked on this morning's legs, so that he's the same rider all the way.
+fn View.best_helper_against_the_clock(self) -> RiderId? {
+  roster.members_of(@team)
+    .filter(id => id != @leader() and not @race.contenders.has(id))
+    .max_by(id => @riders[id].legs.threshold_watts() * 1000 / (@riders[id].weight + 120))
+}
+
+fn View.solo_trial_order(self, id: RiderId) -> Order {
+  tries_for_stage = @plan == :breakaway and @best_helper_against_the_clock() == id
+  if @race.contenders.has(id) or tries_for_stage { :push } else { :ease }
+}
+
+// Returns an order for each of the team's riders who isn't busy with an attack or an errand.
+pub fn View.orders(self, edit rng: Rng) -> List<(RiderId, Order)> {
+  free = roster.members_of(@team).filter(id => @race.racers[id].resumes is none)
+  match @race.start() {
+    :mass => @road_orders(edit rng, free)
+    :teams => free.map(id => (id, @team_trial_order(id)))
+    :singles => free.map(id => (id, @solo_trial_order(id)))
+  }
 }

@@ -4,7 +4,7 @@ import ./groups { Clocks, Start, are_together, group_is_those_together, unbroken
 import ./race { Race }
 import ./roster { RiderId, everyone, field_size, team_of }
 
-const counting_rider = 4  // A team's time is that of its fourth rider.
+pub const counting_rider = 4  // A team's time is that of its fourth rider.
 
 pub data StageResult {
   placed: List<RiderId>,  // from the winner down
