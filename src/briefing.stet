@@ -83,12 +83,12 @@ fn gauge(percent: Int) -> Text {
   "#".repeat(filled) + ".".repeat(5 - filled) + "{percent}".pad_start(4)
 }
 
-fn rider_row(tour: Tour, id: RiderId, place: Int) -> List<Text> {
+fn rider_row(tour: Tour, id: RiderId) -> List<Text> {
   racer = tour.race.racers[id]
   [
     (if id == tour.leader() { "> " } else { "  " }) + tour.riders[id].name,
     tour.riders[id].role.title,
-    group_letter(place),
+    group_letter(groups.find(tour.race.groups_around(id), id)),
     racer.order.name,
     if racer.last_move is some(move) { "{move.shelter}%" } else { "-" },
     gauge(racer.legs.burst_percent()),
@@ -99,11 +99,10 @@ fn rider_row(tour: Tour, id: RiderId, place: Int) -> List<Text> {
 }
 
 pub fn team(tour: Tour) -> Text {
-  on_road = tour.race.groups()
   heading: List<Text> = [
     "  Rider", "", "Grp", "Order", "Shelter", "Burst", "Fuel", "Food", "Fatigue",
   ]
-  rows = roster.members_of(player_team).map(id => rider_row(tour, id, groups.find(on_road, id)))
+  rows = roster.members_of(player_team).map(id => rider_row(tour, id))
   unicode.format_table([heading] + rows, [
     :left,
     :left,

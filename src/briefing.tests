@@ -1,5 +1,6 @@
 import ./fixtures { after_stages, flat, race_over, ride, riders, steep }
 import ./road { Road }
+import ./tour { morning_of }
 
 // Four calm miles, four in a crosswind, and a climb of four to the finish.
 fn windy_then_steep() -> Race {
@@ -41,6 +42,12 @@ test "the team's table gives each rider's own group, shelter and energy" {
       == "{if id == 4 { "A" } else { "B" }} {racer.order.name} {shelter}% {racer.legs.burst / (racer.legs.full_burst / 100)} "
         + "{racer.legs.fuel / 7_000} {racer.rations} {racer.legs.fatigue / 360_000}%"
   }
+}
+
+test "a single rider is in the first group of his own race" {
+  var tour = morning_of(:solo_trial)
+  tour.ride_mile()
+  expect team(tour).count("  A  ") == 7
 }
 
 test "the morning says who wears yellow, once somebody does" {

@@ -1,6 +1,6 @@
 // Reads a line from the player.
 import printf
-import ./race { Order }
+import ./race { Order, is_allowed }
 import ./roster { RiderId, everyone, player_team, team_of }
 import ./tour { Tour }
 
@@ -42,6 +42,18 @@ fn find_own_rider(tour: Tour, word: Str) -> RiderId {
 }
 
 fn parse_order(tour: Tour, order: Order, words: [Str]) -> Action {
+  claim if succeeds { is_allowed(order, tour.race.start()) }
+
+  if not is_allowed(order, tour.race.start()) {
+    fail Refusal {
+      reason: if order == :fetch {
+        "There's no food to fetch in a time trial. Riders eat what they carry."
+      } else {
+        "Each rider is on his own in this time trial, so nobody can guard."
+      },
+    }
+  }
+
   if words.is_empty() {
     fail Refusal { reason: "Say who, as in '{order.name} costa duval' or '{order.name} helpers'." }
   }

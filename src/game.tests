@@ -1,4 +1,6 @@
 import ./race { Order }
+import ./route { Terrain }
+import ./tour { morning_of }
 
 fn say(edit tour: Tour, line: Str) -> Text {
   match respond(edit tour, line) {
@@ -79,9 +81,9 @@ test "a new leader's guarding becomes marking, and every other order stands" {
 }
 
 test "a guard who runs out of fuel stops covering his leader" {
-  var tour = Tour(1, 1)
+  var tour = Tour(2, 1)
   _ = say(edit tour, "guard eklund")
-  for _ in 0..74 { _ = say(edit tour, "go 1") }
+  for _ in 0..72 { _ = say(edit tour, "go 1") }
   (arden, eklund) = (tour.race.racers[0], tour.race.racers[4])
   expect eklund.legs.fuel_percent() == 0 and eklund.last_move?.place == :dropped
   expect arden.last_move?.shelter == 38
@@ -118,6 +120,30 @@ test "asking for a page only shows it" {
   expect respond(edit tour, line) is :showed(_)
 }
 
+test "an order that a trial has no place for is refused, and works again the next day" {
+  no_food = "There's no food to fetch in a time trial. Riders eat what they carry.\n"
+  no_guard = "Each rider is on his own in this time trial, so nobody can guard.\n"
+  (terrain, line, reason) = each(
+    (Terrain.team_trial, "fetch g", no_food),
+    (Terrain.solo_trial, "fetch g", no_food),
+    (Terrain.solo_trial, "guard e", no_guard),
+  )
+
+  var tour = morning_of(terrain)
+  before = copy tour.race
+  expect respond(edit tour, line) == :refused(reason) and tour.race == before
+
+  _ = say(edit tour, "auto")
+  expect respond(edit tour, line) is :acted(_)
+}
+
+test "a team trial takes every order but fetch" {
+  var tour = morning_of(:team_trial)
+  order = each(Order.all)
+  expect (respond(edit tour, "{order.name} e") is :acted(_)) == (order != :fetch)
+  expect tour.race.racers[4].order == if order == :fetch { :push } else { order }
+}
+
 test "the help names every order" {
   expect Order.all.all(order => help.contains("  {order.name} WHO"))
 }
@@ -149,7 +175,18 @@ test "whatever is typed, the reply is whole lines, and the stage can be finished
   lines: List<Line>,
 ) {
   set_time_limit(120s)
-  var tour = Tour(seed, 1)
+  expect_whole_lines(Tour(seed, 1), lines)
+}
+
+test "whatever is typed in a time trial, the reply is whole lines, and it can be finished" (
+  seed: u8,
+  lines: List<Line>,
+) {
+  set_time_limit(120s)
+  expect_whole_lines(morning_of(each(Terrain.team_trial, Terrain.solo_trial), seed), lines)
+}
+
+fn expect_whole_lines(take tour: Tour, lines: [Line]) {
   for line in lines {
     typed = match line {
       :give(order, who) => "{order.name} {who.word}"
@@ -165,5 +202,5 @@ test "whatever is typed, the reply is whole lines, and the stage can be finished
 
   day = tour.results.size
   _ = say(edit tour, "auto")
-  expect tour.results.size == min(day + 1, 7)
+  expect tour.results.size == min(day + 1, tour.stages.size)
 }

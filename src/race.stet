@@ -106,6 +106,11 @@ pub fn Race.groups(self) -> List<Group> {
   groups.on_road(@clocks(), @start())
 }
 
+// The groups of those who started with a rider, from their front.
+pub fn Race.groups_around(self, id: RiderId) -> List<Group> {
+  @groups().filter(group => @start().joins(group[0], id))
+}
+
 pub fn Race.is_leader(self, id: RiderId) -> Bool { @leaders[team_of(id)] == id }
 
 // He can't guard himself, so he marks instead, once any errand is done.

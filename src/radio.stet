@@ -4,6 +4,7 @@ import ./briefing { group_letter }
 import ./groups { Group }
 import ./race { Race, finale_miles }
 import ./roster { RiderId, everyone, player_team, team_of }
+import ./splits
 import ./tour { Tour }
 import ./wording { duration, miles, name, names, series }
 
@@ -13,10 +14,6 @@ const split_size = 8  // Fewer riders than this going out of the back isn't news
 
 // Urgent news stops the race for new orders.
 pub data News { text: Text, is_urgent: Bool = false }
-
-fn is_followed(tour: Tour, id: RiderId) -> Bool {
-  tour.race.contenders.has(id) or team_of(id) == player_team
-}
 
 fn seconds_behind_front(race: Race, on_road: [Group], place: Int) -> Int {
   (race.racers[on_road[place][0]].clock_ms - race.racers[on_road[0][0]].clock_ms) / 1000
@@ -56,12 +53,12 @@ fn who_is_working(race: Race, group: [RiderId]) -> Text {
 }
 
 // Reports each group as far back as the favorites, and any later one that the player cares about.
-pub fn gaps(tour: Tour) -> Text {
-  on_road = tour.race.groups()
+fn list_of_groups(tour: Tour) -> Text {
+  on_road = tour.race.groups_around(tour.leader())
   favorites = tour.race.find_favorites(on_road)
   var rows = List<List<Text>>(), unlisted = 0
   for place, group in on_road {
-    if place > favorites and not group.any(id => is_followed(tour, id)) {
+    if place > favorites and not group.any(id => tour.is_followed(id)) {
       unlisted += group.size
       continue
     }
@@ -86,8 +83,18 @@ pub fn gaps(tour: Tour) -> Text {
   unicode.format_table(rows, [:left, :right])
 }
 
-// The gap in one sentence, for a long stretch with no bulletin.
+pub fn gaps(tour: Tour) -> Text {
+  match tour.race.start() {
+    :mass => list_of_groups(tour)
+    :teams => splits.comparison(tour) + list_of_groups(tour)
+    :singles => splits.comparison(tour)
+  }
+}
+
+// The gap in one line, for a long stretch with no bulletin.
 pub fn time_check(tour: Tour) -> News {
+  if tour.race.stage.is_trial() { return News { text: splits.summary(tour) } }
+
   on_road = tour.race.groups()
   favorites = tour.race.find_favorites(on_road)
   if favorites == 0 {
@@ -100,7 +107,7 @@ pub fn time_check(tour: Tour) -> News {
 
 // Of many riders, the radio names those that it follows, and counts the rest.
 fn roll_call(tour: Tour, ids: [RiderId]) -> Text {
-  named = ids.filter(id => is_followed(tour, id))
+  named = ids.filter(id => tour.is_followed(id))
   others = ids.size - named.size
   if ids.size <= most_names_in_news or others == 0 { return names(tour, ids) }
   if named.is_empty() { return "{others} riders" }
@@ -154,13 +161,13 @@ fn group_news(before: Race, tour: Tour) -> List<News> {
     })
   }
 
-  noticed = dropped.filter(id => is_followed(tour, id))
+  noticed = dropped.filter(id => tour.is_followed(id))
   if not noticed.is_empty() {
     is_urgent = noticed.has(tour.leader())
     news.push(News { text: "{say(tour, noticed, "is", "are")} dropped.", is_urgent })
   }
 
-  back = everyone().filter(id => was[id] > 0 and now[id] <= 0 and is_followed(tour, id))
+  back = everyone().filter(id => was[id] > 0 and now[id] <= 0 and tour.is_followed(id))
   if not back.is_empty() {
     news.push(News { text: "{say(tour, back, "is", "are")} back with the favorites." })
   }

@@ -1,4 +1,5 @@
 import ./fixtures { after_stages, flat, race_over, ride }
+import ./tour { morning_of, pass_mile }
 
 // Unless a test has the other cars give orders, the bunch only rolls along.
 fn next_mile(edit tour: Tour) -> List<News> {
@@ -192,4 +193,59 @@ test "all through a tour, a line about more than six riders names only those who
 
     if tour.race.is_over() { tour.finish_stage() }
   }
+}
+
+// Bianco's fourth rider has 19:02.3, and Kestrel's 19:14.8, though their first has 19:00.0.
+fn at_mile_ten_of_a_team_trial() -> Tour {
+  var tour = morning_of(:team_trial)
+  var clocks: List<Size> = [
+    1_154_800, 1_154_800, 1_154_000, 1_154_800, 1_140_000, 1_154_800, 1_190_000,
+  ]
+  clocks += List.filled(7, 1_142_300)
+  for team in 2..8 { clocks += List.filled(7, Size(1_220_000 - team * 5_000)) }
+  pass_mile(edit tour, 10, clocks)
+  tour
+}
+
+test "in a team trial, a bulletin compares the fourth riders, and then lists the player's groups" {
+  tour = at_mile_ten_of_a_team_trial()
+  expect gaps(tour) == """
+      1.  Bianco   19:02
+      2.  Kestrel  19:14  +0:12
+      3.  Marlin   19:45  +0:43
+      4.  Orchard  19:50  +0:48
+      5.  Vulcan   19:55  +0:53
+      6.  Tramway  20:00  +0:58
+      7.  Solara   20:05  +1:03
+      8.  Nordlys  20:10  +1:08
+      A  front  Eklund*
+      B  +0:14  5 riders, with Arden*
+      C  +0:50  Garay*
+
+    """
+  expect time_check(tour) == News { text: "Bianco is fastest, in 19:02. Kestrel is 2nd, at +0:12." }
+}
+
+test "of single riders, a bulletin has the best three, the contenders and the player's riders" {
+  var tour = morning_of(:solo_trial)
+  pass_mile(edit tour, 10, everyone().map(id => Size(1_255_900 - id * 1_000)))
+  listed = everyone().reversed().filter(id => id >= 53 or matters(tour, id))
+  expect listed.has(7) and not listed.has(52)
+  expect gaps(tour).lines().map(line => line.words().list().join(" ")) == listed.map(id => {
+    gap = if id == 55 { "" } else { " +{duration(55 - id)}" }
+    "{56 - id}. {name(tour, id)} {duration(1_255 - id)}{gap}"
+  })
+
+  tour.make_leader(4)
+  expect time_check(tour).text
+    == "{name(tour, 55)} is fastest, in 20:00. Eklund* is 52nd, at +0:51."
+}
+
+test "starters who are level share a place, and a gap agrees with the times that are shown" {
+  var tour = morning_of(:team_trial)
+  expect gaps(tour).count("  1.  ") == 8
+
+  pass_mile(edit tour, 1, everyone().map(id => Size(if id < 7 { 119_900 } else { 120_100 })))
+  expect gaps(tour).count("  2.  ") == 7 and gaps(tour).count("2:00  +0:01") == 7
+  expect time_check(tour).text == "Kestrel is fastest, in 1:59."
 }

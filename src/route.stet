@@ -99,9 +99,19 @@ fn Stage.add_mountains(edit self, edit rng: Rng, edit names: List<Text>, ends_at
   if not ends_at_summit { @add_descent() }
 }
 
-// Each week opens on the flat and closes on a summit.
-fn week_of_terrain(edit rng: Rng) -> List<Terrain> {
-  var middle: List<Terrain> = [:flat, :flat, :hills, :hills, :mountains]
+// The hill and its descent count toward the length.
+fn Stage.add_trial(edit self, edit rng: Rng, edit names: List<Text>) {
+  length = rng.between(15, 20)
+  @add_valley(edit rng, rng.between(4, 9))
+  @add_climb(edit rng, "{next_name(edit names)} Hill", rng.between(1, 2), rng.between(50, 85))
+  @add_descent()
+  @add_valley(edit rng, length - @miles.size)
+}
+
+// Each week opens on the flat and closes on a summit. The first one's time trial is for teams.
+fn week_of_terrain(edit rng: Rng, week: Int) -> List<Terrain> {
+  trial: Terrain = if week == 0 { :team_trial } else { :solo_trial }
+  var middle: List<Terrain> = [:flat, trial, :hills, :hills, :mountains]
   rng.shuffle(edit middle)
   [Terrain.flat] + middle + [Terrain.mountains]
 }
@@ -109,8 +119,8 @@ fn week_of_terrain(edit rng: Rng) -> List<Terrain> {
 pub fn generate(edit rng: Rng, weeks: Weeks) -> List<Stage> {
   var names = place_names(edit rng), stages = List<Stage>()
   var town = next_name(edit names)
-  for _ in 0..weeks {
-    for day, terrain in week_of_terrain(edit rng) {
+  for week in 0..weeks {
+    for day, terrain in week_of_terrain(edit rng, week) {
       var stage = Stage { from: town, to: next_name(edit names), terrain }
       match terrain {
         :flat => stage.add_valley(edit rng, rng.between(85, 115))
@@ -119,7 +129,7 @@ pub fn generate(edit rng: Rng, weeks: Weeks) -> List<Stage> {
           ends_at_summit = day == stages_per_week - 1 or rng.chance(0.4)
           stage.add_mountains(edit rng, edit names, ends_at_summit)
         }
-        :team_trial | :solo_trial => panic("no week has a time trial yet")
+        :team_trial | :solo_trial => stage.add_trial(edit rng, edit names)
       }
 
       town = stage.to

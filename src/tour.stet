@@ -50,6 +50,11 @@ pub fn Tour.new(seed: i128, weeks: Weeks) -> Tour {
 pub fn Tour.is_over(self) -> Bool { @results.size == @stages.size }
 pub fn Tour.leader(self) -> RiderId { @race.leaders[player_team] }
 
+// The radio follows the contenders and the player's riders.
+pub fn Tour.is_followed(self, id: RiderId) -> Bool {
+  @race.contenders.has(id) or team_of(id) == player_team
+}
+
 pub fn Tour.follows_rest_day(self) -> Bool {
   @results.size > 0 and @results.size % stages_per_week == 0
 }

@@ -1,3 +1,6 @@
+import ./race { put_at }
+import ./route { Terrain }
+
 fn Tour.ride_stage(edit self, is_assisted: Bool) {
   while not @race.is_over() {
     @direct_teams(is_assisted)
@@ -51,7 +54,7 @@ test "sprinters win on the flat, captains in the mountains, and sometimes a help
     (tour.stages[day].terrain, tour.riders[tour.results[day].placed[0]].role)
   })
 
-  expect winners.count(winner => winner == (:flat, :sprinter)) >= 3
+  expect winners.count(winner => winner == (:flat, :sprinter)) >= 2
   expect winners.count(winner => winner == (:mountains, :captain)) >= 4
   expect winners.any(((_, role)) => role is :climber | :engine | :all_rounder)
   for day, stage in tour.stages {
@@ -101,4 +104,44 @@ test "each day has its own stage, and form varies by up to 1.2%" {
   }
 
   expect forms.min() == 988 and forms.max() == 1012
+}
+
+// For the tests of several modules, this is the morning of a tour's first stage of this kind. To
+// save time, everyone has been given an hour for each earlier stage.
+pub fn morning_of(terrain: Terrain, seed: Int = 1, leader: RiderId = 0) -> Tour {
+  var tour = Tour(seed, 2)
+  tour.make_leader(leader)
+  while tour.race.stage.terrain != terrain {
+    finish_in(edit tour, List.filled(field_size, 3_600_000))
+  }
+
+  tour
+}
+
+pub fn pass_mile(edit tour: Tour, mile: Int, clocks: [Size]) {
+  put_at(edit tour.race, mile, clocks)
+}
+
+pub fn finish_in(edit tour: Tour, clocks: [Size]) {
+  pass_mile(edit tour, tour.race.stage.miles.size, clocks)
+  tour.finish_stage()
+}
+
+test "the leader whom the player chose starts a trial for single riders on push" {
+  tour = morning_of(:solo_trial, leader: 2)
+  expect tour.race.racers[..14].map(racer => racer.order.name).join(" ")
+    == "sit sit push sit sit sit sit push sit sit sit sit sit sit"
+}
+
+test "a trial's times and places count overall" {
+  var tour = morning_of(each(Terrain.team_trial, Terrain.solo_trial))
+  day = tour.results.size
+  tour.ride_stage(is_assisted: true)
+  tour.finish_stage()
+  result = tour.results[day]
+  expect Set.of(result.seconds).size >= 8
+  for id, record in tour.standings.records {
+    expect record.total_seconds == day * 3_600 + result.seconds[id]
+    expect record.places[day] == result.place_of(id)
+  }
 }

@@ -1,4 +1,5 @@
 // How times, names and lists are written.
+import ./groups { Start }
 import ./roster { RiderId, player_team, team_names, team_of }
 import ./tour { Tour }
 
@@ -37,6 +38,11 @@ pub fn name(tour: Tour, id: RiderId) -> Text {
 
 pub fn names(tour: Tour, ids: [RiderId]) -> Text { series(ids.map(id => name(tour, id))) }
 pub fn team_name(id: RiderId) -> Text { team_names[team_of(id)] }
+
+// In a team trial, a rider's place is credited to his team.
+pub fn starter_name(tour: Tour, start: Start, id: RiderId) -> Text {
+  if start == :teams { team_name(id) } else { name(tour, id) }
+}
 
 expect [0, 59, 750, 3599, 3600, 300_069].map(s => duration(s)).join(" ")
   == "0:00 0:59 12:30 59:59 1:00:00 83:21:09"
