@@ -664,6 +664,12 @@ test "a team is slower with tired helpers, though its captain is as fresh" {
   expect times[0] + 10_000 < times[1]
 }
 
+// For the tests of other modules, this leaves a rider with no food, and about to go hungry.
+pub fn run_low(edit race: Race, id: RiderId) {
+  race.racers[id].burn_fuel(31)
+  race.racers[id].rations = 0
+}
+
 // For the tests of other modules, this puts the riders at a mile, with these clocks.
 pub fn put_at(edit race: Race, mile: Int, clocks: [Size]) {
   race.furlongs_done = mile * furlongs_per_mile

@@ -127,12 +127,22 @@ fn sides(race: Race, riders: [RiderId]) -> List<Int> {
   everyone().map(id => (groups.find(on_road, id) - place).sign())
 }
 
-fn attack_news(before: Race, tour: Tour) -> List<News> {
-  attackers = everyone().filter(id => before.racers[id].order == :attack)
+fn attack_news(before: Race, tour: Tour, riders: [RiderId]) -> List<News> {
+  attackers = riders.filter(id => before.racers[id].order == :attack)
   if attackers.is_empty() { return [] }
 
   is_urgent = attackers.any(id => before.contenders.has(id) and team_of(id) != player_team)
   [News { text: say(tour, attackers, "attacks!", "attack!"), is_urgent }]
+}
+
+fn drop_news(tour: Tour, ids: [RiderId]) -> List<News> {
+  if ids.is_empty() { return [] }
+  [News { text: "{say(tour, ids, "is", "are")} dropped.", is_urgent: ids.has(tour.leader()) }]
+}
+
+fn return_news(tour: Tour, ids: [RiderId], group: Str) -> List<News> {
+  if ids.is_empty() { return [] }
+  [News { text: "{say(tour, ids, "is", "are")} back with {group}." }]
 }
 
 fn group_news(before: Race, tour: Tour) -> List<News> {
@@ -161,18 +171,19 @@ fn group_news(before: Race, tour: Tour) -> List<News> {
     })
   }
 
-  noticed = dropped.filter(id => tour.is_followed(id))
-  if not noticed.is_empty() {
-    is_urgent = noticed.has(tour.leader())
-    news.push(News { text: "{say(tour, noticed, "is", "are")} dropped.", is_urgent })
-  }
-
   back = everyone().filter(id => was[id] > 0 and now[id] <= 0 and tour.is_followed(id))
-  if not back.is_empty() {
-    news.push(News { text: "{say(tour, back, "is", "are")} back with the favorites." })
-  }
-
   news
+    + drop_news(tour, dropped.filter(id => tour.is_followed(id)))
+    + return_news(tour, back, "the favorites")
+}
+
+// In a time trial, each starter's first group takes the place of the favorites.
+fn trial_group_news(before: Race, tour: Tour) -> List<News> {
+  team = roster.members_of(player_team)
+  was = team.filter(id => before.groups_around(id)[0].has(id))
+  now = team.filter(id => tour.race.groups_around(id)[0].has(id))
+  drop_news(tour, was.filter(id => not now.has(id)))
+    + return_news(tour, now.filter(id => not was.has(id)), "the team's first group")
 }
 
 fn food_news(before: Race, tour: Tour) -> List<News> {
@@ -194,16 +205,18 @@ fn food_news(before: Race, tour: Tour) -> List<News> {
     })
   }
 
+  news
+}
+
+fn hunger_news(before: Race, tour: Tour) -> List<News> {
   hungry = roster.members_of(player_team).filter(id => {
     tour.race.racers[id].legs.is_hungry() and not before.racers[id].legs.is_hungry()
   })
 
-  if not hungry.is_empty() {
-    text = "{say(tour, hungry, "is", "are")} hungry and fading."
-    news.push(News { text, is_urgent: hungry.has(tour.leader()) })
-  }
+  if hungry.is_empty() { return [] }
 
-  news
+  text = "{say(tour, hungry, "is", "are")} hungry and fading."
+  [News { text, is_urgent: hungry.has(tour.leader()) }]
 }
 
 fn road_news(tour: Tour) -> List<News> {
@@ -226,7 +239,17 @@ fn road_news(tour: Tour) -> List<News> {
 
 // `before` is the race a mile ago, when everyone had been given his orders.
 pub fn news(before: Race, tour: Tour) -> List<News> {
-  attack_news(before, tour) + group_news(before, tour) + food_news(before, tour) + road_news(tour)
+  if tour.race.stage.is_trial() {
+    return attack_news(before, tour, roster.members_of(player_team))
+      + trial_group_news(before, tour)
+      + hunger_news(before, tour)
+  }
+
+  attack_news(before, tour, everyone())
+    + group_news(before, tour)
+    + food_news(before, tour)
+    + hunger_news(before, tour)
+    + road_news(tour)
 }
 
 pub fn finish_line(tour: Tour, day: Int) -> Text {

@@ -1,5 +1,6 @@
 import ./fixtures { after_stages, flat, race_over, ride }
-import ./tour { morning_of, pass_mile }
+import ./route { Terrain }
+import ./tour { morning_of, pass_mile, run_out_of_food }
 
 // Unless a test has the other cars give orders, the bunch only rolls along.
 fn next_mile(edit tour: Tour) -> List<News> {
@@ -248,4 +249,48 @@ test "starters who are level share a place, and a gap agrees with the times that
   pass_mile(edit tour, 1, everyone().map(id => Size(if id < 7 { 119_900 } else { 120_100 })))
   expect gaps(tour).count("  2.  ") == 7 and gaps(tour).count("2:00  +0:01") == 7
   expect time_check(tour).text == "Kestrel is fastest, in 1:59."
+}
+
+// The news in a trial, if only these riders were behind their teams a mile ago, and these are now.
+fn trial_news(terrain: Terrain, were_behind: [RiderId], are_behind: [RiderId]) -> List<News> {
+  var tour = morning_of(terrain)
+  pass_mile(edit tour, 1, everyone().map(id => Size(if were_behind.has(id) { 9_000 } else { 0 })))
+  before = copy tour.race
+  pass_mile(edit tour, 2, everyone().map(id => Size(if are_behind.has(id) { 9_000 } else { 0 })))
+  news(before, tour)
+}
+
+test "in a team trial, the player's riders are dropped from its first group, and get back to it" {
+  expect trial_news(:team_trial, [], [6, 7, 8]) == [News { text: "Garay* is dropped." }]
+  expect trial_news(:team_trial, [1, 6, 7], [0, 6]) == [
+    News { text: "Arden* is dropped.", is_urgent: true },
+    News { text: "Brandt* is back with the team's first group." },
+  ]
+
+  expect trial_news(:solo_trial, [1, 6, 7], [0, 6]).is_empty()
+}
+
+test "in a trial, the radio reports the player's attacks and hunger, and no rival's" {
+  var tour = morning_of(:solo_trial)
+  run_out_of_food(edit tour, 0)
+  run_out_of_food(edit tour, 7)
+  tour.give(4, :attack)
+  var before = copy tour.race
+  before.give(7, :attack)
+  tour.ride_mile()
+  expect news(before, tour) == [
+    News { text: "Eklund* attacks!" },
+    News { text: "Arden* is hungry and fading.", is_urgent: true },
+  ]
+}
+
+test "all through a trial, the radio has no other news" {
+  var tour = morning_of(each(Terrain.team_trial, Terrain.solo_trial), each(1..=3))
+  while not tour.race.is_over() {
+    tour.direct_teams(is_assisted: true)
+    for item in next_mile(edit tour) {
+      expect riders_named(tour, item.text).all(id => id < 7)
+      expect ["dropped.", "first group.", "fading."].any(ending => item.text.ends_with(ending))
+    }
+  }
 }

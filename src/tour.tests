@@ -1,4 +1,4 @@
-import ./race { put_at }
+import ./race { put_at, run_low }
 import ./route { Terrain }
 
 fn Tour.ride_stage(edit self, is_assisted: Bool) {
@@ -121,6 +121,8 @@ pub fn morning_of(terrain: Terrain, seed: Int = 1, leader: RiderId = 0) -> Tour 
 pub fn pass_mile(edit tour: Tour, mile: Int, clocks: [Size]) {
   put_at(edit tour.race, mile, clocks)
 }
+
+pub fn run_out_of_food(edit tour: Tour, id: RiderId) { run_low(edit tour.race, id) }
 
 pub fn finish_in(edit tour: Tour, clocks: [Size]) {
   pass_mile(edit tour, tour.race.stage.miles.size, clocks)
