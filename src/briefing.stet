@@ -6,7 +6,7 @@ import ./road { climbing_grade }
 import ./roster { RiderId, player_team }
 import ./route { Climb, Stage, stages_per_week }
 import ./tour { Tour }
-import ./wording { miles, name, ordinal }
+import ./wording { miles, name, ordinal, starter_name }
 
 const bars: List<Text> = ["▁", "▂", "▃", "▄", "▅", "▆", "▇", "█"]
 const miles_per_bar = 2
@@ -140,7 +140,7 @@ pub fn itinerary(tour: Tour) -> Text {
   for day, stage in tour.stages {
     if day > 0 and day % stages_per_week == 0 { rows.push(["", "rest day"]) }
     note = if tour.results.get(day) is some(result) {
-      "won by {name(tour, result.placed[0])}"
+      "won by {starter_name(tour, stage.terrain.start, result.placed[0])}"
     } else if stage.climb_at(stage.miles.size - 1) is not none {
       "uphill finish"
     } else {

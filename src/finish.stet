@@ -194,3 +194,8 @@ pub fn judge(race: Race, edit rng: Rng) -> StageResult {
 pub fn StageResult.place_of(self, id: RiderId) -> Int {
   1 + (@placed.find(id) else panic("every rider finishes"))
 }
+
+// The first rider of each team, from the winner down. In a team trial, he has his team's time.
+pub fn StageResult.first_of_each_team(self) -> List<RiderId> {
+  @placed.filter(id => @placed.first_where(other => team_of(other) == team_of(id)) == id)
+}

@@ -6,7 +6,7 @@ import ./race { Race, finale_miles }
 import ./roster { RiderId, everyone, player_team, team_of }
 import ./splits
 import ./tour { Tour }
-import ./wording { duration, miles, name, names, series }
+import ./wording { duration, miles, name, names, series, starter_name }
 
 const most_names = 4  // in the list of groups
 const most_names_in_news = 6
@@ -252,7 +252,23 @@ pub fn news(before: Race, tour: Tour) -> List<News> {
     + road_news(tour)
 }
 
+fn trial_finish_line(tour: Tour, day: Int) -> Text {
+  stage = tour.stages[day]
+  finish = tour.results[day]
+  starters = if stage.terrain.start == :teams {
+    finish.first_of_each_team()
+  } else {
+    copy finish.placed
+  }
+
+  margin = finish.seconds[starters[1]] - finish.seconds[starters[0]]
+  "{starter_name(tour, stage.terrain.start, starters[0])} wins the {stage.terrain.title} in {stage.to} by "
+    + if margin == 0 { "less than a second!\n" } else { "{duration(margin)}!\n" }
+}
+
 pub fn finish_line(tour: Tour, day: Int) -> Text {
+  if tour.stages[day].is_trial() { return trial_finish_line(tour, day) }
+
   finish = tour.results[day]
   winner = finish.placed[0]
   together = finish.seconds.count(seconds => seconds == finish.seconds[winner])

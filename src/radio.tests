@@ -1,6 +1,6 @@
 import ./fixtures { after_stages, flat, race_over, ride }
 import ./route { Terrain }
-import ./tour { morning_of, pass_mile, run_out_of_food }
+import ./tour { finish_in, morning_of, pass_mile, run_out_of_food }
 
 // Unless a test has the other cars give orders, the bunch only rolls along.
 fn next_mile(edit tour: Tour) -> List<News> {
@@ -293,4 +293,23 @@ test "all through a trial, the radio has no other news" {
       expect ["dropped.", "first group.", "fading."].any(ending => item.text.ends_with(ending))
     }
   }
+}
+
+test "a team that wins a trial is named by the radio, and in the list of stages" {
+  var tour = at_mile_ten_of_a_team_trial()
+  day = tour.results.size
+  finish_in(edit tour, copy tour.race.clocks())
+  expect finish_line(tour, day)
+    == "Bianco wins the team time trial in {tour.stages[day].to} by 0:12!\n"
+  expect briefing.itinerary(tour).lines()[day].ends_with("team time trial  won by Bianco")
+}
+
+test "a single rider who wins a trial has won no sprint, however close it was" {
+  (second, margin) = each((2_467_900, "less than a second"), (2_469_000, "0:02"))
+  var tour = morning_of(:solo_trial)
+  day = tour.results.size
+  finish_in(edit tour, [Size(second), 2_467_200] + List.filled(54, 2_500_000))
+  expect finish_line(tour, day)
+    == "Brandt* wins the time trial in {tour.stages[day].to} by {margin}!\n"
+  expect briefing.itinerary(tour).contains("  time trial       won by Brandt*")
 }

@@ -1,5 +1,6 @@
 // Stage results and overall standings, as text.
 import unicode
+import ./finish { StageResult }
 import ./roster { RiderId, player_team, team_of }
 import ./tour { Tour }
 import ./wording { duration, name, ordinal, team_name }
@@ -24,6 +25,17 @@ fn classification(tour: Tour, placed: [RiderId], seconds: [Int], top: Int) -> Te
   unicode.format_table(rows, [:right, :left, :left, :left, :right, :right])
 }
 
+fn team_classification(finish: StageResult) -> Text {
+  var rows = List<List<Text>>()
+  for at, id in finish.first_of_each_team() {
+    seconds = finish.seconds[id]
+    gap = if at == 0 { "" } else { "+" + duration(seconds - finish.seconds[finish.placed[0]]) }
+    rows.push(["{at + 1}.".pad_start(4), team_name(id), duration(seconds), gap])
+  }
+
+  unicode.format_table(rows, [:right, :left, :right, :right])
+}
+
 // `day` counts from 0.
 pub fn stage_result(tour: Tour, day: Int, top: Int) -> Text {
   require 0 <= day < tour.results.size
@@ -31,6 +43,7 @@ pub fn stage_result(tour: Tour, day: Int, top: Int) -> Text {
   stage = tour.stages[day]
   finish = tour.results[day]
   "Result of stage {day + 1}, {stage.from} to {stage.to}\n"
+    + (if stage.terrain.start == :teams { team_classification(finish) + "\n" } else { "" })
     + classification(tour, finish.placed, finish.seconds.map(seconds => Int(seconds)), top)
 }
 

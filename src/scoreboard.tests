@@ -1,8 +1,9 @@
 import ./fixtures { after_stages }
+import ./tour { finish_in, morning_of }
 
 test "a short list has the top riders, and all of the player's" {
   tour = after_stages(2)
-  for text in [stage_result(tour, 1, top: 3), overall(tour, top: 3)] {
+  for text in [stage_result(tour, 0, top: 3), overall(tour, top: 3)] {
     expect text.lines()[1].starts_with("  1.") and text.lines()[3].starts_with("  3.")
     expect text.count("*") == 7 and text.lines().size <= 11
   }
@@ -30,4 +31,42 @@ test "the farewell names the winner" {
   tour = after_stages(7)
   expect overall(tour, top: 1).starts_with("Final standings")
   expect farewell(tour).starts_with("{name(tour, tour.standings.ranking()[0])} wins the tour")
+}
+
+test "a team trial's result lists the eight teams, and then the riders" {
+  var tour = morning_of(:team_trial)
+  day = tour.results.size
+
+  // Arden is first across any line, but Kestrel's fourth rider is the slowest.
+  var clocks = roster.everyone().map(id => Size(2_370_500 - team_of(id) * 10_000))
+  clocks[0] = 2_000_000
+  finish_in(edit tour, clocks)
+  lines = stage_result(tour, day, top: 10).lines()
+  expect lines[1..10] == [
+    "  1.  Marlin   38:20",
+    "  2.  Orchard  38:30  +0:10",
+    "  3.  Vulcan   38:40  +0:20",
+    "  4.  Tramway  38:50  +0:30",
+    "  5.  Solara   39:00  +0:40",
+    "  6.  Nordlys  39:10  +0:50",
+    "  7.  Bianco   39:20  +1:00",
+    "  8.  Kestrel  39:30  +1:10",
+    "",
+  ]
+
+  expect lines.size == 10 + 10 + 7
+  expect lines[20].words().list().join(" ") == "50. Arden* Kestrel captain 39:30 +1:10"
+}
+
+test "a team trial counts as one stage win" {
+  var tour = morning_of(:team_trial)
+  wins = roster.members_of(player_team).sum(id => tour.standings.records[id].wins())
+  finish_in(edit tour, List.filled(7, Size(2_000_000)) + List.filled(49, 2_100_000))
+  expect farewell(tour).contains("your team won {(wins + 1).with_noun("stage", "stages")}.")
+}
+
+test "a result for single riders lists no teams" {
+  var tour = morning_of(:solo_trial)
+  finish_in(edit tour, roster.everyone().map(id => Size(2_000_000 + id)))
+  expect stage_result(tour, tour.results.size - 1, top: 10).lines().size == 11
 }
