@@ -1,6 +1,6 @@
 // What the team car has in front of it: the road book, and the state of its own riders.
 import unicode
-import ./groups
+import ./groups { Start }
 import ./race { Race }
 import ./road { climbing_grade }
 import ./roster { RiderId, player_team }
@@ -116,11 +116,18 @@ pub fn team(tour: Tour) -> Text {
   ])
 }
 
+table how_it_is_timed(start: Start) -> Str {
+  :mass    => ""
+  :teams   => "Each team rides alone, timed on its fourth rider. Later groups get their own.\n"
+  :singles => "Each rider rides alone, with no shelter, and gets his own time.\n"
+}
+
 pub fn morning(tour: Tour) -> Text {
   stage = tour.race.stage
   var text = if tour.follows_rest_day() { "A rest day eases everyone's legs.\n\n" } else { "" }
   text += "=== Stage {tour.results.size + 1} of {tour.stages.size}: {stage.from} to {stage.to}, "
     + "{miles(stage.miles.size)}, {stage.terrain.title} ===\n{road_book(tour.race)}"
+    + how_it_is_timed(stage.terrain.start)
   if tour.standings.leader() is some(yellow) {
     text += "{name(tour, yellow)} wears yellow."
     if yellow != tour.leader() {

@@ -55,8 +55,19 @@ test "the morning says who wears yellow, once somebody does" {
   expect morning(after_stages(1)).contains("wears yellow")
 }
 
+test "the morning of a time trial says which kind it is, and how it's timed" {
+  teams = morning(morning_of(:team_trial))
+  expect teams.contains(" miles, team time trial ===") and teams.contains("on its fourth rider")
+
+  singles = morning(morning_of(:solo_trial))
+  expect singles.contains(" miles, time trial ===") and singles.contains("gets his own time")
+  expect not morning(after_stages(0)).contains("alone")
+}
+
 test "the itinerary has the rest days, today's stage and the past winners" {
   expect itinerary(Tour(1, 3)).count("rest day") == 2
+  expect itinerary(Tour(1, 3)).count("miles  team time trial") == 1
+  expect itinerary(Tour(1, 3)).count("miles  time trial") == 2
   text = itinerary(after_stages(2))
   expect text.count("won by") == 2 and text.lines()[2].starts_with("> 3.")
 }

@@ -148,6 +148,10 @@ test "the help names every order" {
   expect Order.all.all(order => help.contains("  {order.name} WHO"))
 }
 
+test "the help says how both kinds of time trial are timed" {
+  expect help.contains("a team's time is its fourth rider's") and help.contains("gets his own time")
+}
+
 table Who  | word: Str {
   captain  | "a"
   climbers | "b c"

@@ -16,6 +16,11 @@ Riding. Orders stand until you change them, or the stage ends.
 Looking.
   status, route, tour, standings, results [STAGE], times NAME, help, quit
 
+Time trials. Each team or rider starts alone, and there's no sprint or 'fetch'.
+  In a team time trial, a team's time is its fourth rider's. It goes to his
+  group and to those ahead of him. A later group gets its first rider's time.
+  In the other kind, each rider gets his own time, and there's no 'guard'.
+
 Burst pays for attacks and hard paces, and refills when the pace eases.
 Fuel runs down all day. Riders eat the food they carry, and fade below 30.
 Fatigue costs power, and a night takes away only a quarter of it.
