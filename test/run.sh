@@ -17,9 +17,14 @@ cmp first second
 
 # For all 56 riders, the printed total is the sum of the 21 printed stage times, lowest first.
 sed -n '/wins the tour/,$p' first | awk '
-  function seconds(time, parts) { split(time, parts, ":"); return parts[1] * 3600 + parts[2] * 60 + parts[3] }
+  function seconds(time, parts, count, at, total) {
+    count = split(time, parts, ":")
+    for (at = 1; at <= count; at++) total = total * 60 + parts[at]
+    return total
+  }
   /^Final standings/ { is_final = 1 }
   $1 !~ /^[0-9]+\.$/ { next }
+  NF < 5 { next }  # a team, in the result of a team trial
   !is_final { sum[$2] += seconds($5); stages[$2]++; next }
   {
     if (stages[$2] != 21 || sum[$2] != seconds($5) || seconds($5) < previous) { print "wrong: " $0; exit 1 }
