@@ -143,24 +143,75 @@ fn judge_road_stage(race: Race, edit rng: Rng) -> StageResult {
   result
 }
 
+// The time of a team's fourth rider so far.
+fn team_ms(clocks: Clocks, id: RiderId) -> Size {
+  claim any fourth: RiderId {
+    is_fourth_in_team_of(clocks, id, fourth) and result == clocks[fourth]
+  }
+
+  times = roster.members_of(team_of(id)).map(mate => clocks[mate])
+  spec unsorted = times
+  line = times.sorted()
+  ms = line[counting_rider - 1]
+  prove line.size == 7 and unsorted.size == 7
+  prove line.count(time => time <= ms) >= 4 and line.count(time => time <= ms - 1) < 4
+  prove unsorted.count(time => time <= ms) >= 4 and unsorted.count(time => time <= ms - 1) < 4
+  prove teammates_in_by(clocks, id, ms) >= 4 and teammates_in_by(clocks, id, ms - 1) < 4
+  prove unsorted.has(ms)
+  ms
+}
+
 // The time so far of a rider's starter in a time trial, which is his team's or else his own.
 pub fn starter_ms(race: Race, id: RiderId) -> Size {
-  if race.start() != :teams { return race.racers[id].clock_ms }
-
-  roster.members_of(team_of(id))
-    .map(mate => race.racers[mate].clock_ms)
-    .sorted()[counting_rider - 1]
+  if race.start() == :teams { team_ms(race.clocks(), id) } else { race.racers[id].clock_ms }
 }
 
 // A rider's time in a trial, before rounding. It's his starter's, unless his group came in later.
 fn trial_ms(race: Race, id: RiderId) -> Size {
+  proved require race.stage.is_trial()
+  claim any timed: RiderId {
+    is_timed_by(race.clocks(), race.start(), id, timed) and result == race.clocks()[timed]
+  }
+
   on_road = race.groups()
-  first = on_road[groups.find(on_road, id)][0]
+  place = groups.find(on_road, id)
+  first = on_road[place][0]
+  proof group_is_those_together(on_road, race.clocks(), race.start(), place, id)
+  prove every at in 0..on_road[place].size {
+    race.clocks()[first] <= race.clocks()[on_road[place][at]]
+  } by {
+    unbroken_is_sorted(on_road[place], race.clocks(), race.start(), 0, at)
+  }
+
+  prove is_first_in_group_of(race.clocks(), race.start(), id, first)
+  prove every other: RiderId {
+    if race.start().joins(id, other)
+        and race.clocks()[first] <= race.clocks()[other] <= race.clocks()[id] {
+      are_together(race.clocks(), race.start(), id, other)
+    }
+  }
+
   max(starter_ms(race, id), race.racers[first].clock_ms)
 }
 
 // There's no sprint against the clock.
 fn judge_trial(race: Race, edit rng: Rng) -> StageResult {
+  proved require race.stage.is_trial()
+  claim result.seconds.size == field_size
+  claim every id: RiderId {
+    is_time_of(race.clocks(), race.start(), id, result.seconds[id])
+  }
+
+  claim is_permutation(result.placed, everyone())
+
+  // Places go by the times before rounding, and then by each rider's own clock.
+  claim every at in 1..field_size {
+    (ahead, behind) = (result.placed[at - 1], result.placed[at])
+    result.seconds[ahead] <= result.seconds[behind]
+      and (trial_ms(race, ahead), race.racers[ahead].clock_ms)
+        <= (trial_ms(race, behind), race.racers[behind].clock_ms)
+  }
+
   lots = draw_lots(edit rng)
   times = everyone().map(id => trial_ms(race, id))
   StageResult {

@@ -91,12 +91,22 @@ pub fn on_road(clocks: Clocks, start: Start) -> List<Group> {
 
   ids = roster.everyone().sorted_by(id => (start.starter_of(id), clocks[id]))
   prove every id: RiderId { ids.has(id) } by { prove roster.everyone()[id] == id }
+  prove has_no_repeats(ids)
   var groups = List<Group>(), group: Group = [ids[0]]
   for at in 1..field_size {
     invariant group.size > 0 and group[group.size - 1] == ids[at - 1]
     invariant is_unbroken(group, clocks, start)
     invariant group.size <= at and group == ids[at - group.size..at]
     invariant groups.flat_map(each => each) + group == ids[..at]
+
+    invariant are_apart(groups, clocks, start)
+    invariant every earlier in groups {
+      earlier.size > 0 and is_unbroken(earlier, clocks, start) and has_no_repeats(earlier)
+    }
+
+    invariant every id in group {
+      start.joins(group[0], id) and clocks[group[0]] <= clocks[id] <= clocks[ids[at - 1]]
+    }
 
     invariant every earlier in groups {
       every id in earlier { is_well_ahead(clocks, start, id, group[0]) }
@@ -114,6 +124,8 @@ pub fn on_road(clocks: Clocks, start: Start) -> List<Group> {
   }
 
   groups.push(group)
+  prove has_everyone(groups)
+  prove are_apart(groups, clocks, start)
   groups
 }
 

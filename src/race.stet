@@ -103,6 +103,14 @@ pub fn Race.groups(self) -> List<Group> {
   claim is_split_of(result, @clocks(), @start())
   claim is_permutation(result.flat_map(group => group), everyone())
 
+  // No group spans two teams in a team trial, and a single rider is always alone.
+  claim every group in result {
+    every id in group {
+      (@stage.terrain != :team_trial or id / 7 == group[0] / 7)
+        and (@stage.terrain != :solo_trial or id == group[0])
+    }
+  }
+
   groups.on_road(@clocks(), @start())
 }
 
