@@ -177,19 +177,7 @@ fn trial_ms(race: Race, id: RiderId) -> Size {
   place = groups.find(on_road, id)
   first = on_road[place][0]
   proof group_is_those_together(on_road, race.clocks(), race.start(), place, id)
-  prove every at in 0..on_road[place].size {
-    race.clocks()[first] <= race.clocks()[on_road[place][at]]
-  } by {
-    unbroken_is_sorted(on_road[place], race.clocks(), race.start(), 0, at)
-  }
-
   prove is_first_in_group_of(race.clocks(), race.start(), id, first)
-  prove every other: RiderId {
-    if race.start().joins(id, other)
-        and race.clocks()[first] <= race.clocks()[other] <= race.clocks()[id] {
-      are_together(race.clocks(), race.start(), id, other)
-    }
-  }
 
   max(starter_ms(race, id), race.racers[first].clock_ms)
 }

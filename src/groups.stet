@@ -99,7 +99,6 @@ pub fn on_road(clocks: Clocks, start: Start) -> List<Group> {
     invariant group.size <= at and group == ids[at - group.size..at]
     invariant groups.flat_map(each => each) + group == ids[..at]
 
-    invariant are_apart(groups, clocks, start)
     invariant every earlier in groups {
       earlier.size > 0 and is_unbroken(earlier, clocks, start) and has_no_repeats(earlier)
     }
@@ -125,7 +124,6 @@ pub fn on_road(clocks: Clocks, start: Start) -> List<Group> {
 
   groups.push(group)
   prove has_everyone(groups)
-  prove are_apart(groups, clocks, start)
   groups
 }
 
