@@ -73,6 +73,18 @@ spec fn is_in_order_of_groups(clocks: Clocks, placed: [RiderId]) -> Bool {
   }
 }
 
+spec fn is_in_order_of_times(clocks: Clocks, start: Start, placed: [RiderId]) -> Bool {
+  every at in 1..placed.size {
+    (ahead, behind) = (placed[at - 1], placed[at])
+    any a: RiderId {
+      is_timed_by(clocks, start, ahead, a) and any b: RiderId {
+        is_timed_by(clocks, start, behind, b)
+          and (clocks[a], clocks[ahead]) <= (clocks[b], clocks[behind])
+      }
+    }
+  }
+}
+
 // A dead heat goes to the lower lot. No two are the same, so the order of the list never counts.
 fn draw_lots(edit rng: Rng) -> List<RiderId> {
   var lots = everyone()
@@ -191,14 +203,7 @@ fn judge_trial(race: Race, edit rng: Rng) -> StageResult {
   }
 
   claim is_permutation(result.placed, everyone())
-
-  // Places go by the times before rounding, and then by each rider's own clock.
-  claim every at in 1..field_size {
-    (ahead, behind) = (result.placed[at - 1], result.placed[at])
-    result.seconds[ahead] <= result.seconds[behind]
-      and (trial_ms(race, ahead), race.racers[ahead].clock_ms)
-        <= (trial_ms(race, behind), race.racers[behind].clock_ms)
-  }
+  claim is_in_order_of_times(race.clocks(), race.start(), result.placed)
 
   lots = draw_lots(edit rng)
   times = everyone().map(id => trial_ms(race, id))
@@ -219,6 +224,11 @@ pub fn judge(race: Race, edit rng: Rng) -> StageResult {
 
   // On a road stage, nobody is placed ahead of a rider from an earlier group.
   claim race.stage.is_trial() or is_in_order_of_groups(race.clocks(), result.placed)
+
+  // In a trial, places go by the times before rounding, and then by each rider's own clock.
+  claim if race.stage.is_trial() {
+    is_in_order_of_times(race.clocks(), race.start(), result.placed)
+  }
 
   // In a team trial, nobody gets a better time than his team's: four of them were in by then.
   claim every id: RiderId {
