@@ -140,6 +140,20 @@ test "a team's time is its fourth rider's, and a later group has its own" (seed:
   expect result.placed[7..14] == roster.members_of(0)
 }
 
+test "five who finish together get the team's time, and a leader and his guard get their own" {
+  var race = race_over([(15, flat)], :team_trial), rng = random.new(1)
+  race.line_up()
+  put_at(edit race, 0, [60_000])
+  race.give(4, :guard)
+  ride(edit race, 15)
+  seconds = judge(race, edit rng).seconds
+  clocks = race.clocks()
+  five = [1, 2, 3, 5, 6]
+  expect five.all(id => seconds[id] == five.map(mate => clocks[mate]).sorted()[3] / 1000)
+  expect seconds[0] == min(clocks[0], clocks[4]) / 1000 and seconds[4] == seconds[0]
+  expect seconds[0] > seconds[1]
+}
+
 test "a single rider gets his own time, and there's no sprint" (seed: Int) {
   var clocks = List.filled(7, Size(3_600_000))
   clocks[1] = 2_467_200  // a climber, in 41:07.2

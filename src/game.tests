@@ -182,9 +182,12 @@ test "whatever is typed, the reply is whole lines, and the stage can be finished
   expect_whole_lines(Tour(seed, 1), lines)
 }
 
+// A trial is short, so more lines than this would only ride the stages after it.
+type FewLines = List<Line> where it.size <= 24
+
 test "whatever is typed in a time trial, the reply is whole lines, and it can be finished" (
   seed: u8,
-  lines: List<Line>,
+  lines: FewLines,
 ) {
   set_time_limit(120s)
   expect_whole_lines(morning_of(each(Terrain.team_trial, Terrain.solo_trial), seed), lines)
