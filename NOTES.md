@@ -45,7 +45,8 @@ None.
 - In a team trial, all seven start on `push`. In the other kind, the leader starts on `push` and the rest on `sit`.
 - Each starter's first group takes the place of the favorites, even if it's one rider who has attacked. A marker behind it chases, and a guard tows his leader there. In the first group, a guard only gives cover.
 - `fetch` is refused in any trial, and `guard` in one for single riders.
-- Rivals and the assistant ride a team trial to win it, and send help to a dropped leader. In the other kind, their contenders push, one helper may push for the stage, and the rest ease, even a leader who's no longer a contender.
+- Rivals and the assistant ride a team trial to win it: all push, but those ahead of the fourth rider's group sit up once they're off the hill. A leader behind that group is towed by the helpers beside him and any that the team can spare, and always by at least one. If he's dropped but not that far back, the helpers ahead wait for him.
+- In a trial for single riders, their contenders push, one helper may push for the stage, and the rest ease, even a leader who's no longer a contender.
 - A single rider gets his own time. A team's time is its fourth rider's, and goes to him, to those ahead of him and to the rest of his group. A later group gets its first rider's time. All are rounded down to whole seconds, and a gap between two starters is the difference of their rounded times.
 - There's no sprint. Places go by those times before rounding, then by each rider's own clock, and then by the draw.
 - A team trial's result lists the teams before the riders, each where its best rider is placed. The first rider's team wins, and that counts as one stage win.
