@@ -1,7 +1,7 @@
 # Notes
 
 ## Open questions
-None.
+- **What should `mark WHO on NAME` do in a time trial?** The ticket allows it there, and has a marker chase whenever his man is ahead on today's clock. But a rival is always another starter, so that would break rule 10. The rule wins: the order is taken and shown, but his man never counts as ahead. So he sits in, even behind his team's first group, and rides flat out when alone. He could instead ride as a plain marker there, or the order could be refused.
 
 ## What must always hold
 1. A rider gets shelter only from others in the same group, who stay with it. That goes for a guard's cover too.
@@ -27,7 +27,7 @@ None.
 - A group's attackers, and the markers who follow them, ride apart from the rest of it, and shelter only each other. A marker follows only while the attack is faster than the rest of the group. If he then can't hold it, he's in the wind on his own.
 - An attack lasts three furlongs. Then the rider leads, or in a time trial or the last 15 miles pushes, until he's told otherwise. After a fetch, he goes back to his earlier order.
 - To give cover, a guard needs half his burst, and has to hold the pace. A third guard adds none. A guard who's behind his leader, or whose leader has gone with an attack, eases, and one in a group ahead is beside him from the next furlong, with no burst back for the wait. A guard sets no pace that his leader can't hold on a wheel.
-- A marker who's alone, or behind the favorites, rides flat out. Off the climbs, a leader leaves that chase to a guard beside him, unless the guard is hungry.
+- A marker who's alone rides flat out, and so does a plain marker behind the favorites. Behind the favorites and off the climbs, a leader leaves any chase to a guard beside him, unless the guard is hungry.
 - A group where nobody works rolls at its middle rider's pace, or the stronger's of two, which may be slower than a rider alone. Hungry riders, and the guards of a hungry leader who's in the pack, aren't counted, unless that leaves nobody. Even then, the pack is never slower than it would be if left to one leader and his guards who aren't hungry. If the hungry or their guards offer to work, they take turns only when that makes the pack no slower.
 - A rider alone who's sitting or fetching rides just the pace that he would on `lead`, on any road.
 - Each rider starts with one ration, carries at most two, and eats one at the end of any furlong when he has room, after any food has been handed out.
@@ -39,11 +39,19 @@ None.
 - There are no saved games. A seed and the same lines of input replay a tour exactly.
 - The end of input ends the game, as `quit` does.
 
+### Marking one rival
+- `mark WHO on NAME` gives each of those riders one rival as his man, and can be given whenever `mark` can. It needs at least one of the player's riders before `on`, and just one name after it, typed as for `times`. No other order takes `on`. The reply and the Order column read "mark Simonet".
+- He follows only his man, contender or not: when they're in one group, and the man attacks or follows an attack, even one by the marker's own teammate.
+- On a road stage, he chases whenever his man is in another group and ahead of him, wherever the favorites are. Otherwise he sits in, unless he's alone. Guards chase only behind the favorites, whoever their leader is marking.
+- He keeps his man until he gets another order, even plain `mark`, or the stage ends. A change of leader changes nobody's man.
+- After a fetch he goes back to the same man, even if the assistant sent him, or took over while he was fetching. Rivals and the assistant give only plain `mark`.
+
 ### Time trials
 - One of each week's second to sixth stages is a time trial, for teams in week one and for single riders after that. The other six are two flat stages, two in the hills and two in the mountains. A trial is 15 to 20 miles long, counting its one hill of a mile or two and the descent.
 - A starter is a team or a single rider. Each is timed from its own start, and no group spans two starters.
 - In a team trial, all seven start on `push`. In the other kind, the leader starts on `push` and the rest on `sit`.
-- Each starter's first group takes the place of the favorites, even if it's one rider who has attacked. A marker behind it chases, and a guard tows his leader there. In the first group, a guard only gives cover.
+- Each starter's first group takes the place of the favorites, even if it's one rider who has attacked. A plain marker behind it chases, and a guard tows his leader there. In the first group, a guard only gives cover.
+- A marker's man is another starter, so he's never followed or chased.
 - `fetch` is refused in any trial, and `guard` in one for single riders.
 - Rivals and the assistant ride a team trial to win it: all push, but those ahead of the fourth rider's group sit up once they're off the hill. A leader behind that group is towed by the helpers beside him and any that the team can spare, and always by at least one. If he's dropped but not that far back, the helpers ahead wait for him.
 - In a trial for single riders, their contenders push, one helper may push for the stage, and the rest ease, even a leader who's no longer a contender.
