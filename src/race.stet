@@ -26,6 +26,12 @@ pub table is_allowed(order: Order, start: Start) -> Bool {
   _      | _                  => true
 }
 
+// Only the player's riders are given a man, who's a rival, and only to mark him.
+pub fn may_have_man(id: RiderId, order: Order, man: RiderId?) -> Bool {
+  rival = man else return true
+  order == :mark and team_of(id) == player_team and team_of(rival) != player_team
+}
+
 // What a rider will do when his attack or his errand is over.
 pub data Resumption { order: Order, in_furlongs: Int }
 pub data Delivery { carrier: RiderId, fed: List<RiderId> }
@@ -39,6 +45,7 @@ pub data Racer {
   clock_ms: Size = 0,
   order: Order = :sit,
   resumes: Resumption? = none,
+  man: RiderId? = none,  // the one rival that he's marking, or will be again after his errand
   rations: Size = 1,
   last_move: Move? = none,
 }
@@ -57,6 +64,7 @@ pub type Race {
     is_allowed(racer.order, @stage.terrain.start)
       and is_allowed(racer.standing_order(), @stage.terrain.start)
   }
+  claim every id, racer in @racers { may_have_man(id, racer.standing_order(), racer.man) }
   claim @leaders.size == team_count and every team, id in @leaders { team_of(id) == team }
   // Whatever happens in a stage, no clock goes back, and no fatigue eases.
   claim every method {
@@ -153,8 +161,8 @@ fn Race.are_chasing(self, on_road: [Group]) -> List<Bool> {
 // The order that he's on, or that he'll go back to after his attack or his errand.
 pub fn Racer.standing_order(self) -> Order { @resumes?.order else @order }
 
-pub fn Race.give(edit self, id: RiderId, order: Order) {
-  require is_allowed(order, @start())
+pub fn Race.give(edit self, id: RiderId, order: Order, man: RiderId? = none) {
+  require is_allowed(order, @start()) and may_have_man(id, order, man)
 
   follow_through: Order = if @stage.is_trial() or @miles_to_go() <= finale_miles {
     :push
@@ -163,6 +171,7 @@ pub fn Race.give(edit self, id: RiderId, order: Order) {
   }
 
   edit racer = @racers[id]
+  if order != :fetch { racer.man = man }
   if racer.order == order { return }
 
   racer.resumes = match order {
@@ -252,18 +261,22 @@ fn Race.is_attack_getting_away(self, id: RiderId) -> Bool {
   attack.pace < chase.pace
 }
 
-// Attackers leave their group. If they're getting away, so does anyone who's marking a contender
-// among them.
+// Whether a rider is attacking, or is a marker who would go with an attack in his group. A plain
+// marker watches the other teams' contenders, and one who has a man watches only him.
+fn Race.wants_to_jump(self, id: RiderId, group: [RiderId]) -> Bool {
+  if @racers[id].order != :mark { return @racers[id].order == :attack }
+  if @racers[id].man is some(man) { return group.has(man) and @wants_to_jump(man, group) }
+
+  group.any(other => {
+    @racers[other].order == :attack and @contenders.has(other) and team_of(other) != team_of(id)
+  })
+}
+
+// Attackers leave their group. If they're getting away, so do the markers who want to follow them.
 fn Race.jumps(self, id: RiderId, group: [RiderId]) -> Bool {
   claim if @is_group_of(id, group) { result == @goes_clear(id) }
 
-  if @racers[id].order != :mark { return @racers[id].order == :attack }
-
-  is_threatened = group.any(other => {
-    @racers[other].order == :attack and @contenders.has(other) and team_of(other) != team_of(id)
-  })
-
-  is_threatened and @is_attack_getting_away(id)
+  @wants_to_jump(id, group) and (@racers[id].order == :attack or @is_attack_getting_away(id))
 }
 
 fn Race.members(self, ids: [RiderId], is_chasing: Bool) -> List<Member> {

@@ -521,6 +521,111 @@ fn expect_fair_energy(before: Racer, after: Racer, move: Move, road: Road, is_fe
   expect after.rations == pocket - eaten
 }
 
+// Marking one rival.
+
+const brandt = 1
+const costa = 2
+const duval = 3
+const rival_engine = 11
+const other_captain = 14
+
+fn Race.on_order(self, id: RiderId, order: Order) -> Race {
+  var race = copy self
+  race.give(id, order)
+  race
+}
+
+// Whether everyone's next move is what it would be if this rider had that order instead.
+fn Race.rides_as_on(self, id: RiderId, order: Order) -> Bool {
+  @plan_furlong() == @on_order(id, order).plan_furlong()
+}
+
+fn Race.goes_with_attack(self, id: RiderId) -> Bool { @jumps(id, @groups()[@group_of(id)]) }
+
+test "a marker answers a contender's attack only if his own man does" {
+  his_order = each(Order.sit, Order.mark)
+  var race = race_over([(5, steep)])
+  race.give(captain, :mark, man: rival_captain)
+  race.give(brandt, :mark)
+  race.give(rival_captain, his_order)
+  race.give(other_captain, :attack)
+  expect race.rides_as_on(captain, :sit) == (his_order == :sit)
+
+  race.ride_furlong()
+  expect race.groups()[0].sorted()
+    == if his_order == :sit {
+      [brandt, other_captain]
+    } else {
+      [captain, brandt, rival_captain, other_captain]
+    }
+}
+
+test "a marker follows a man who's no contender, and a plain marker lets him go" {
+  var race = race_over([(5, flat)])
+  race.give(costa, :mark, man: rival_engine)
+  race.give(captain, :mark)
+  race.give(rival_engine, :attack)
+  for _ in 0..3 { race.ride_furlong() }
+  expect race.groups()[0].sorted() == [costa, rival_engine]
+}
+
+test "a marker goes with his man after a teammate's attack, but not after one that the man lets go" {
+  attacker: RiderId = each(captain, rival_captain, engine)
+  var race = race_over([(5, steep)])
+  race.give(costa, :mark, man: rival_engine)
+  race.give(rival_engine, :mark)
+  race.give(attacker, :attack)
+  expect race.goes_with_attack(costa) == (attacker == captain)
+}
+
+test "a marker doesn't follow his man's attack if it's slower than the rest of the group" {
+  var race = race_over([(1, flat)])
+  race.starve([rival_engine])
+  race.give(engine, :push)
+  race.give(costa, :mark, man: rival_engine)
+  race.give(rival_engine, :attack)
+  expect not race.goes_with_attack(costa) and race.rides_as_on(costa, :sit)
+}
+
+test "a marker doesn't follow anyone when his man attacks in another group" {
+  var race = race_over([(1, steep)])
+  race.leave_behind([rival_captain, rival_engine])
+  race.give(captain, :mark, man: rival_captain)
+  race.give_all([rival_captain, other_captain], :attack)
+  expect race.rides_as_on(captain, :sit)
+}
+
+test "a marker who can't hold his man's attack is dropped, with no shelter" {
+  var race = race_over([(1, steep)])
+  race.starve([sprinter])
+  race.give(sprinter, :mark, man: rival_climber)
+  race.give(rival_climber, :attack)
+  expect race.goes_with_attack(sprinter)
+
+  ride_and_check(edit race)
+  move = race.racers[sprinter].last_move else panic("he has just moved")
+  expect move.place == :dropped and move.shelter == 0
+}
+
+test "a marker keeps his man through a fetch, and loses him with any other order" {
+  order = each(Order.all)
+  var race = race_over([(30, flat)])
+  race.give(costa, :mark, man: rival_captain)
+  if each(false, true) { race.give(costa, :fetch) }
+  race.give(costa, order)
+  ride(edit race, 1)
+  expect race.racers[costa].man == if order == :fetch { rival_captain } else { none }
+  expect (race.racers[costa].order == :mark) == (order is :mark | :fetch)
+}
+
+test "a marker who's fetching doesn't follow his man" {
+  var race = race_over([(5, flat)])
+  race.give(costa, :mark, man: rival_engine)
+  race.give(costa, :fetch)
+  race.give(rival_engine, :attack)
+  expect not race.goes_with_attack(costa)
+}
+
 // Time trials.
 
 fn Race.give_all(edit self, ids: [RiderId], order: Order) {

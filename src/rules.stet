@@ -6,8 +6,9 @@ part of race
 // Each rider is just as he was, apart from his orders.
 pub spec fn Race.has_riders_of(self, before: Race) -> Bool {
   every id: RiderId {
-    @racers[id]
-      == Racer { ..before.racers[id], order: @racers[id].order, resumes: @racers[id].resumes }
+    racer = @racers[id]
+    racer
+      == Racer { ..before.racers[id], order: racer.order, resumes: racer.resumes, man: racer.man }
   }
 }
 
@@ -29,18 +30,34 @@ spec fn Race.after_waiting(self) -> Race {
 
 spec fn Race.last_moves(self) -> [Move?] { @racers.map(racer => racer.last_move) }
 
-// He attacks, or he's marking and a rival contender is in an attack that's leaving his group.
+// He's marking, and a contender from another team is attacking in his group.
+spec fn Race.marks_an_attacking_contender(self, id: RiderId) -> Bool {
+  @racers[id].order == :mark and any rival: RiderId {
+    are_together(@clocks(), @start(), id, rival)
+      and @racers[rival].order == :attack
+      and @contenders.has(rival)
+      and team_of(rival) != team_of(id)
+  }
+}
+
+// He's marking a man in his own group, who attacks or would follow an attack.
+spec fn Race.marks_a_man_on_the_move(self, id: RiderId, man: RiderId) -> Bool {
+  @racers[id].order == :mark
+    and are_together(@clocks(), @start(), id, man)
+    and (@racers[man].order == :attack or @marks_an_attacking_contender(man))
+}
+
+// He attacks, or he follows an attack that's leaving his group. If he has a man, only that man
+// draws him into it.
 spec fn Race.goes_clear(self, id: RiderId) -> Bool {
+  has_cause = if @racers[id].man is some(man) {
+    @marks_a_man_on_the_move(id, man)
+  } else {
+    @marks_an_attacking_contender(id)
+  }
+
   @racers[id].order == :attack
-    or (@racers[id].order == :mark
-      and any rival: RiderId {
-        are_together(@clocks(), @start(), id, rival)
-          and @racers[rival].order == :attack
-          and @contenders.has(rival)
-          and team_of(rival) != team_of(id)
-      }
-      and @is_attack_getting_away(id) returns _
-      and @is_attack_getting_away(id))
+    or (has_cause and @is_attack_getting_away(id) returns _ and @is_attack_getting_away(id))
 }
 
 // A group rides as one pack, apart from those who go clear, who make a second.
