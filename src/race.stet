@@ -231,6 +231,14 @@ fn Race.is_towed(self, id: RiderId, group: [RiderId]) -> Bool {
     and guards.any(guard => not @racers[guard].legs.is_hungry())
 }
 
+// Whether a marker has anyone to chase: his man if he has one, and otherwise the favorites. In a
+// time trial his man is another starter, whose clock mustn't change his ride.
+fn Race.has_gap_to_close(self, id: RiderId, is_chasing: Bool) -> Bool {
+  man = @racers[id].man else return is_chasing
+  on_road = @groups()
+  @start().joins(id, man) and groups.find(on_road, man) < groups.find(on_road, id)
+}
+
 // What a rider's order comes to just now. `is_chasing` says that his group is behind the favorites.
 fn Race.job_of(self, id: RiderId, group: [RiderId], is_chasing: Bool) -> Job {
   racer = @racers[id]
@@ -241,8 +249,9 @@ fn Race.job_of(self, id: RiderId, group: [RiderId], is_chasing: Bool) -> Job {
     :ease => :ease
     :fetch => :fetch
     :attack => :attack
-    :mark if group.size == 1 or (is_chasing and not @is_towed(id, group)) => :push
-    :mark => :wheels
+    :mark if group.size == 1 => :push
+    :mark if is_chasing and @is_towed(id, group) => :wheels
+    :mark => if @has_gap_to_close(id, is_chasing) { :push } else { :wheels }
     :guard if @is_leader(id) => :wheels
     :guard if not group.has(@leaders[team_of(id)]) => :ease
     :guard if is_chasing => :push
@@ -286,8 +295,10 @@ fn Race.members(self, ids: [RiderId], is_chasing: Bool) -> List<Member> {
   }
 
   // A marker who's behind chases, unless a guard of his own is chasing for him, and isn't hungry.
+  // If he has a man, it's that man that he has to be behind.
   claim every at, id in ids {
-    if is_chasing and @racers[id].order == :mark and result[at].job != :push {
+    is_behind = if @racers[id].man is some(man) { @trails(id, man) } else { is_chasing }
+    if is_behind and @racers[id].order == :mark and result[at].job != :push {
       any guard in result {
         guard.escorts(result[at]) and guard.job == :push and not guard.legs.is_hungry()
       }

@@ -368,17 +368,22 @@ fn Racer.set_out(edit self, start: Outset) {
 // A few riders, from two teams, so that orders often meet.
 type Few = Int where 0 <= it < 14
 
+// The player's riders, and a few rivals for them to mark.
+type Own = Int where 0 <= it < 7
+type Man = Int where 7 <= it < 14
+
 // Any rider may get any order at any furlong, on any road. The groups are worked out afresh here.
 test "every furlong keeps the rules of the road" (
   starts: List<Outset>,
-  turns: List<(RiderId, Few, Order, u8)>,
+  turns: List<(RiderId, Few, Order, (Own, Man)?, u8)>,
   road: Road,
 ) {
   var race = race_over([(12, road)], each(Terrain.flat, Terrain.team_trial, Terrain.solo_trial))
   for start in starts { race.racers[start.id].set_out(start) }
 
-  for (id, other, order, furlongs) in turns.first_items(24) {
+  for (id, other, order, marking, furlongs) in turns.first_items(24) {
     if is_allowed(order, race.start()) { race.give_all([id, other], order) }
+    if marking is some((marker, man)) { race.give(marker, :mark, man) }
     for _ in 0..furlongs % 5 { ride_and_check(edit race) }
   }
 }
@@ -626,6 +631,114 @@ test "a marker who's fetching doesn't follow his man" {
   expect not race.goes_with_attack(costa)
 }
 
+// Everyone starts a minute into the stage, so that a rider can be put up the road.
+fn race_under_way(road: Road, terrain: Terrain = :flat) -> Race {
+  var race = race_over([(1, road)], terrain)
+  for edit racer in race.racers { racer.clock_ms = 60_000 }
+  race
+}
+
+// Whether a marker rides the next furlong as he would on `push`, or else as he would on `sit`.
+fn Race.chases(self, id: RiderId) -> Bool {
+  expect @rides_as_on(id, :push) != @rides_as_on(id, :sit)
+  @rides_as_on(id, :push)
+}
+
+test "a marker among the favorites chases only if his man is in a group ahead" {
+  ahead_ms = each(60_000, 3_001, 3_000, 0, -3_001, -60_000)
+  var race = race_under_way(flat)
+  race.racers[rival_engine].clock_ms -= ahead_ms
+  race.give(duval, :mark, man: rival_engine)
+  expect race.chases(duval) == (ahead_ms > 3_000)
+}
+
+test "a marker doesn't chase a man who's far ahead in the same long group" {
+  var race = race_under_way(flat)
+  for id in 50..56 { race.racers[id].clock_ms -= (id - 49) * 3_000 }
+  race.give(duval, :mark, man: 55)
+  expect race.groups().size == 1 and not race.chases(duval)
+}
+
+test "behind the favorites, a marker sits in with his man, where a plain marker chases" {
+  var race = race_under_way(flat)
+  for id in [captain, rival_captain, 8, 15, 22] { race.racers[id].clock_ms += 60_000 }
+  race.give(captain, :mark, man: rival_captain)
+  expect not race.chases(captain)
+
+  race.give(captain, :mark)
+  expect race.chases(captain)
+}
+
+test "a marker who's alone rides flat out, though he's ahead of his man" {
+  var race = race_under_way(flat)
+  race.racers[captain].clock_ms = 0
+  race.give(captain, :mark, man: rival_captain)
+  expect race.chases(captain)
+}
+
+test "a marker ahead of the favorites chases a man who's further ahead" {
+  var race = race_under_way(flat)
+  race.racers[rival_engine].clock_ms = 0
+  for id in [duval, rival_climber] { race.racers[id].clock_ms = 30_000 }
+  race.give(duval, :mark, man: rival_engine)
+  expect race.chases(duval)
+}
+
+test "a leader leaves the chase of his man to a guard only behind the favorites, off the climbs" {
+  (road, behind_ms, jobs) =
+    each((flat, 0, "push guard"), (flat, 60_000, "wheels push"), (steep, 60_000, "push push"))
+
+  var race = race_under_way(road)
+  race.racers[rival_engine].clock_ms = 0
+  for id in [captain, engine] { race.racers[id].clock_ms += behind_ms }
+  race.give(captain, :mark, man: rival_engine)
+  race.give(engine, :guard)
+  expect race.jobs_of([captain, engine]) == jobs
+}
+
+fn Race.jobs_of(self, ids: [RiderId]) -> Text {
+  on_road = @groups()
+  place = @group_of(ids[0])
+  ids.map(id => @job_of(id, on_road[place], @are_chasing(on_road)[place]).name).join(" ")
+}
+
+test "behind the favorites, a guard tows a leader who's sitting in with his man" {
+  var race = race_under_way(each(flat, steep))
+  race.leave_behind([captain, engine, rival_captain])
+  race.give(captain, :mark, man: rival_captain)
+  race.give(engine, :guard)
+  expect race.jobs_of([captain, engine]) == "wheels push"
+}
+
+test "a marker who has chased his man down sits in again" {
+  var race = race_over([(10, flat)])
+  for id in everyone() {
+    race.racers[id].clock_ms = if id == rival_climber { 0 } else { 10_000 }
+  }
+
+  race.give(engine, :mark, man: rival_climber)
+  expect race.chases(engine)
+
+  ride(edit race, 5)
+  expect race.groups().size == 1 and not race.chases(engine)
+}
+
+test "in a trial, a marker rides the same wherever his man is, and chases only when alone" {
+  (terrain, dropped, chases) = each(
+    (Terrain.team_trial, 0, false),
+    (Terrain.team_trial, 2, false),
+    (Terrain.team_trial, 1, true),
+    (Terrain.solo_trial, 0, true),
+  )
+
+  var race = race_under_way(flat, terrain)
+  race.leave_behind(own_team[..dropped])
+  race.racers[rival_captain].clock_ms = each(0, 60_000, 900_000)
+  race.give(rival_captain, each(Order.push, Order.attack))
+  race.give(captain, :mark, man: rival_captain)
+  expect race.chases(captain) == chases
+}
+
 // Time trials.
 
 fn Race.give_all(edit self, ids: [RiderId], order: Order) {
@@ -680,7 +793,7 @@ test "in a trial, nothing that another starter has or does changes a rider" (
   is_for_teams: Bool,
   rider: RiderId,
   starts: List<(Outset, Legs)>,
-  turns: List<(RiderId, Order, Order, u8)>,
+  turns: List<(RiderId, Order, Order, (Own, Man)?, u8)>,
   road: Road,
 ) {
   terrain: Terrain = if is_for_teams { :team_trial } else { :solo_trial }
@@ -695,11 +808,16 @@ test "in a trial, nothing that another starter has or does changes a rider" (
   }
 
   for id in own { other.racers[id] = race.racers[id] }
-  for (id, order, own_order, furlongs) in turns.first_items(24) {
+  for (id, order, own_order, marking, furlongs) in turns.first_items(24) {
     if not own.has(id) and is_allowed(order, race.start()) { other.give(id, order) }
     if is_allowed(own_order, race.start()) {
       race.give(own[id % own.size], own_order)
       other.give(own[id % own.size], own_order)
+    }
+
+    if marking is some((marker, man)) {
+      other.give(marker, :mark, man)
+      if own.has(marker) { race.give(marker, :mark, man) }
     }
 
     for _ in 0..furlongs % 5 {

@@ -60,6 +60,13 @@ spec fn Race.goes_clear(self, id: RiderId) -> Bool {
     or (has_cause and @is_attack_getting_away(id) returns _ and @is_attack_getting_away(id))
 }
 
+// They started together, and his man is now in another group, and ahead of him on the clock.
+spec fn Race.trails(self, id: RiderId, man: RiderId) -> Bool {
+  @start().joins(id, man)
+    and not are_together(@clocks(), @start(), id, man)
+    and @racers[man].clock_ms < @racers[id].clock_ms
+}
+
 // A group rides as one pack, apart from those who go clear, who make a second.
 spec fn Race.share_a_pack(self, a: RiderId, b: RiderId) -> Bool {
   opaque
