@@ -89,7 +89,7 @@ fn rider_row(tour: Tour, id: RiderId) -> List<Text> {
     (if id == tour.leader() { "> " } else { "  " }) + tour.riders[id].name,
     tour.riders[id].role.title,
     group_letter(groups.find(tour.race.groups_around(id), id)),
-    racer.order.name,
+    wording.order_name(tour, racer.order, racer.man),
     if racer.last_move is some(move) { "{move.shelter}%" } else { "-" },
     gauge(racer.legs.burst_percent()),
     gauge(racer.legs.fuel_percent()),

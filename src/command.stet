@@ -1,12 +1,16 @@
 // Reads a line from the player.
 import printf
-import ./race { Order, is_allowed }
+import ./race { Order, is_allowed, may_have_man }
 import ./roster { RiderId, everyone, player_team, team_of }
 import ./tour { Tour }
 
 pub type Miles = Int where it >= 1
 
-pub type Action = give(Order, List<RiderId>) | make_leader(RiderId) | go(Miles?) | auto(Miles?)
+pub type Action =
+  | give(Order, List<RiderId>, man: RiderId?)
+  | make_leader(RiderId)
+  | go(Miles?)
+  | auto(Miles?)
 
 // A stage is given by its position in the tour, from 0.
 pub type Page = help | status | route | itinerary | standings | results(Int) | times(RiderId)
@@ -41,8 +45,30 @@ fn find_own_rider(tour: Tour, word: Str) -> RiderId {
   id
 }
 
+// Reads the words after 'on'.
+fn parse_man(tour: Tour, order: Order, words: [Str]) -> RiderId {
+  if order != :mark { fail Refusal { reason: "Only 'mark' takes 'on'." } }
+  if words is not [_] or words[0] is "all" | "helpers" {
+    fail Refusal { reason: "Name one rival after 'on', as in 'mark costa on simonet'." }
+  }
+
+  id = find_rider(tour, words[0])
+  if team_of(id) == player_team {
+    fail Refusal { reason: "{tour.riders[id].name} rides for you. Name a rival after 'on'." }
+  }
+
+  id
+}
+
 fn parse_order(tour: Tour, order: Order, words: [Str]) -> Action {
   claim if succeeds { is_allowed(order, tour.race.start()) }
+
+  // Only the player's riders get the order, and any man of theirs is a rival, to be marked.
+  claim if succeeds {
+    result is :give(_, riders, rival) and every id in riders {
+      team_of(id) == player_team and may_have_man(id, order, rival)
+    }
+  }
 
   if not is_allowed(order, tour.race.start()) {
     fail Refusal {
@@ -54,13 +80,16 @@ fn parse_order(tour: Tour, order: Order, words: [Str]) -> Action {
     }
   }
 
-  if words.is_empty() {
+  on = words.find("on")
+  man: RiderId? = if on is some(at) { parse_man(tour, order, words[at + 1..]) } else { none }
+  who = words[..(on else words.size)]
+  if who.is_empty() {
     fail Refusal { reason: "Say who, as in '{order.name} costa duval' or '{order.name} helpers'." }
   }
 
   team = roster.members_of(player_team)
   var ids = List<RiderId>()
-  for word in words {
+  for word in who {
     named = match word {
       "all" => copy team
       "helpers" => team.filter(id => id != tour.leader())
@@ -76,7 +105,7 @@ fn parse_order(tour: Tour, order: Order, words: [Str]) -> Action {
     }
   }
 
-  :give(order, ids)
+  :give(order, ids, man)
 }
 
 fn parse_miles(word: Str) -> Miles {

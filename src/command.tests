@@ -7,10 +7,19 @@ fn refusal(tour: Tour, line: Str) -> Text {
 
 test "orders take names, initials and groups of riders" {
   tour = Tour(1, 1)
-  expect parse(tour, "  LEAD Eklund*, f  ") == :act(:give(:lead, [4, 5]))
-  expect parse(tour, "guard helpers b") == :act(:give(:guard, [1, 2, 3, 4, 5, 6]))
-  expect parse(tour, "sit all") == :act(:give(:sit, [0, 1, 2, 3, 4, 5, 6]))
+  expect parse(tour, "  LEAD Eklund*, f  ") == :act(:give(:lead, [4, 5], none))
+  expect parse(tour, "guard helpers b") == :act(:give(:guard, [1, 2, 3, 4, 5, 6], none))
+  expect parse(tour, "sit all") == :act(:give(:sit, [0, 1, 2, 3, 4, 5, 6], none))
   expect parse(tour, "leader g") == :act(:make_leader(6))
+}
+
+test "a marker's man is named as any rider is" {
+  tour = Tour(3, 1)
+  simonet = find_rider(tour, "simonet")
+  expect parse(tour, each("mark c d on simonet", "MARK Costa*, d ON Sim", "mark c d c on, sim*"))
+    == :act(:give(:mark, [2, 3], simonet))
+  expect parse(tour, "mark helpers on sim") == :act(:give(:mark, [1, 2, 3, 4, 5, 6], simonet))
+  expect parse(tour, "mark all on sim") == :act(:give(:mark, [0, 1, 2, 3, 4, 5, 6], simonet))
 }
 
 test "an empty line rides on" {

@@ -90,9 +90,10 @@ fn ride(edit tour: Tour, miles: Int, is_assisted: Bool) -> Text {
 fn act(edit tour: Tour, action: Action) -> Text {
   to_go = tour.race.miles_to_go()
   match action {
-    :give(order, ids) => {
-      for id in ids { tour.give(id, order) }
-      "{wording.series(ids.map(id => copy tour.riders[id].name))}: {order.name}.\n"
+    :give(order, ids, man) => {
+      for id in ids { tour.give(id, order, man) }
+      who = wording.series(ids.map(id => copy tour.riders[id].name))
+      "{who}: {wording.order_name(tour, order, man)}.\n"
     }
     :make_leader(id) => {
       tour.make_leader(id)

@@ -1,4 +1,5 @@
 import ./race { Order }
+import ./roster { RiderId }
 import ./route { Terrain }
 import ./tour { morning_of }
 
@@ -144,8 +145,87 @@ test "a team trial takes every order but fetch" {
   expect tour.race.racers[4].order == if order == :fetch { :push } else { order }
 }
 
+// The Order column of the team's table, from the captain to the sprinter.
+fn orders_shown(edit tour: Tour) -> Text {
+  lines = say(edit tour, "status").lines().map(line => copy line).last_items(8)
+  from = lines[0].find_bytes("Order") else panic("there's an Order column")
+  to = lines[0].find_bytes("Shelter") else panic("there's a Shelter column")
+  lines[1..].map(line => copy line[from..to].trim()).join(", ")
+}
+
+test "a marker's man is named in the reply and in his row, until he gets another order" {
+  var tour = Tour(3, 1)
+  expect say(edit tour, "mark arden on simonet") == "Arden: mark Simonet.\n"
+  expect orders_shown(edit tour) == "mark Simonet, sit, sit, sit, sit, sit, sit"
+  expect say(edit tour, "mark c d on sim") == "Costa and Duval: mark Simonet.\n"
+  expect say(edit tour, "mark c on holm") == "Costa: mark Holm.\n"
+  expect say(edit tour, "mark arden") == "Arden: mark.\n"
+  expect orders_shown(edit tour) == "mark, sit, mark Holm, mark Simonet, sit, sit, sit"
+}
+
+test "'on' is refused unless it comes in a mark, between the player's riders and one rival" {
+  name_one = "Name one rival after 'on', as in 'mark costa on simonet'."
+  (line, reason) = each(
+    ("mark arden on", name_one),
+    ("mark on simonet", "Say who, as in 'mark costa duval' or 'mark helpers'."),
+    ("mark arden on costa", "Costa rides for you. Name a rival after 'on'."),
+    ("mark arden on simonet holm", name_one),
+    ("mark arden on simonet on holm", name_one),
+    ("mark arden on helpers", name_one),
+    ("mark arden on all", name_one),
+    ("mark arden on nobody", "There's no rider called 'nobody'."),
+    ("mark arden on s", "More than one rider's name starts with 's'."),
+    ("mark arden holm on simonet", "Holm doesn't ride for you."),
+    ("sit arden on simonet", "Only 'mark' takes 'on'."),
+    ("fetch arden on simonet", "Only 'mark' takes 'on'."),
+    ("leader arden on simonet", "Say again? 'help' lists the orders."),
+  )
+
+  var tour = Tour(3, 1)
+  before = copy tour.race
+  expect respond(edit tour, line) == :refused("{reason}\n") and tour.race == before
+}
+
+test "a marker's man outlasts a fetch and a new leader, but not the assistant or the stage" {
+  var tour = Tour(3, 1)
+  for line in ["mark c on simonet", "fetch c"] { _ = say(edit tour, line) }
+  expect orders_shown(edit tour) == "mark, sit, fetch, sit, sit, sit, sit"
+  for line in ["go 1", "leader c"] {
+    _ = say(edit tour, line)
+    expect orders_shown(edit tour) == "mark, sit, mark Simonet, sit, sit, sit, sit"
+  }
+
+  _ = say(edit tour, "auto 1")
+  expect tour.race.racers[2].order == :mark and not orders_shown(edit tour).contains("mark ")
+
+  _ = say(edit tour, "mark c on simonet")
+  while tour.results.is_empty() {
+    expect tour.race.racers[2].man is not none
+    _ = say(edit tour, "go")
+  }
+
+  expect orders_shown(edit tour) == "sit, sit, mark, sit, sit, sit, sit"
+}
+
+test "the assistant leaves a fetch to finish, so the marker goes back to his man for a while" {
+  var tour = Tour(3, 1)
+  for line in ["mark c on simonet", "fetch c", "auto 1"] { _ = say(edit tour, line) }
+  expect orders_shown(edit tour).contains("mark Simonet")
+
+  _ = say(edit tour, "auto 1")
+  expect tour.race.racers[2].man is none
+}
+
+test "a marker can be given a man in either kind of time trial" {
+  var tour = morning_of(each(Terrain.team_trial, Terrain.solo_trial))
+  expect say(edit tour, "mark c on holm") == "Costa: mark Holm.\n"
+  _ = say(edit tour, "go 1")
+  expect orders_shown(edit tour).contains("mark Holm")
+}
+
 test "the help names every order" {
   expect Order.all.all(order => help.contains("  {order.name} WHO"))
+  expect help.contains("  mark WHO on NAME")
 }
 
 test "the help says how both kinds of time trial are timed" {
@@ -172,7 +252,13 @@ table Other | line: Str {
   far       | "go 200"
 }
 
-type Line = give(Order, Who) | leader(Who) | go(u8) | other(Other) | noise(Text)
+type Line =
+  | give(Order, Who)
+  | mark(Who, RiderId)
+  | leader(Who)
+  | go(u8)
+  | other(Other)
+  | noise(Text)
 
 test "whatever is typed, the reply is whole lines, and the stage can be finished" (
   seed: u8,
@@ -197,6 +283,7 @@ fn expect_whole_lines(take tour: Tour, lines: [Line]) {
   for line in lines {
     typed = match line {
       :give(order, who) => "{order.name} {who.word}"
+      :mark(who, man) => "mark {who.word} on {tour.riders[man].name}"
       :leader(who) => "leader {who.word}"
       :go(miles) => "go {miles}"
       :other(other) => "{other.line}"

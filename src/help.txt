@@ -1,6 +1,8 @@
 Orders. Name riders by their initials if you like, or say 'helpers' or 'all'.
   sit WHO      Shelter in the wheels, and hold the pace for as long as possible.
   mark WHO     Sit in, but follow a contender's attack, and chase if dropped.
+  mark WHO on NAME
+               Sit in, but follow just that rival, and chase if he's ahead.
   guard WHO    Take the wind for your leader. If he's dropped, wait and tow him.
   lead WHO     Take turns at the front, at a steady pace.
   push WHO     Take turns at the front, flat out. At the line, it's a lead-out.
@@ -20,6 +22,7 @@ Time trials. Each team or rider starts alone, and there's no sprint or 'fetch'.
   In a team time trial, a team's time is its fourth rider's. It goes to his
   group and to those ahead of him. A later group gets its first rider's time.
   In the other kind, each rider gets his own time, and there's no 'guard'.
+  A marker can't follow or chase a rival, since they start apart.
 
 Burst pays for attacks and hard paces, and refills when the pace eases.
 Fuel runs down all day. Riders eat the food they carry, and fade below 30.

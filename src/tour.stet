@@ -64,10 +64,10 @@ fn Tour.brief_teams(edit self) {
   @race.line_up()
 }
 
-pub fn Tour.give(edit self, id: RiderId, order: Order) {
+pub fn Tour.give(edit self, id: RiderId, order: Order, man: RiderId? = none) {
   require team_of(id) == player_team
 
-  @race.give(id, order)
+  @race.give(id, order, man)
 }
 
 pub fn Tour.make_leader(edit self, id: RiderId) {

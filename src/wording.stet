@@ -1,5 +1,6 @@
 // How times, names and lists are written.
 import ./groups { Start }
+import ./race { Order }
 import ./roster { RiderId, player_team, team_names, team_of }
 import ./tour { Tour }
 
@@ -38,6 +39,11 @@ pub fn name(tour: Tour, id: RiderId) -> Text {
 
 pub fn names(tour: Tour, ids: [RiderId]) -> Text { series(ids.map(id => name(tour, id))) }
 pub fn team_name(id: RiderId) -> Text { team_names[team_of(id)] }
+
+// A marker's man is named, but not while he's away on an errand.
+pub fn order_name(tour: Tour, order: Order, man: RiderId?) -> Text {
+  if order == :mark and man is some(rival) { "mark {name(tour, rival)}" } else { order.name }
+}
 
 // In a team trial, a rider's place is credited to his team.
 pub fn starter_name(tour: Tour, start: Start, id: RiderId) -> Text {
