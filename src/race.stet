@@ -64,6 +64,7 @@ pub type Race {
     is_allowed(racer.order, @stage.terrain.start)
       and is_allowed(racer.standing_order(), @stage.terrain.start)
   }
+  claim every racer in @racers { racer.resumes is none or racer.order is :attack | :fetch }
   claim every id, racer in @racers { may_have_man(id, racer.standing_order(), racer.man) }
   claim @leaders.size == team_count and every team, id in @leaders { team_of(id) == team }
   // Whatever happens in a stage, no clock goes back, and no fatigue eases.
@@ -234,8 +235,19 @@ fn Race.is_towed(self, id: RiderId, group: [RiderId]) -> Bool {
 // Whether a marker has anyone to chase: his man if he has one, and otherwise the favorites. In a
 // time trial his man is another starter, whose clock mustn't change his ride.
 fn Race.has_gap_to_close(self, id: RiderId, is_chasing: Bool) -> Bool {
+  claim result == if @racers[id].man is some(his) { @trails(id, his) } else { is_chasing }
+
   man = @racers[id].man else return is_chasing
   on_road = @groups()
+  proof groups_match_the_road(
+    on_road,
+    @clocks(),
+    @start(),
+    groups.find(on_road, man),
+    man,
+    groups.find(on_road, id),
+    id,
+  )
   @start().joins(id, man) and groups.find(on_road, man) < groups.find(on_road, id)
 }
 
@@ -270,22 +282,29 @@ fn Race.is_attack_getting_away(self, id: RiderId) -> Bool {
   attack.pace < chase.pace
 }
 
-// Whether a rider is attacking, or is a marker who would go with an attack in his group. A plain
-// marker watches the other teams' contenders, and one who has a man watches only him.
+// Whether a rider is attacking, or is marking while another team's contender attacks in his group.
 fn Race.wants_to_jump(self, id: RiderId, group: [RiderId]) -> Bool {
   if @racers[id].order != :mark { return @racers[id].order == :attack }
-  if @racers[id].man is some(man) { return group.has(man) and @wants_to_jump(man, group) }
 
   group.any(other => {
     @racers[other].order == :attack and @contenders.has(other) and team_of(other) != team_of(id)
   })
 }
 
-// Attackers leave their group. If they're getting away, so do the markers who want to follow them.
+// Attackers leave their group. If they're getting away, so does a plain marker who sees a contender
+// among them, and a marker whose man is going.
 fn Race.jumps(self, id: RiderId, group: [RiderId]) -> Bool {
   claim if @is_group_of(id, group) { result == @goes_clear(id) }
 
-  @wants_to_jump(id, group) and (@racers[id].order == :attack or @is_attack_getting_away(id))
+  if @racers[id].order != :mark { return @racers[id].order == :attack }
+
+  wants_to = if @racers[id].man is some(man) {
+    group.has(man) and @wants_to_jump(man, group)
+  } else {
+    @wants_to_jump(id, group)
+  }
+
+  wants_to and @is_attack_getting_away(id)
 }
 
 fn Race.members(self, ids: [RiderId], is_chasing: Bool) -> List<Member> {
@@ -302,6 +321,13 @@ fn Race.members(self, ids: [RiderId], is_chasing: Bool) -> List<Member> {
       any guard in result {
         guard.escorts(result[at]) and guard.job == :push and not guard.legs.is_hungry()
       }
+    }
+  }
+
+  // If his man isn't ahead, or started apart from him, he sits in unless he's alone.
+  claim every at, id in ids {
+    if @racers[id].order == :mark and @racers[id].man is some(man) and not @trails(id, man) {
+      result[at].job == if ids.size == 1 { :push } else { :wheels }
     }
   }
 
@@ -356,6 +382,10 @@ fn Race.plan_furlong(self) -> Moves {
       group_is_those_together(on_road, @clocks(), @start(), place, id)
     }
 
+    prove every other in 0..on_road.size {
+      every id in on_road[other] { group.has(id) == (other == place) }
+    }
+
     jumpers = group.filter(id => @jumps(id, group))
     others = group.filter(id => not jumpers.has(id))
     proof group_makes_two_packs(self, on_road, place, jumpers, others)
@@ -365,6 +395,7 @@ fn Race.plan_furlong(self) -> Moves {
     spec second = moves
     @plan_pack(edit moves, others, is_chasing: are_chasing[place])
     proof stays_fair(self, second, moves, others)
+    prove every id: RiderId { group.has(id) or moves[id] == first[id] }
   }
 
   moves

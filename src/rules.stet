@@ -30,34 +30,38 @@ spec fn Race.after_waiting(self) -> Race {
 
 spec fn Race.last_moves(self) -> [Move?] { @racers.map(racer => racer.last_move) }
 
-// He's marking, and a contender from another team is attacking in his group.
-spec fn Race.marks_an_attacking_contender(self, id: RiderId) -> Bool {
-  @racers[id].order == :mark and any rival: RiderId {
+// A contender who doesn't ride for this team is attacking in a rider's group.
+spec fn Race.sees_a_contender_go(self, id: RiderId, team: Int) -> Bool {
+  any rival: RiderId {
     are_together(@clocks(), @start(), id, rival)
       and @racers[rival].order == :attack
       and @contenders.has(rival)
-      and team_of(rival) != team_of(id)
+      and team_of(rival) != team
   }
 }
 
-// He's marking a man in his own group, who attacks or would follow an attack.
-spec fn Race.marks_a_man_on_the_move(self, id: RiderId, man: RiderId) -> Bool {
-  @racers[id].order == :mark
-    and are_together(@clocks(), @start(), id, man)
-    and (@racers[man].order == :attack or @marks_an_attacking_contender(man))
+// His man is in his group, and is attacking, or is marking a contender who attacks there.
+spec fn Race.sees_his_man_go(self, id: RiderId, man: RiderId) -> Bool {
+  are_together(@clocks(), @start(), id, man)
+    and (@racers[man].order == :attack
+      or (@racers[man].order == :mark and @sees_a_contender_go(id, team_of(man))))
 }
 
-// He attacks, or he follows an attack that's leaving his group. If he has a man, only that man
-// draws him into it.
+// He attacks, or he's marking, and an attack is leaving his group with his man in it, or if he has
+// no man, with a rival contender.
 spec fn Race.goes_clear(self, id: RiderId) -> Bool {
+  opaque
   has_cause = if @racers[id].man is some(man) {
-    @marks_a_man_on_the_move(id, man)
+    @sees_his_man_go(id, man)
   } else {
-    @marks_an_attacking_contender(id)
+    @sees_a_contender_go(id, team_of(id))
   }
 
   @racers[id].order == :attack
-    or (has_cause and @is_attack_getting_away(id) returns _ and @is_attack_getting_away(id))
+    or (@racers[id].order == :mark
+      and has_cause
+      and @is_attack_getting_away(id) returns _
+      and @is_attack_getting_away(id))
 }
 
 // They started together, and his man is now in another group, and ahead of him on the clock.
