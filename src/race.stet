@@ -420,6 +420,7 @@ fn Race.move_everyone(edit self) {
   moves = @plan_furlong()
   spec before = self
   for id in 0..field_size {
+    // Those still to move are as they were when the moves were planned.
     invariant every other in id..field_size { @racers[other] == before.racers[other] }
     invariant every other in 0..id {
       @racers[other].last_move == moves[other] and @racers[other].has_ridden(before.racers[other])
