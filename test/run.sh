@@ -37,3 +37,10 @@ sed -n '/wins the tour/,$p' first | awk '
 # A team that attacks at every mile, and never eats, still gets to the end.
 for mile in $(seq 2700); do printf 'attack all\ngo 1\n'; done | "$PROGRAM" --seed 7 > reckless
 grep -q 'wins the tour' reckless
+
+# So does a team that all mark one rival, and then another, at every mile.
+for mile in $(seq 900); do
+  printf 'mark all on %s\ngo 1\n' simonet holm sandoval
+done | "$PROGRAM" --seed 7 > marking
+grep -q 'wins the tour' marking
+grep -q '^> Arden .* mark Sandoval ' marking
