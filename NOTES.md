@@ -40,7 +40,7 @@
 - The end of input ends the game, as `quit` does.
 
 ### Marking one rival
-- `mark WHO on NAME` gives each of those riders one rival as his man, and can be given whenever `mark` can. It needs at least one of the player's riders before `on`, and just one name after it, typed as for `times`. No other order takes `on`. The reply and the Order column read "mark Simonet".
+- `mark WHO on NAME` gives each of those riders one rival as his man, and can be given whenever `mark` can. It needs at least one of the player's riders before `on`, and just one name after it, typed as for `times`. No other order takes `on`. The reply and the Order column read "mark Simonet", which widens the team's table from 79 columns to as many as 87. While he's fetching, it reads "fetch".
 - He follows only his man, contender or not: when they're in one group, and the man attacks or follows an attack, even one by the marker's own teammate.
 - On a road stage, he chases whenever his man is in another group and ahead of him, wherever the favorites are. Otherwise he sits in, unless he's alone. Guards chase only behind the favorites, whoever their leader is marking.
 - He keeps his man until he gets another order, even plain `mark`, or the stage ends. A change of leader changes nobody's man.
