@@ -4,7 +4,7 @@ import ./legs { Legs }
 import ./race { Race }
 import ./road { Road, furlongs_per_mile }
 import ./roster { Rider }
-import ./route { Stage, Terrain }
+import ./route { Stage, Terrain, Weeks }
 import ./tour { Tour }
 
 pub const flat = Road {}
@@ -30,9 +30,9 @@ pub fn burn_fuel(edit legs: Legs, percent: Int) {
   while legs.fuel_percent() > percent { legs.spend(190 * 240 + min(7_000, legs.fuel), 240_000) }
 }
 
-// A one-week tour, some of whose stages the assistant has directed.
-pub fn after_stages(count: Int) -> Tour {
-  var tour = Tour(1, 1)
+// A tour, some of whose stages the assistant has directed.
+pub fn after_stages(count: Int, seed: Int = 1, weeks: Weeks = 1) -> Tour {
+  var tour = Tour(seed, weeks)
   while tour.results.size < count {
     tour.direct_teams(is_assisted: true)
     tour.ride_mile()

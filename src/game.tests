@@ -1,3 +1,4 @@
+import ./fixtures { after_stages }
 import ./race { Order }
 import ./roster { RiderId }
 import ./route { Terrain }
@@ -43,6 +44,24 @@ test "urgent news cuts a long ride short, but not the assistant's" {
   expect ["Result of stage 1", "Overall after stage 1", "=== Stage 2 of 7"].all(
     part => text.contains(part)
   )
+}
+
+test "a rival who rides past the favorites has a gap, and that stops the ride" {
+  var tour = after_stages(6, seed: 406)
+  _ = say(edit tour, "auto 38")
+  text = say(edit tour, "go 5")
+  expect text.contains("Radio, mile 39: Lozano has a gap.\n") and tour.race.mile() == 39
+  expect text.contains(": Navarro, Sandoval, Joubert and Verhaeg are back with the favorites.\n")
+  expect text.contains("  B  +0:30  Lozano\n  C  +1:31  ")
+  expect tour.race.find_favorites(tour.race.groups()) == 2
+}
+
+test "the player's leader has a gap too, if he rides past the favorites" {
+  set_time_limit(120s)
+  var tour = after_stages(13, seed: 70, weeks: 3)
+  text = say(edit tour, "auto 74")
+  expect text.contains("Radio, mile 74: Arden* and Peeters have a gap.\n")
+  expect text.contains("Radio, mile 74: Moretti is back with the favorites.\n")
 }
 
 test "after the assistant's miles, his last orders stand" {

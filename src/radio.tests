@@ -125,6 +125,14 @@ test "riders are only said to be back if they've reached a contender who was ahe
   }
 }
 
+test "a helper who rides past the favorites gets no line" {
+  var tour = Tour(1, 1)
+  pass_mile(edit tour, 1, everyone().map(id => Size(if id == 3 { 130_000 } else { 120_000 })))
+  before = copy tour.race
+  pass_mile(edit tour, 2, everyone().map(id => Size(if id == 3 { 230_000 } else { 240_000 })))
+  expect news(before, tour) == []
+}
+
 // The news of a catch, if these riders were up the road a mile ago.
 fn catch_of(tour: Tour, ids: [RiderId]) -> News {
   var before = race_over([(2, flat)])
