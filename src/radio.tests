@@ -106,7 +106,7 @@ test "the finish names the winner" {
 }
 
 // When two contenders behind came together, the radio used to say that they had all got back.
-test "riders are only said to be back if they've reached a contender who was ahead of them" {
+test "riders who are said to be back are with the favorites, and a contender who was ahead" {
   var tour = Tour(each(1..=4), 1)
   while not tour.is_over() {
     tour.direct_teams(is_assisted: true)
@@ -115,9 +115,10 @@ test "riders are only said to be back if they've reached a contender who was ahe
     was = before.groups()
     now = tour.race.groups()
     for id in everyone().filter(id => heard.any(item => item.text.contains(name(tour, id)))) {
+      expect groups.find(now, id) == tour.race.find_favorites(now)
       expect before.contenders.any(other => {
         groups.find(was, other) < groups.find(was, id)
-          and groups.find(now, other) >= groups.find(now, id)
+          and groups.find(now, other) == groups.find(now, id)
       })
     }
 
@@ -131,6 +132,55 @@ test "a helper who rides past the favorites gets no line" {
   before = copy tour.race
   pass_mile(edit tour, 2, everyone().map(id => Size(if id == 3 { 230_000 } else { 240_000 })))
   expect news(before, tour) == []
+}
+
+// Where each rider is on the road, in minutes behind the front. There are few, so that riders meet.
+type Spot = Int where 0 <= it < 4
+type Spots = [Spot; 56]
+
+// The first of the spots that have the most of these riders.
+fn fullest(spots: Spots, riders: [RiderId]) -> Int {
+  counts = List.filled_by(4, spot => riders.count(id => spots[id] == spot))
+  counts.find_where(count => count == counts.max()) else panic("one count is the largest")
+}
+
+// The morning of a road stage, with the captains and this rider as its contenders.
+fn with_yellow_on(yellow: RiderId) -> Tour {
+  var tour = Tour(1, 1)
+  finish_in(edit tour, everyone().map(id => Size(if id == yellow { 3_000_000 } else { 3_060_000 })))
+  finish_in(edit tour, List.filled(56, 3_000_000))
+  expect tour.race.contenders.has(yellow) and not tour.race.stage.is_trial()
+  tour
+}
+
+fn news_between(edit tour: Tour, was: Spots, now: Spots) -> List<News> {
+  pass_mile(edit tour, 1, was.map(spot => Size(spot * 60_000)))
+  before = copy tour.race
+  pass_mile(edit tour, 2, now.map(spot => Size(300_000 + spot * 60_000)))
+  news(before, tour)
+}
+
+test "however the riders move in a mile, the radio says who has a gap, and who is back" (
+  yellow: RiderId,
+  was: Spots,
+  now: Spots,
+) {
+  var tour = with_yellow_on(yellow)
+  heard = news_between(edit tour, was, now)
+  contenders = tour.race.contenders
+  start = fullest(was, contenders)
+  old_favorites = fullest(now, contenders.filter(id => was[id] == start))
+
+  gap_lines = heard.filter(item => item.text.ends_with(" a gap."))
+  expect gap_lines.size <= 1 and gap_lines.all(item => item.is_urgent)
+  expect gap_lines.flat_map(item => riders_named(tour, item.text))
+    == contenders.filter(id => was[id] >= start and now[id] < old_favorites)
+
+  back = heard
+    .filter(item => item.text.ends_with(" back with the favorites."))
+    .flat_map(item => riders_named(tour, item.text))
+  rejoined = everyone().filter(id => was[id] > start and now[id] == old_favorites)
+  expect back == rejoined.filter(id => matters(tour, id) and now[id] == fullest(now, contenders))
 }
 
 // The news of a catch, if these riders were up the road a mile ago.
