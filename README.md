@@ -56,7 +56,7 @@ The proofs say nothing about a call that panics. They also take these formulas a
 - **Sprints and ties.** The order of places within a group on a road stage, the fairness of the draw in a dead heat, and ties overall.
 - **The contenders, form, the route, the rivals' tactics and all that's printed.**
 
-src/race.tests also checks most of the rules of a furlong on generated races, and test/run.sh plays whole tours, and adds up the printed times. test/ties.sh counts how many of 100 tours end with the first two level, and test/same_tours.sh checks that 20 tours on `auto` print what they did before a marker could have a man.
+src/race.tests also checks most of the rules of a furlong on generated races, and test/run.sh plays whole tours, and adds up the printed times. test/ties.sh counts how many of 100 tours end with the first two level, and test/same_tours.sh checks that 20 tours on `auto` print what they did when their checksums were taken.
 
 The ranges of numbers and indexes are checked at run time wherever they aren't proved. So is each order that a car gives, since a trial allows no `fetch`, one for single riders allows no `guard`, and only the player's `mark` can name a man.
 

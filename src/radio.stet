@@ -147,12 +147,15 @@ fn return_news(tour: Tour, ids: [RiderId], group: Str) -> List<News> {
 
 fn group_news(before: Race, tour: Tour) -> List<News> {
   // Follow the riders who were the favorites a mile ago. If the title passes to another group, that
-  // doesn't mean that anyone was caught or dropped.
+  // doesn't mean that anyone got clear, or was caught or dropped. But a line that names the
+  // favorites has to be true of those who hold it now.
   was = sides(before, before.contenders)
   now = sides(tour.race, before.contenders.filter(id => was[id] == 0))
+  on_road = tour.race.groups()
+  favorites = on_road[tour.race.find_favorites(on_road)]
   var news = List<News>()
 
-  clear = before.contenders.filter(id => was[id] == 0 and now[id] < 0)
+  clear = before.contenders.filter(id => was[id] >= 0 and now[id] < 0)
   if not clear.is_empty() {
     news.push(News { text: "{say(tour, clear, "has", "have")} a gap.", is_urgent: true })
   }
@@ -171,7 +174,10 @@ fn group_news(before: Race, tour: Tour) -> List<News> {
     })
   }
 
-  back = everyone().filter(id => was[id] > 0 and now[id] <= 0 and tour.is_followed(id))
+  back = everyone().filter(id => {
+    was[id] > 0 and now[id] == 0 and favorites.has(id) and tour.is_followed(id)
+  })
+
   news
     + drop_news(tour, dropped.filter(id => tour.is_followed(id)))
     + return_news(tour, back, "the favorites")

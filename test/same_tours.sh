@@ -1,6 +1,6 @@
 #!/bin/sh
-# One-week tours on auto, from seeds 1 to 20, print what they did before a marker could be given a
-# man. A change that's meant to alter these tours has to renew the checksums.
+# One-week tours on auto, from seeds 1 to 20, print what they did when these checksums were taken. A
+# change that's meant to alter these tours has to renew them.
 set -eu
 
 for stage in $(seq 7); do echo auto; done > orders
@@ -17,10 +17,10 @@ diff - sums <<END
 5 3181359323 27688
 6 2057425294 28264
 7 3839486522 29138
-8 1694982614 29470
+8 4185224711 29427
 9 3685990167 27914
 10 3595622263 27073
-11 2555358143 29538
+11 1182537422 29495
 12 475982891 27463
 13 3905021524 28179
 14 287080946 28062
