@@ -64,6 +64,15 @@ test "the player's leader has a gap too, if he rides past the favorites" {
   expect text.contains("Radio, mile 74: Moretti is back with the favorites.\n")
 }
 
+test "when the race splits, the radio counts the group that has the most contenders" {
+  (seed, stage, mile, count) =
+    each((109, 6, 50, 13), (469, 2, 67, 11), (469, 2, 70, 5), (84, 7, 41, 23))
+
+  var tour = after_stages(stage - 1, seed)
+  expect say(edit tour, "auto")
+    .contains("Radio, mile {mile}: The race splits, leaving {count} in the favorites' group.\n")
+}
+
 test "after the assistant's miles, his last orders stand" {
   var tour = Tour(7, 1)
   expect say(edit tour, "auto 12").contains("--- Stage 1, mile 12, ")
