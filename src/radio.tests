@@ -183,6 +183,23 @@ test "however the riders move in a mile, the radio says who has a gap, and who i
   expect back == rejoined.filter(id => matters(tour, id) and now[id] == fullest(now, contenders))
 }
 
+test "however the riders move in a mile, a split counts those who are now the favorites" (
+  yellow: RiderId,
+  was: Spots,
+  now: Spots,
+) {
+  var tour = with_yellow_on(yellow)
+  heard = news_between(edit tour, was, now)
+  contenders = tour.race.contenders
+  start = fullest(was, contenders)
+  old_favorites = fullest(now, contenders.filter(id => was[id] == start))
+
+  dropped = everyone().count(id => was[id] <= start and now[id] > old_favorites)
+  size = now.count(spot => spot == fullest(now, contenders))
+  split = News { text: "The race splits, leaving {size} in the favorites' group." }
+  expect heard.filter(item => item.text.contains("splits")) == List.filled(Int(dropped >= 8), split)
+}
+
 // The news of a catch, if these riders were up the road a mile ago.
 fn catch_of(tour: Tour, ids: [RiderId]) -> News {
   var before = race_over([(2, flat)])
