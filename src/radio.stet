@@ -169,9 +169,7 @@ fn group_news(before: Race, tour: Tour) -> List<News> {
 
   dropped = everyone().filter(id => was[id] <= 0 and now[id] > 0)
   if dropped.size >= split_size {
-    news.push(News {
-      text: "The race splits, leaving {now.count(side => side == 0)} in the favorites' group.",
-    })
+    news.push(News { text: "The race splits, leaving {favorites.size} in the favorites' group." })
   }
 
   back = everyone().filter(id => {
