@@ -181,6 +181,21 @@ fn orders_shown(edit tour: Tour) -> Text {
   lines[1..].map(line => copy line[from..to].trim()).join(", ")
 }
 
+test "the assistant has a leader who's no longer a contender push in a trial for single riders" {
+  set_time_limit(120s)
+  tour = after_stages(13, seed: 35, weeks: 3)
+  expect tour.stages[12].terrain == :solo_trial and tour.results[12].seconds[0] == 41 * 60 + 10
+}
+
+test "the assistant has a leader who was chosen that morning push, and the old one too" {
+  var tour = after_stages(8, seed: 58, weeks: 2)
+  for line in ["leader duval", "auto 1"] { _ = say(edit tour, line) }
+  expect orders_shown(edit tour) == "push, ease, ease, push, ease, ease, ease"
+
+  _ = say(edit tour, "auto")
+  expect tour.results[8].seconds[3] == 40 * 60
+}
+
 test "a marker's man is named in the reply and in his row, until he gets another order" {
   var tour = Tour(3, 1)
   expect say(edit tour, "mark arden on simonet") == "Arden: mark Simonet.\n"
