@@ -3,13 +3,17 @@ import ./legs { tire }
 import ./race { is_allowed, put_at }
 import ./road { Road }
 
-fn second_teams_orders(race: Race, plan: Plan) -> List<(RiderId, Order)> {
+fn team_orders(race: Race, team: TeamId, plan: Plan) -> List<(RiderId, Order)> {
   var rng = random.new(1)
   field = riders()
   standings = Standings()
   on_road = race.groups()
-  view = View { race, riders: field, standings, on_road, team: 1, plan }
+  view = View { race, riders: field, standings, on_road, team, plan }
   view.orders(edit rng)
+}
+
+fn second_teams_orders(race: Race, plan: Plan) -> List<(RiderId, Order)> {
+  team_orders(race, 1, plan)
 }
 
 // The second team's orders, from its captain to its sprinter.
@@ -101,4 +105,26 @@ test "riding singly, contenders push, one helper may try for the stage, and the 
     for (id, order) in second_teams_orders(race, plan) { race.give(id, order) }
     ride(edit race, 1)
   }
+}
+
+// The player's team and one rival team, so that their riders are often contenders.
+type Few = Int where 0 <= it < 14
+
+test "riding singly, the player's leader always pushes, and a rival's only if he's a contender" (
+  leader: Few,
+  contenders: List<Few>,
+  plan: Plan,
+  road: Road,
+) {
+  stage = race_over([(15, road)], :solo_trial).stage
+  var race = Race(stage, riders(), contenders.map(id => RiderId(id)))
+  race.make_leader(leader)
+  orders = team_orders(race, team_of(leader), plan)
+  expect orders.has((leader, if leader < 7 or contenders.has(leader) { :push } else { :ease }))
+
+  others = orders.filter(((id, _)) => id != leader)
+  expect others.size == 6
+  expect others.all(((id, order)) => order == :push or (order == :ease and not contenders.has(id)))
+  expect others.count(((id, order)) => order == :push and not contenders.has(id))
+    == Int(plan == :breakaway and others.any(((id, _)) => not contenders.has(id)))
 }
