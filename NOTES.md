@@ -57,7 +57,7 @@
 - A marker's man is another starter, so he's never followed or chased.
 - `fetch` is refused in any trial, and `guard` in one for single riders.
 - Rivals and the assistant ride a team trial to win it: all push, but those ahead of the fourth rider's group sit up once they're off the hill. A leader behind that group is towed by the helpers beside him and any that the team can spare, and always by at least one. If he's dropped but not that far back, the helpers ahead wait for him.
-- In a trial for single riders, their contenders push, one helper may push for the stage, and the rest ease, even a leader who's no longer a contender.
+- In a trial for single riders, their contenders push, one helper may push for the stage, and the rest ease, even a rival leader who's no longer a contender. The assistant has the player's current leader push, contender or not.
 - A single rider gets his own time. A team's time is its fourth rider's, and goes to him, to those ahead of him and to the rest of his group. A later group gets its first rider's time. All are rounded down to whole seconds, and a gap between two starters is the difference of their rounded times.
 - There's no sprint. Places go by those times before rounding, then by each rider's own clock, and then by the draw.
 - A team trial's result lists the teams before the riders, each where its best rider is placed. The first rider's team wins, and that counts as one stage win.

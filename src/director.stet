@@ -5,7 +5,7 @@ import ./finish { counting_rider }
 import ./groups { Group }
 import ./race { Order, Race, finale_miles }
 import ./road { climbing_grade }
-import ./roster { Rider, RiderId, Role, TeamId, team_of }
+import ./roster { Rider, RiderId, Role, TeamId, player_team, team_of }
 import ./route { Terrain }
 import ./standings { Standings }
 
@@ -259,7 +259,8 @@ fn View.best_helper_against_the_clock(self) -> RiderId? {
 
 fn View.solo_trial_order(self, id: RiderId) -> Order {
   tries_for_stage = @plan == :breakaway and @best_helper_against_the_clock() == id
-  if @race.contenders.has(id) or tries_for_stage { :push } else { :ease }
+  is_players_leader = @team == player_team and id == @leader()
+  if @race.contenders.has(id) or is_players_leader or tries_for_stage { :push } else { :ease }
 }
 
 // Returns an order for each of the team's riders who isn't busy with an attack or an errand.
