@@ -259,11 +259,29 @@ test "the assistant leaves a fetch to finish, so the marker goes back to his man
   expect tour.race.racers[2].man is none
 }
 
-test "a marker can be given a man in either kind of time trial" {
-  var tour = morning_of(each(Terrain.team_trial, Terrain.solo_trial))
-  expect say(edit tour, "mark c on holm") == "Costa: mark Holm.\n"
-  _ = say(edit tour, "go 1")
-  expect orders_shown(edit tour).contains("mark Holm")
+const no_man = "Rivals start apart in a time trial, so you can't name one. Plain 'mark' works.\n"
+
+test "naming a man is refused in a team trial, where a plain marker chases" {
+  var tour = after_stages(2, seed: 3)
+  for line in ["ease e", "go 1"] { _ = say(edit tour, line) }
+  expect respond(edit tour, "mark e on simonet") == :refused(no_man)
+  expect orders_shown(edit tour) == "push, push, push, push, ease, push, push"
+
+  for line in ["mark e", "ease f", "go 30", "go 30"] { _ = say(edit tour, line) }
+  expect tour.results[2].seconds[4] == 39 * 60 + 3
+  expect say(edit tour, "mark e on simonet") == "Eklund: mark Simonet.\n"
+}
+
+test "naming a man is refused from the morning of a trial to its finish" {
+  (stage, terrain) = each((3, Terrain.team_trial), (10, Terrain.solo_trial))
+  var tour = after_stages(stage - 1, seed: 3, weeks: if stage == 3 { 1 } else { 3 })
+  expect tour.race.stage.terrain == terrain
+  while tour.results.size < stage {
+    before = copy tour.race
+    expect respond(edit tour, "mark e on simonet") == :refused(no_man) and tour.race == before
+    expect say(edit tour, "mark e") == "Eklund: mark.\n"
+    _ = say(edit tour, "go 1")
+  }
 }
 
 test "the help names every order" {
@@ -273,6 +291,10 @@ test "the help names every order" {
 
 test "the help says how both kinds of time trial are timed" {
   expect help.contains("a team's time is its fourth rider's") and help.contains("gets his own time")
+}
+
+test "the help says why a marker can't be given a man in a time trial" {
+  expect help.contains("Rivals start apart, so 'mark WHO on NAME' is refused.")
 }
 
 table Who  | word: Str {
