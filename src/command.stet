@@ -63,10 +63,10 @@ fn parse_man(tour: Tour, order: Order, words: [Str]) -> RiderId {
 fn parse_order(tour: Tour, order: Order, words: [Str]) -> Action {
   claim if succeeds { is_allowed(order, tour.race.start()) }
 
-  // Only the player's riders get the order, and any man of theirs is a rival, to be marked.
+  // Only the player's riders get the order, and any man of theirs is a rival whom they can mark.
   claim if succeeds {
     result is :give(_, riders, rival) and every id in riders {
-      team_of(id) == player_team and may_have_man(id, order, rival)
+      team_of(id) == player_team and may_have_man(id, order, rival, tour.race.start())
     }
   }
 

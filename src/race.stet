@@ -26,10 +26,14 @@ pub table is_allowed(order: Order, start: Start) -> Bool {
   _      | _                  => true
 }
 
-// Only the player's riders are given a man, who's a rival, and only to mark him.
-pub fn may_have_man(id: RiderId, order: Order, man: RiderId?) -> Bool {
+// Only the player's riders are given a man, and only to mark him. He's a rival who started with
+// them, since no other can be followed or chased.
+pub fn may_have_man(id: RiderId, order: Order, man: RiderId?, start: Start) -> Bool {
   rival = man else return true
-  order == :mark and team_of(id) == player_team and team_of(rival) != player_team
+  order == :mark
+    and team_of(id) == player_team
+    and team_of(rival) != player_team
+    and start.joins(id, rival)
 }
 
 // What a rider will do when his attack or his errand is over.
@@ -65,7 +69,9 @@ pub type Race {
       and is_allowed(racer.standing_order(), @stage.terrain.start)
   }
   claim every racer in @racers { racer.resumes is none or racer.order is :attack | :fetch }
-  claim every id, racer in @racers { may_have_man(id, racer.standing_order(), racer.man) }
+  claim every id, racer in @racers {
+    may_have_man(id, racer.standing_order(), racer.man, @stage.terrain.start)
+  }
   claim @leaders.size == team_count and every team, id in @leaders { team_of(id) == team }
   // Whatever happens in a stage, no clock goes back, and no fatigue eases.
   claim every method {
@@ -163,7 +169,7 @@ fn Race.are_chasing(self, on_road: [Group]) -> List<Bool> {
 pub fn Racer.standing_order(self) -> Order { @resumes?.order else @order }
 
 pub fn Race.give(edit self, id: RiderId, order: Order, man: RiderId? = none) {
-  require is_allowed(order, @start()) and may_have_man(id, order, man)
+  require is_allowed(order, @start()) and may_have_man(id, order, man, @start())
 
   follow_through: Order = if @stage.is_trial() or @miles_to_go() <= finale_miles {
     :push

@@ -383,7 +383,10 @@ test "every furlong keeps the rules of the road" (
 
   for (id, other, order, marking, furlongs) in turns.first_items(24) {
     if is_allowed(order, race.start()) { race.give_all([id, other], order) }
-    if marking is some((marker, man)) { race.give(marker, :mark, man) }
+    if marking is some((marker, man)) {
+      race.give(marker, :mark, if race.stage.is_trial() { none } else { man })
+    }
+
     for _ in 0..furlongs % 5 { ride_and_check(edit race) }
   }
 }
@@ -723,10 +726,10 @@ test "a marker who has chased his man down sits in again" {
   expect race.groups().size == 1 and not race.chases(engine)
 }
 
-test "in a trial, a marker rides the same wherever his man is, and chases only when alone" {
+test "in a trial, a marker rides the same wherever a rival is, and chases if dropped or alone" {
   (terrain, dropped, chases) = each(
     (Terrain.team_trial, 0, false),
-    (Terrain.team_trial, 2, false),
+    (Terrain.team_trial, 2, true),
     (Terrain.team_trial, 1, true),
     (Terrain.solo_trial, 0, true),
   )
@@ -735,7 +738,7 @@ test "in a trial, a marker rides the same wherever his man is, and chases only w
   race.leave_behind(own_team[..dropped])
   race.racers[rival_captain].clock_ms = each(0, 60_000, 900_000)
   race.give(rival_captain, each(Order.push, Order.attack))
-  race.give(captain, :mark, man: rival_captain)
+  race.give(captain, :mark)
   expect race.chases(captain) == chases
 }
 
@@ -793,7 +796,7 @@ test "in a trial, nothing that another starter has or does changes a rider" (
   is_for_teams: Bool,
   rider: RiderId,
   starts: List<(Outset, Legs)>,
-  turns: List<(RiderId, Order, Order, (Own, Man)?, u8)>,
+  turns: List<(RiderId, Order, Order, Own?, u8)>,
   road: Road,
 ) {
   terrain: Terrain = if is_for_teams { :team_trial } else { :solo_trial }
@@ -815,9 +818,9 @@ test "in a trial, nothing that another starter has or does changes a rider" (
       other.give(own[id % own.size], own_order)
     }
 
-    if marking is some((marker, man)) {
-      other.give(marker, :mark, man)
-      if own.has(marker) { race.give(marker, :mark, man) }
+    if marking is some(marker) {
+      other.give(marker, :mark)
+      if own.has(marker) { race.give(marker, :mark) }
     }
 
     for _ in 0..furlongs % 5 {
