@@ -1,7 +1,6 @@
 # Notes
 
 ## Open questions
-- **What should `mark WHO on NAME` do in a time trial?** The ticket allows it there, and has a marker chase whenever his man is ahead on today's clock. But a rival is always another starter, so that would break rule 10. The rule wins: the order is taken and shown, but his man never counts as ahead. So he sits in, even behind his team's first group, and rides flat out when alone. He could instead ride as a plain marker there, or the order could be refused.
 - **Does a contender have a gap when the favorites' title passes to a group behind him?** He was behind the favorites and is now ahead of them, but he has passed nobody. That's far commoner than riding past them. The radio says nothing, as it does of the others whom a change of title moves. It could instead say that he has a gap, and stop `go`.
 
 ## What must always hold
@@ -43,9 +42,9 @@
 - The end of input ends the game, as `quit` does.
 
 ### Marking one rival
-- `mark WHO on NAME` gives each of those riders one rival as his man, and can be given whenever `mark` can. It needs at least one of the player's riders before `on`, and just one name after it, typed as for `times`. No other order takes `on`. The reply and the Order column read "mark Simonet", which widens the team's table from 79 columns to as many as 87. While he's fetching, it reads "fetch".
+- `mark WHO on NAME` gives each of those riders one rival as his man, and can be given at any point of a road stage. It needs at least one of the player's riders before `on`, and just one name after it, typed as for `times`. No other order takes `on`. The reply and the Order column read "mark Simonet", which widens the team's table from 79 columns to as many as 87. While he's fetching, it reads "fetch".
 - He follows only his man, contender or not: when they're in one group, and the man attacks or follows an attack, even one by the marker's own teammate.
-- On a road stage, he chases whenever his man is in another group and ahead of him, wherever the favorites are. Otherwise he sits in, unless he's alone. Guards chase only behind the favorites, whoever their leader is marking.
+- He chases whenever his man is in another group and ahead of him, wherever the favorites are. Otherwise he sits in, unless he's alone. Guards chase only behind the favorites, whoever their leader is marking.
 - He keeps his man until he gets another order, even plain `mark`, or the stage ends. A change of leader changes nobody's man.
 - After a fetch he goes back to the same man, even if the assistant sent him, or took over while he was fetching. Rivals and the assistant give only plain `mark`.
 
@@ -54,8 +53,7 @@
 - A starter is a team or a single rider. Each is timed from its own start, and no group spans two starters.
 - In a team trial, all seven start on `push`. In the other kind, the leader starts on `push` and the rest on `sit`.
 - Each starter's first group takes the place of the favorites, even if it's one rider who has attacked. A plain marker behind it chases, and a guard tows his leader there. In the first group, a guard only gives cover.
-- A marker's man is another starter, so he's never followed or chased.
-- `fetch` is refused in any trial, and `guard` in one for single riders.
+- `fetch` and `mark WHO on NAME` are refused in any trial, from that morning to the finish, and `guard` in one for single riders.
 - Rivals and the assistant ride a team trial to win it: all push, but those ahead of the fourth rider's group sit up once they're off the hill. A leader behind that group is towed by the helpers beside him and any that the team can spare, and always by at least one. If he's dropped but not that far back, the helpers ahead wait for him.
 - In a trial for single riders, their contenders push, one helper may push for the stage, and the rest ease, even a rival leader who's no longer a contender. The assistant has the player's current leader push, contender or not.
 - A single rider gets his own time. A team's time is its fourth rider's, and goes to him, to those ahead of him and to the rest of his group. A later group gets its first rider's time. All are rounded down to whole seconds, and a gap between two starters is the difference of their rounded times.

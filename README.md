@@ -16,7 +16,7 @@ Type an order on each line, and an empty line to ride to the next radio bulletin
 
 `auto` hands the rest of the stage to your assistant. He's competent, but he seldom wins a tour.
 
-A rider on `mark` answers every contender's attack. To watch just one rival, contender or not, say `mark costa on simonet`. Costa then goes with Simonet when he attacks or follows an attack, chases when he's up the road, and otherwise sits in.
+A rider on `mark` answers every contender's attack. To watch just one rival, contender or not, say `mark costa on simonet`. Costa then goes with Simonet when he attacks or follows an attack, chases when he's up the road, and otherwise sits in. That's refused in a time trial, since rivals start apart.
 
 Each week has a time trial, where fresh legs are worth seconds. The first is for teams, which are timed on their fourth rider, and the others are for single riders.
 
@@ -30,11 +30,11 @@ A stage is ridden a furlong at a time, and each rider has his own clock. A *grou
 - **Shelter comes from the same group.** Each rider is in exactly one group, and in a time trial no group spans two teams or two single riders. He's sheltered only if another of his pack takes turns in the wind and stays with it, though that rider may be behind him. He has more than a bunch's 38% only if one of his own guards stays too.
 - **A rider who can't afford the pace drops back.** One rider in the wind sets a pack's pace. Each of the others keeps up and pays for it, or else loses time and has no shelter. But one who's up to three seconds ahead may drift back to him. Unless he's easing, nobody is dropped from a pace that he could ride alone.
 - **A guard never drops his own leader.** While he's taking turns in the wind in his leader's pack, the leader stays with it.
-- **A marker who has a man follows only him.** He joins an attack just when it's fast enough to follow, and his man is in his group and is making it or following it. Only the player's riders have a man, and he's always a rival.
+- **A marker who has a man follows only him.** He joins an attack just when it's fast enough to follow, and his man is in his group and is making it or following it. Only the player's riders have a man. He's always a rival who started with them, so nobody has one in a time trial.
 
 **In the plan for each pack** (`Race.members` and `pack.plan`), which is made from each rider's true weight, legs, clock and team:
 - **Shelter keeps a rider in the pack.** Unless he's easing, he isn't dropped from a pace that he can afford in his shelter. Only the guards who stay count toward a leader's cover.
-- **A marker who's behind is set to chase,** as if on `push`, unless a guard of his who isn't hungry is chasing. For a plain marker, that's when his group counts as behind the favorites. For one with a man, it's when that man is in a group ahead on a road stage. At any other time, a marker with a man is set to sit in, or to push if he's alone in his pack.
+- **A marker who's behind is set to chase,** as if on `push`, unless a guard of his who isn't hungry is chasing. For a plain marker, that's when his group counts as behind the favorites. For one with a man, it's when that man is in a group ahead. At any other time, a marker with a man is set to sit in, or to push if he's alone in his pack.
 - **A hungry rider doesn't hold others to his crawl, apart from his own guards.** Leave out the hungry and their guards, and a pack goes at least as fast as the slowest of the rest would roll along. A rider who isn't hungry drifts back below that pace only if one of the rest is working behind him. If he's a guard, "the rest" includes his leader and fellow guards.
 
 **Over the tour:**
@@ -58,7 +58,7 @@ The proofs say nothing about a call that panics. They also take these formulas a
 
 src/race.tests also checks most of the rules of a furlong on generated races, and test/run.sh plays whole tours, and adds up the printed times. test/ties.sh counts how many of 100 tours end with the first two level, and test/same_tours.sh checks that 20 tours on `auto` print what they did when their checksums were taken.
 
-The ranges of numbers and indexes are checked at run time wherever they aren't proved. So is each order that a car gives, since a trial allows no `fetch`, one for single riders allows no `guard`, and only the player's `mark` can name a man.
+The ranges of numbers and indexes are checked at run time wherever they aren't proved. So is each order that a car gives, since a trial allows no `fetch`, one for single riders allows no `guard`, and only the player's `mark` on a road stage can name a man.
 
 ## The code
 From the road up, in src/: `road` and `legs` are the physics and a rider's energy, `groups` says who is with whom, `pack` plans one pack's furlong, `race` is a stage, `director` is the rival cars, and `tour` joins the days. `command` and `game` talk to the player, through `radio`, `splits`, `briefing` and `scoreboard`. The longer lemmas are in src/proofs/.

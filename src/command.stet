@@ -48,6 +48,12 @@ fn find_own_rider(tour: Tour, word: Str) -> RiderId {
 // Reads the words after 'on'.
 fn parse_man(tour: Tour, order: Order, words: [Str]) -> RiderId {
   if order != :mark { fail Refusal { reason: "Only 'mark' takes 'on'." } }
+  if tour.race.stage.is_trial() {
+    fail Refusal {
+      reason: "Rivals start apart in a time trial, so you can't name one. Plain 'mark' works.",
+    }
+  }
+
   if words is not [_] or words[0] is "all" | "helpers" {
     fail Refusal { reason: "Name one rival after 'on', as in 'mark costa on simonet'." }
   }

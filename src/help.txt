@@ -22,7 +22,7 @@ Time trials. Each team or rider starts alone, and there's no sprint or 'fetch'.
   In a team time trial, a team's time is its fourth rider's. It goes to his
   group and to those ahead of him. A later group gets its first rider's time.
   In the other kind, each rider gets his own time, and there's no 'guard'.
-  A marker can't follow or chase a rival, since they start apart.
+  Rivals start apart, so 'mark WHO on NAME' is refused. Plain 'mark' works.
 
 Burst pays for attacks and hard paces, and refills when the pace eases.
 Fuel runs down all day. Riders eat the food they carry, and fade below 30.

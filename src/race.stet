@@ -238,8 +238,7 @@ fn Race.is_towed(self, id: RiderId, group: [RiderId]) -> Bool {
     and guards.any(guard => not @racers[guard].legs.is_hungry())
 }
 
-// Whether a marker has anyone to chase: his man if he has one, and otherwise the favorites. In a
-// time trial his man is another starter, whose clock mustn't change his ride.
+// Whether a marker has anyone to chase: his man if he has one, and otherwise the favorites.
 fn Race.has_gap_to_close(self, id: RiderId, is_chasing: Bool) -> Bool {
   claim result == if @racers[id].man is some(his) { @trails(id, his) } else { is_chasing }
 
@@ -254,7 +253,7 @@ fn Race.has_gap_to_close(self, id: RiderId, is_chasing: Bool) -> Bool {
     groups.find(on_road, id),
     id,
   )
-  @start().joins(id, man) and groups.find(on_road, man) < groups.find(on_road, id)
+  groups.find(on_road, man) < groups.find(on_road, id)
 }
 
 // What a rider's order comes to just now. `is_chasing` says that his group is behind the favorites.
@@ -330,7 +329,7 @@ fn Race.members(self, ids: [RiderId], is_chasing: Bool) -> List<Member> {
     }
   }
 
-  // If his man isn't ahead, or started apart from him, he sits in unless he's alone.
+  // If his man isn't ahead, he sits in unless he's alone.
   claim every at, id in ids {
     if @racers[id].order == :mark and @racers[id].man is some(man) and not @trails(id, man) {
       result[at].job == if ids.size == 1 { :push } else { :wheels }
