@@ -118,6 +118,21 @@ test "a guard who runs out of fuel stops covering his leader" {
   expect arden.last_move?.shelter == 38
 }
 
+test "guards cover a leader who's easing, but not one who's leading" {
+  (orders, arden, eklund, ferro) = each(
+    ("ease a; guard e f", 56, 28, 28),
+    ("ease a; guard e", 50, 28, 38),
+    ("ease a", 38, 38, 38),
+    ("lead a; guard e f", 0, 28, 28),
+  )
+
+  var tour = Tour(2, 1)
+  for line in "{orders}; go 20".split(';') { _ = say(edit tour, line) }
+  expect [0, 4, 5].map(id => tour.race.racers[id].last_move?.shelter else -1)
+    == [arden, eklund, ferro]
+  expect tour.race.groups().any(group => group.has(0) and group.size > 28)
+}
+
 test "a fit rider who's sitting doesn't crawl along with a starving teammate" {
   var tour = Tour(1, 1)
   _ = say(edit tour, "push b")
@@ -295,6 +310,10 @@ test "the help says how both kinds of time trial are timed" {
 
 test "the help says why a marker can't be given a man in a time trial" {
   expect help.contains("Rivals start apart, so 'mark WHO on NAME' is refused.")
+}
+
+test "the help warns of when a leader gets no cover" {
+  expect help.contains("He gets no cover while he leads, pushes, attacks, chases or\n")
 }
 
 table Who  | word: Str {

@@ -88,6 +88,15 @@ test "a rider who's easing lets a hard pace go" {
   expect plan([member(:push), member(:ease)], flat)[1].place == :wheels
 }
 
+test "an easing leader's guards keep him in a pack, until it's too hard even with their cover" {
+  (grade, guards, place) =
+    each((30, 0, Place.dropped), (30, 2, Place.wheels), (80, 2, Place.dropped))
+  var pack = bunch(1)
+  pack[1] = Member { ..member(:ease), is_leader: true }
+  for at in 2..2 + guards { pack[at].job = :guard }
+  expect plan(pack, Road { grade })[1].place == place
+}
+
 test "a rider who's off the back closes up" {
   moves = plan([member(:tempo), Member { ..member(), clock_ms: 300 }], flat)
   expect moves[1].pace == moves[0].pace - 300
