@@ -591,11 +591,16 @@ pub fn plan(pack: [Member], road: Road) -> List<Move> {
     }
   }
 
-  // Any shelter beyond the pack's own is cover from his guards, and only from those who stay.
+  // Beyond the pack's own shelter, a leader who's sitting in or easing has the cover of just those
+  // guards of his who stay, and nobody else has any. A rider stays just when he'll ride the pace in
+  // all that shelter.
   claim every at, move in result {
     open = open_shelter(pack, road, choose_rotation(pack, road).crew, at)
     guards = positions(pack).count(other => stays_to_guard(pack, result, other, at))
-    move.shelter <= open + cover(guards, is_in_gutter(pack, road))
+    takes_cover = open > 0 and pack[at].job is :wheels | :ease
+    shelter = if takes_cover { open + cover(guards, is_in_gutter(pack, road)) } else { open }
+    stays = pack[at].will_ride(road, choose_rotation(pack, road).pace, shelter)
+    (move.place != :dropped) == stays and move.shelter == if stays { shelter } else { 0 }
   }
 
   // So nobody has more shelter than the largest bunch gives, unless one of his guards stays.

@@ -139,6 +139,24 @@ test "a guard takes on fatigue to spare his leader" {
   expect guarded.racers[engine].legs.fatigue > bare.racers[engine].legs.fatigue
 }
 
+test "a leader has his guards' cover unless he's working or fetching" {
+  order = each(Order.all)
+  var bare =
+    race_over([(1, each(flat, Road { wind: :cross }))], each(Terrain.flat, Terrain.team_trial))
+  if not is_allowed(order, bare.start()) { return }
+
+  bare.give(climber, :push)
+  bare.give(captain, order)
+  var guarded = copy bare
+  guarded.give_all([engine, engine + 1], :guard)
+  bare.ride_furlong()
+  guarded.ride_furlong()
+  cover = if bare.stage.is_trial() or bare.road() == flat { 18 } else { 27 }
+  open = bare.racers[captain].last_move?.shelter else panic("he has just moved")
+  expect guarded.racers[captain].last_move?.shelter
+    == if order is :lead | :push | :attack | :fetch { open } else { open + cover }
+}
+
 test "a guard needs half his burst to give cover" {
   (overdrawn, shelter) = each((0, 50), (1, 38))
   var race = race_over([(1, flat)])
