@@ -4,7 +4,7 @@
 - **Does a contender have a gap when the favorites' title passes to a group behind him?** He was behind the favorites and is now ahead of them, but he has passed nobody. That's far commoner than riding past them. The radio says nothing, as it does of the others whom a change of title moves. It could instead say that he has a gap, and stop `go`.
 
 ## What must always hold
-1. A rider gets shelter only from others in the same group, who stay with it. That goes for a guard's cover too.
+1. A rider gets shelter only from others in the same group, who stay with it. A leader's cover comes only from his own guards who stay with him, and it's the same on `ease` as on `sit`.
 2. A rider who can't hold his group's pace drops back, and only gets back by riding.
 3. Nobody spends more energy than he has, and on the road he gains fuel only by eating a ration.
 4. Overall times are the exact sum of stage times, and the lowest total leads.
@@ -27,6 +27,7 @@
 - The player's leader starts each road stage marking, and the others sitting. The choice of leader lasts from day to day, and a guard who's made leader marks instead. After `auto MILES`, the assistant's last orders stand.
 - A group's attackers, and the markers who follow them, ride apart from the rest of it, and shelter only each other. A marker follows only while the attack is faster than the rest of the group. If he then can't hold it, he's in the wind on his own.
 - An attack lasts three furlongs. Then the rider leads, or in a time trial or the last 15 miles pushes, until he's told otherwise. After a fetch, he goes back to his earlier order.
+- A leader has cover on `sit`, on `ease`, and on `mark` unless he's chasing. On `ease`, he lets a pace go if it's too hard for him with that cover. He has none while he's leading, pushing, attacking, chasing or fetching, though a guard beside him still gives up shelter.
 - To give cover, a guard needs half his burst, and has to hold the pace. A third guard adds none. A guard who's behind his leader, or whose leader has gone with an attack, eases, and one in a group ahead is beside him from the next furlong, with no burst back for the wait. A guard sets no pace that his leader can't hold on a wheel.
 - A marker who's alone rides flat out, and so does a plain marker behind the favorites. Behind the favorites and off the climbs, a leader leaves any chase to a guard beside him, unless the guard is hungry.
 - A group where nobody works rolls at its middle rider's pace, or the stronger's of two, which may be slower than a rider alone. Hungry riders, and the guards of a hungry leader who's in the pack, aren't counted, unless that leaves nobody. Even then, the pack is never slower than it would be if left to one leader and his guards who aren't hungry. If the hungry or their guards offer to work, they take turns only when that makes the pack no slower.

@@ -33,7 +33,8 @@ A stage is ridden a furlong at a time, and each rider has his own clock. A *grou
 - **A marker who has a man follows only him.** He joins an attack just when it's fast enough to follow, and his man is in his group and is making it or following it. Only the player's riders have a man. He's always a rival who started with them, so nobody has one in a time trial.
 
 **In the plan for each pack** (`Race.members` and `pack.plan`), which is made from each rider's true weight, legs, clock and team:
-- **Shelter keeps a rider in the pack.** Unless he's easing, he isn't dropped from a pace that he can afford in his shelter. Only the guards who stay count toward a leader's cover.
+- **A leader has the same cover when he's easing as when he's sitting in.** If he has any shelter from the pack, he also has the cover of just those guards of his who are set to give it, and who stay. A leader who's set to do anything else has none, and nor does any other rider.
+- **Shelter keeps a rider in the pack.** He's dropped only from a pace that he can't afford in his shelter, cover included, or, if he's easing, one that's too hard for him in it.
 - **A marker who's behind is set to chase,** as if on `push`, unless a guard of his who isn't hungry is chasing. For a plain marker, that's when his group counts as behind the favorites. For one with a man, it's when that man is in a group ahead. At any other time, a marker with a man is set to sit in, or to push if he's alone in his pack.
 - **A hungry rider doesn't hold others to his crawl, apart from his own guards.** Leave out the hungry and their guards, and a pack goes at least as fast as the slowest of the rest would roll along. A rider who isn't hungry drifts back below that pace only if one of the rest is working behind him. If he's a guard, "the rest" includes his leader and fellow guards.
 
@@ -45,16 +46,16 @@ A stage is ridden a furlong at a time, and each rider has his own clock. A *grou
 - **Fatigue carries over.** Nothing lowers it during a stage, and a rider starts each stage with more than half of what he finished the last one with.
 - **Looking at the race doesn't change it,** and nor does a line that's refused.
 
-The proofs say nothing about a call that panics. They also take these formulas as they're written: the cost of the road, a rider's threshold, what he can afford, when he's hungry or has room to eat, the amounts of shelter, the pace at which he'd roll along, and whether an attack is fast enough to follow.
+The proofs say nothing about a call that panics. They also take these formulas as they're written: the cost of the road, a rider's threshold, what he can afford, what's too hard when he's easing, when he's hungry or has room to eat, the amounts of shelter, the pace at which he'd roll along, and whether an attack is fast enough to follow.
 
 ## What's only tested
 - **Those formulas,** and that riding tires a rider and a night eases him.
 - **Your lines.** That an order reaches the riders you name, with the man you name; how long it lasts; and which lines count as looking.
-- **What else each order does.** That includes how hard a rider goes when he's set to chase, which groups count as behind the favorites, and that a guard takes over his leader's chase only there, and off the climbs.
+- **What else each order does.** That includes when a leader is set to sit in or ease and a guard to give cover, how hard a rider goes when he's set to chase, which groups count as behind the favorites, and that a guard takes over his leader's chase only there, and off the climbs.
 - **How fast a pack chooses to go,** beyond the rules above: that it rolls at its middle rider's pace, that the hungry don't slow a faster rotation of others, and that a rider alone is no faster on `sit` than on `lead`.
 - **That in a time trial,** a rider's clock and energy depend on nobody who didn't start with him.
 - **Sprints and ties.** The order of places within a group on a road stage, the fairness of the draw in a dead heat, and ties overall.
-- **The contenders, form, the route, the rivals' tactics and all that's printed.**
+- **The contenders, form, the route, the tactics of the rivals and the assistant, and all that's printed.** The radio's news of who has a gap, who is back with the favorites and how many are in their group is tested on generated groups.
 
 src/race.tests also checks most of the rules of a furlong on generated races, and test/run.sh plays whole tours, and adds up the printed times. test/ties.sh counts how many of 100 tours end with the first two level, and test/same_tours.sh checks that 20 tours on `auto` print what they did when their checksums were taken.
 

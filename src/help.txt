@@ -4,6 +4,8 @@ Orders. Name riders by their initials if you like, or say 'helpers' or 'all'.
   mark WHO on NAME
                Sit in, but follow just that rival, and chase if he's ahead.
   guard WHO    Take the wind for your leader. If he's dropped, wait and tow him.
+               He gets no cover while he leads, pushes, attacks, chases or
+               fetches, so his guards may tire themselves for nothing.
   lead WHO     Take turns at the front, at a steady pace.
   push WHO     Take turns at the front, flat out. At the line, it's a lead-out.
   attack WHO   Spend most of a full burst to jump clear, then keep riding.

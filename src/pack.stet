@@ -336,7 +336,7 @@ pub fn choose_rotation(pack: [Member], road: Road) -> Rotation {
 }
 
 fn Member.guards(self, other: Member) -> Bool {
-  @job == :guard and other.job == :wheels and other.is_leader and other.team == @team
+  @job == :guard and other.job is :wheels | :ease and other.is_leader and other.team == @team
 }
 
 fn is_in_gutter(pack: [Member], road: Road) -> Bool {
@@ -459,7 +459,8 @@ fn move_of(pack: [Member], road: Road, rotation: Rotation, crew_clock_ms: Size, 
       or has_crew_to_wait_for(pack, rotation.crew, pack[at])
   }
 
-  claim result.shelter == 0 or result.shelter == shelter_of(pack, road, rotation, at)
+  claim result.shelter
+    == if result.place == :dropped { 0 } else { shelter_of(pack, road, rotation, at) }
   claim (result.place != :dropped)
     == pack[at].will_ride(road, rotation.pace, shelter_of(pack, road, rotation, at))
 
@@ -547,6 +548,17 @@ pub spec fn stays_to_guard(pack: [Member], moves: [Move], other: Int, at: Int) -
     and pack[at].team == pack[other].team
 }
 
+// Beyond the pack's own shelter, a leader who's sitting in or easing has the cover of just those
+// guards of his who stay, and nobody else has any.
+spec fn shelter_due(pack: [Member], road: Road, crew: [Int], moves: [Move], at: Int) -> Int {
+  if at < 0 or at >= pack.size { return 0 }
+
+  open = open_shelter(pack, road, crew, at)
+  guards = positions(pack).count(other => stays_to_guard(pack, moves, other, at))
+  takes_cover = open > 0 and pack[at].job is :wheels | :ease
+  if takes_cover { open + cover(guards, is_in_gutter(pack, road)) } else { open }
+}
+
 // Works out how each member rides the next furlong.
 pub fn plan(pack: [Member], road: Road) -> List<Move> {
   require pack.size > 0
@@ -591,14 +603,10 @@ pub fn plan(pack: [Member], road: Road) -> List<Move> {
     }
   }
 
-  // Beyond the pack's own shelter, a leader who's sitting in or easing has the cover of just those
-  // guards of his who stay, and nobody else has any. A rider stays just when he'll ride the pace in
-  // all that shelter.
+  // A rider stays just when he'll ride the pace in the shelter that's due to him, and then he has
+  // it.
   claim every at, move in result {
-    open = open_shelter(pack, road, choose_rotation(pack, road).crew, at)
-    guards = positions(pack).count(other => stays_to_guard(pack, result, other, at))
-    takes_cover = open > 0 and pack[at].job is :wheels | :ease
-    shelter = if takes_cover { open + cover(guards, is_in_gutter(pack, road)) } else { open }
+    shelter = shelter_due(pack, road, choose_rotation(pack, road).crew, result, at)
     stays = pack[at].will_ride(road, choose_rotation(pack, road).pace, shelter)
     (move.place != :dropped) == stays and move.shelter == if stays { shelter } else { 0 }
   }
@@ -649,11 +657,11 @@ pub fn plan(pack: [Member], road: Road) -> List<Move> {
   prove clocks.has(crew_clock_ms)
   prove any at in rotation.crew { pack[at].clock_ms == crew_clock_ms }
   prove every at in 0..pack.size {
-    positions(pack).count(other => covers(pack, road, rotation, other, at))
-      <= positions(pack).count(other => stays_to_guard(pack, moves, other, at))
+    shelter_of(pack, road, rotation, at) == shelter_due(pack, road, rotation.crew, moves, at)
   } by {
     prove every other in 0..pack.size {
-      if covers(pack, road, rotation, other, at) { stays_to_guard(pack, moves, other, at) }
+      covers(pack, road, rotation, other, at)
+        == (pack[at].job is :wheels | :ease and stays_to_guard(pack, moves, other, at))
     }
   }
 
