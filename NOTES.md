@@ -26,7 +26,7 @@
 - The contenders are named each morning: the overall leader, and each captain (and the player's leader) who's within eight minutes of the best captain. The favorites are the group with the most contenders.
 - The player's leader starts each road stage marking, and the others sitting. The choice of leader lasts from day to day, and a guard who's made leader marks instead. After `auto MILES`, the assistant's last orders stand.
 - A group's attackers, and the markers who follow them, ride apart from the rest of it, and shelter only each other. A marker follows only while the attack is faster than the rest of the group. If he then can't hold it, he's in the wind on his own.
-- An attack lasts three furlongs. Then the rider leads, or in a time trial or the last 15 miles pushes, until he's told otherwise. After a fetch, he goes back to his earlier order.
+- An attack lasts three furlongs. Then the rider leads, or in a time trial or the last 15 miles pushes, until he's told otherwise. After a fetch, he goes back to his earlier order, or if that was an attack, goes on as he would from the attack.
 - A leader has cover on `sit`, on `ease`, and on `mark` unless he's chasing. On `ease`, he lets a pace go if it's too hard for him with that cover. He has none while he's leading, pushing, attacking, chasing or fetching, though a guard beside him still gives up shelter.
 - To give cover, a guard needs half his burst, and has to hold the pace. A third guard adds none. A guard who's behind his leader, or whose leader has gone with an attack, eases, and one in a group ahead is beside him from the next furlong, with no burst back for the wait. A guard sets no pace that his leader can't hold on a wheel.
 - A marker who's alone rides flat out, and so does a plain marker behind the favorites. Behind the favorites and off the climbs, a leader leaves any chase to a guard beside him, unless the guard is hungry.
