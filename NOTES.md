@@ -1,8 +1,5 @@
 # Notes
 
-## Open questions
-- **Does a contender have a gap when the favorites' title passes to a group behind him?** He was behind the favorites and is now ahead of them, but he has passed nobody. That's far commoner than riding past them. The radio says nothing, as it does of the others whom a change of title moves. It could instead say that he has a gap, and stop `go`.
-
 ## What must always hold
 1. A rider gets shelter only from others in the same group, who stay with it. A leader's cover comes only from his own guards who stay with him, and it's the same on `ease` as on `sit`.
 2. A rider who can't hold his group's pace drops back, and only gets back by riding.
@@ -36,9 +33,10 @@
 - A rider with no fuel crawls to the finish. Nobody abandons, and there's no time limit.
 - After the first stage, each rider's form on the day is up to 1.2% above or below his usual power, and isn't shown.
 - Bulletins come every five miles, and then with 10, 8, 6, 4, 2 and 1 to go. After a stop at an odd number under ten, they come every two miles down to three, and then every mile. Urgent news cuts `go` short, but not `auto`.
-- The radio's news of gaps, catches, drops and returns goes by the group that has most of the contenders who were the favorites a mile ago. A contender who was among them or behind them, and is now ahead of that group, "has a gap", which is urgent. Any other rider who goes past gets no line. A contender or a rider of the player's is "back with the favorites" if he has reached that group from behind, and it's still the favorites. "The race splits" when eight or more riders fall behind it, but the number that's left is the size of whichever group is now the favorites.
+- The radio's news of gaps, catches, drops and returns goes by the group that has most of the contenders who were the favorites a mile ago. A contender who was among them or behind them, and is now ahead of that group, "has a gap", which is urgent. Any other rider who goes past gets no line, and nor does a contender just because the favorites' title passes to a group behind him. A contender or a rider of the player's is "back with the favorites" if he has reached that group from behind, and it's still the favorites. "The race splits" when eight or more riders fall behind it, but the number that's left is the size of whichever group is now the favorites.
 - A radio line about more than six riders names only the contenders and the player's riders, however many they are, and counts any others: "and 9 others", "and 1 other", or with nobody to name, "11 riders". It keeps its names in the order that a short line would have, except that a catch of more than six goes by the order on the road. The list of groups has its own rule: it names a group of up to four, and the contenders in a larger one.
 - The radio says that a team is working if a rider of theirs, told to lead or push, took a turn in the last furlong. Of riders who top a climb together, the first is one who was in the wind.
+- The Shelter column is from the last furlong, so a rider who has just been left alone can still show some.
 - There are no saved games. A seed and the same lines of input replay a tour exactly.
 - The end of input ends the game, as `quit` does.
 
