@@ -11,6 +11,13 @@ fn say(edit tour: Tour, line: Str) -> Text {
   }
 }
 
+// Types each line in turn, and returns the reply to the last.
+fn say_all(edit tour: Tour, lines: [Str]) -> Text {
+  var reply = ""
+  for line in lines { reply = say(edit tour, line) }
+  reply
+}
+
 test "an empty line rides to the next bulletin" {
   var tour = Tour(7, 1)
   expect say(edit tour, "").contains("--- Stage 1, mile 5, ")
@@ -92,7 +99,7 @@ test "a guard who's made leader stops guarding" {
 
 test "a guard who's sent for food and then made leader still brings it" {
   var tour = Tour(7, 1)
-  for line in ["guard e", "fetch e", "leader e"] { _ = say(edit tour, line) }
+  _ = say_all(edit tour, ["guard e", "fetch e", "leader e"])
   expect say(edit tour, "go 1").contains("Eklund* brings food")
   expect tour.race.racers[4].order == :mark
 }
@@ -137,7 +144,7 @@ test "a fit rider who's sitting doesn't crawl along with a starving teammate" {
   var tour = Tour(1, 1)
   _ = say(edit tour, "push b")
   while tour.race.mile() < 52 { _ = say(edit tour, "go 1") }
-  for line in ["leader b", "guard e", "go 1", "leader a", "sit b e"] { _ = say(edit tour, line) }
+  _ = say_all(edit tour, ["leader b", "guard e", "go 1", "leader a", "sit b e"])
   expect tour.race.racers[1].legs.fuel_percent() == 0 and not tour.race.racers[4].legs.is_hungry()
 
   while tour.results.is_empty() { _ = say(edit tour, "go") }
@@ -147,7 +154,7 @@ test "a fit rider who's sitting doesn't crawl along with a starving teammate" {
 test "after an attack, sitting gains no more time than leading" {
   clocks = ["lead e", "sit e"].map(order => {
     var tour = Tour(1, 1)
-    for line in ["attack e", "go 1", order] { _ = say(edit tour, line) }
+    _ = say_all(edit tour, ["attack e", "go 1", order])
     while tour.race.mile() < 9 { _ = say(edit tour, "go 1") }
     expect tour.race.groups()[0] == [4]
     tour.race.racers[4].clock_ms
@@ -164,8 +171,9 @@ test "asking for a page only shows it" {
   expect respond(edit tour, line) is :showed(_)
 }
 
+const no_food = "There's no food to fetch in a time trial. Riders eat what they carry.\n"
+
 test "an order that a trial has no place for is refused, and works again the next day" {
-  no_food = "There's no food to fetch in a time trial. Riders eat what they carry.\n"
   no_guard = "Each rider is on his own in this time trial, so nobody can guard.\n"
   (terrain, line, reason) = each(
     (Terrain.team_trial, "fetch g", no_food),
@@ -204,7 +212,7 @@ test "the assistant has a leader who's no longer a contender push in a trial for
 
 test "the assistant has a leader who was chosen that morning push, and the old one too" {
   var tour = after_stages(8, seed: 58, weeks: 2)
-  for line in ["leader duval", "auto 1"] { _ = say(edit tour, line) }
+  _ = say_all(edit tour, ["leader duval", "auto 1"])
   expect orders_shown(edit tour) == "push, ease, ease, push, ease, ease, ease"
 
   _ = say(edit tour, "auto")
@@ -246,7 +254,7 @@ test "'on' is refused unless it comes in a mark, between the player's riders and
 
 test "a marker's man outlasts a fetch and a new leader, but not the assistant or the stage" {
   var tour = Tour(3, 1)
-  for line in ["mark c on simonet", "fetch c"] { _ = say(edit tour, line) }
+  _ = say_all(edit tour, ["mark c on simonet", "fetch c"])
   expect orders_shown(edit tour) == "mark, sit, fetch, sit, sit, sit, sit"
   for line in ["go 1", "leader c"] {
     _ = say(edit tour, line)
@@ -267,7 +275,7 @@ test "a marker's man outlasts a fetch and a new leader, but not the assistant or
 
 test "the assistant leaves a fetch to finish, so the marker goes back to his man for a while" {
   var tour = Tour(3, 1)
-  for line in ["mark c on simonet", "fetch c", "auto 1"] { _ = say(edit tour, line) }
+  _ = say_all(edit tour, ["mark c on simonet", "fetch c", "auto 1"])
   expect orders_shown(edit tour).contains("mark Simonet")
 
   _ = say(edit tour, "auto 1")
@@ -278,11 +286,11 @@ const no_man = "Rivals start apart in a time trial, so you can't name one. Plain
 
 test "naming a man is refused in a team trial, where a plain marker chases" {
   var tour = after_stages(2, seed: 3)
-  for line in ["ease e", "go 1"] { _ = say(edit tour, line) }
+  _ = say_all(edit tour, ["ease e", "go 1"])
   expect respond(edit tour, "mark e on simonet") == :refused(no_man)
   expect orders_shown(edit tour) == "push, push, push, push, ease, push, push"
 
-  for line in ["mark e", "ease f", "go 30", "go 30"] { _ = say(edit tour, line) }
+  _ = say_all(edit tour, ["mark e", "ease f", "go 30", "go 30"])
   expect tour.results[2].seconds[4] == 39 * 60 + 3
   expect say(edit tour, "mark e on simonet") == "Eklund: mark Simonet.\n"
 }
@@ -297,6 +305,109 @@ test "naming a man is refused from the morning of a trial to its finish" {
     expect say(edit tour, "mark e") == "Eklund: mark.\n"
     _ = say(edit tour, "go 1")
   }
+}
+
+test "a bulletin gives the break, its gap and the teams that are chasing it" {
+  var tour = Tour(7, 1)
+  expect say_all(edit tour, ["guard eklund ferro", "go 40", "fetch g", "go 10"]).contains("""
+    --- Stage 1, mile 50, 52 to go ---
+      A  front  Sandoval, Reyes and Walsh
+      B  +2:14  53 riders, with all the contenders; 4 teams working
+
+    """)
+}
+
+// A rider's row in the team's table, word by word and without its gauges.
+fn row_of(bulletin: Str, id: RiderId) -> List<Text> {
+  row = bulletin.lines().last_items(7)[id]
+  row.words().filter(word => word[0] is not '>' | '#' | '.').map(word => copy word)
+}
+
+test "an attacker who's sent for food feeds those who went with him, and then leads" {
+  (attack, whom) = each(("attack e", "himself alone"), ("attack e f", "1 teammate"))
+  var tour = Tour(1, 1)
+  text = say_all(edit tour, [attack, "go 1", "fetch e", "go 1"])
+  expect text.contains("Radio, mile 2: Eklund* brings food for {whom}.\n")
+
+  [_, _, _, order, _, _, _, food, _] = row_of(text, 4) else panic("a row has nine words")
+  expect order == "lead" and food == "2"
+}
+
+test "a contender gets no line just because the favorites' title passes to a group behind him" {
+  var tour = after_stages(3, seed: 21)
+  _ = say(edit tour, "auto 80")
+  expect tour.race.groups()[1] == [0] and tour.race.find_favorites(tour.race.groups()) == 0
+
+  text = say(edit tour, "auto 1")
+  expect text.contains("  B   +0:22  Arden*\n  C   +0:40  ") and not text.contains("Radio")
+  expect tour.race.find_favorites(tour.race.groups()) == 2
+}
+
+test "a rider who has just been left alone still shows the shelter of his last furlong" {
+  var tour = after_stages(6, seed: 24)
+  text = say(edit tour, "auto 73")
+  expect text.contains("  E   +1:15  Arden*\n") and row_of(text, 0)[4] == "15%"
+  expect text.contains("  and 12 others off the back\nRoad: ")
+}
+
+test "a road stage is won in a bunch sprint, from a small group or alone" {
+  var tour = Tour(22, 1)
+  stages = List.filled_by(7, _ => say(edit tour, "auto"))
+  expect stages[0].contains("\nLozano wins in Espenay in a bunch sprint!\n")
+  expect stages[2].contains("\nPetit wins in Querilly from a group of 5!\n")
+  expect stages[5].contains("\nNavarro wins in Rochanches alone, by 0:05!\n")
+}
+
+test "a tour ends with a verdict on the team's best place and its stage wins" {
+  yellow = "The yellow jersey is yours. One name goes on the trophy, and seven riders won it."
+  (seed, place, wins, verdict) = each(
+    (53, "1st", "2 stages", yellow),
+    (
+      22,
+      "3rd",
+      "0 stages",
+      "A place on the podium. The sponsor is already asking about next year.",
+    ),
+    (24, "5th", "1 stage", "No podium, but you won't go home empty-handed."),
+    (21, "4th", "0 stages", "Nothing for the trophy cabinet, but all seven made it home."),
+  )
+
+  var tour = after_stages(6, seed)
+  expect say(edit tour, "auto")
+    .ends_with("Arden*, {place} overall, and your team won {wins}.\n{verdict}\n")
+}
+
+test "a rest day is announced on the first morning of the second week, and on no other" {
+  set_time_limit(120s)
+  weeks = each(1, 2)
+  var tour = Tour(7, weeks)
+  expect not welcome(tour, 7).contains("rest day")
+  for stage in 1..=7 * weeks {
+    text = say(edit tour, "auto")
+    if weeks == 2 and stage == 7 {
+      expect text.contains("A rest day eases everyone's legs.\n\n=== Stage 8 of 14")
+    } else {
+      expect not text.contains("rest day")
+    }
+  }
+}
+
+test "'leader' and 'times' ask who is meant" {
+  word = each("leader", "times")
+  var tour = Tour(3, 1)
+  expect respond(edit tour, word) == :refused("Say who, as in '{word} costa'.\n")
+}
+
+test "in a trial, a line with 'on' is refused for the first thing that's wrong with it" {
+  (line, reason) = each(
+    ("mark e on costa", no_man),
+    ("mark e on", no_man),
+    ("sit e on simonet", "Only 'mark' takes 'on'.\n"),
+    ("fetch e on simonet", no_food),
+  )
+
+  var tour = after_stages(2, seed: 3)
+  expect respond(edit tour, line) == :refused(reason)
 }
 
 test "the help names every order" {
