@@ -30,13 +30,36 @@ pub fn burn_fuel(edit legs: Legs, percent: Int) {
   while legs.fuel_percent() > percent { legs.spend(190 * 240 + min(7_000, legs.fuel), 240_000) }
 }
 
-// A tour, some of whose stages the assistant has directed.
-pub fn after_stages(count: Int, seed: Int = 1, weeks: Weeks = 1) -> Tour {
-  var tour = Tour(seed, weeks)
-  while tour.results.size < count {
-    tour.direct_teams(is_assisted: true)
+// The cars direct the rest of today's stage. After each mile, `watch` is shown the race as it was a
+// mile ago, and the tour as it is now.
+pub fn watch_stage(edit tour: Tour, is_assisted: Bool, watch: fn(Race, Tour)) {
+  while not tour.race.is_over() {
+    tour.direct_teams(is_assisted)
+    before = copy tour.race
     tour.ride_mile()
-    if tour.race.is_over() { tour.finish_stage() }
+    watch(before, tour)
+  }
+}
+
+pub fn ride_stage(edit tour: Tour, is_assisted: Bool) {
+  watch_stage(edit tour, is_assisted, (_, _) => {})
+}
+
+// Watches each mile of a one-week tour that the assistant directs.
+pub fn watch_tour(seed: Int, watch: fn(Race, Tour)) {
+  var tour = Tour(seed, 1)
+  while not tour.is_over() {
+    watch_stage(edit tour, is_assisted: true, watch)
+    tour.finish_stage()
+  }
+}
+
+// A tour, some of whose stages have been ridden.
+pub fn after_stages(count: Int, seed: Int = 1, weeks: Weeks = 1, is_assisted: Bool = true) -> Tour {
+  var tour = Tour(seed, weeks)
+  for _ in 0..count {
+    ride_stage(edit tour, is_assisted)
+    tour.finish_stage()
   }
 
   tour

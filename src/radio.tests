@@ -1,8 +1,8 @@
-import ./fixtures { after_stages, flat, race_over, ride }
+import ./fixtures { after_stages, flat, race_over, ride, watch_stage, watch_tour }
 import ./route { Terrain }
 import ./tour { finish_in, morning_of, pass_mile, run_out_of_food }
 
-// Unless a test has the other cars give orders, the bunch only rolls along.
+// The other cars give no orders, so the bunch only rolls along.
 fn next_mile(edit tour: Tour) -> List<News> {
   before = copy tour.race
   tour.ride_mile()
@@ -46,11 +46,7 @@ test "the radio reports food, and the leader's hunger is urgent" {
 test "a dropped leader is urgent, and the last climb is announced" {
   var tour = after_stages(6), heard = List<News>()
   tour.give(0, :ease)
-  while not tour.race.is_over() {
-    tour.direct_teams(is_assisted: false)
-    heard += next_mile(edit tour)
-  }
-
+  watch_stage(edit tour, is_assisted: false, (before, now) => { heard += news(before, now) })
   expect heard.any(
     item => item.is_urgent and item.text.contains("Arden*") and item.text.ends_with("dropped.")
   )
@@ -77,10 +73,8 @@ fn was_in_the_wind(tour: Tour, id: RiderId) -> Bool {
 }
 
 test "all through a tour, whoever the radio puts at the front was there" {
-  var tour = Tour(each(1..=3), 1)
-  while not tour.is_over() {
-    tour.direct_teams(is_assisted: true)
-    heard = next_mile(edit tour)
+  watch_tour(each(1..=3), (before, tour) => {
+    heard = news(before, tour)
     clocks = tour.race.clocks()
     level = everyone().filter(id => clocks[id] == clocks.min())
     for item in heard.filter(item => item.text.contains(" is first over ")) {
@@ -95,9 +89,7 @@ test "all through a tour, whoever the radio puts at the front was there" {
         expect group.any(mate => team_of(mate) == team_of(id) and was_in_the_wind(tour, mate))
       }
     }
-
-    if tour.race.is_over() { tour.finish_stage() }
-  }
+  })
 }
 
 test "the finish names the winner" {
@@ -107,11 +99,8 @@ test "the finish names the winner" {
 
 // When two contenders behind came together, the radio used to say that they had all got back.
 test "riders who are said to be back are with the favorites, and a contender who was ahead" {
-  var tour = Tour(each(1..=4), 1)
-  while not tour.is_over() {
-    tour.direct_teams(is_assisted: true)
-    before = copy tour.race
-    heard = next_mile(edit tour).filter(item => item.text.ends_with("back with the favorites."))
+  watch_tour(each(1..=4), (before, tour) => {
+    heard = news(before, tour).filter(item => item.text.ends_with("back with the favorites."))
     was = before.groups()
     now = tour.race.groups()
     for id in everyone().filter(id => heard.any(item => item.text.contains(name(tour, id)))) {
@@ -121,9 +110,7 @@ test "riders who are said to be back are with the favorites, and a contender who
           and groups.find(now, other) == groups.find(now, id)
       })
     }
-
-    if tour.race.is_over() { tour.finish_stage() }
-  }
+  })
 }
 
 test "a helper who rides past the favorites gets no line" {
@@ -257,18 +244,14 @@ test "a line about any riders names those who matter, in order, and counts the r
 }
 
 test "all through a tour, a line about more than six riders names only those who matter" {
-  var tour = Tour(each(1, 13), 1)
-  while not tour.is_over() {
-    tour.direct_teams(is_assisted: true)
-    for item in next_mile(edit tour) + [time_check(tour)] {
+  watch_tour(each(1, 13), (before, tour) => {
+    for item in news(before, tour) + [time_check(tour)] {
       named = riders_named(tour, item.text)
       if named.size > 6 or item.text.contains(" other") {
         expect named.all(id => matters(tour, id))
       }
     }
-
-    if tour.race.is_over() { tour.finish_stage() }
-  }
+  })
 }
 
 // Bianco's fourth rider has 19:02.3, and Kestrel's 19:14.8, though their first has 19:00.0.
@@ -361,13 +344,12 @@ test "in a trial, the radio reports the player's attacks and hunger, and no riva
 
 test "all through a trial, the radio has no other news" {
   var tour = morning_of(each(Terrain.team_trial, Terrain.solo_trial), each(1..=3))
-  while not tour.race.is_over() {
-    tour.direct_teams(is_assisted: true)
-    for item in next_mile(edit tour) {
-      expect riders_named(tour, item.text).all(id => id < 7)
+  watch_stage(edit tour, is_assisted: true, (before, now) => {
+    for item in news(before, now) {
+      expect riders_named(now, item.text).all(id => id < 7)
       expect ["dropped.", "first group.", "fading."].any(ending => item.text.ends_with(ending))
     }
-  }
+  })
 }
 
 test "a team that wins a trial is named by the radio, and in the list of stages" {

@@ -1,27 +1,11 @@
+import ./fixtures { after_stages, ride_stage }
 import ./race { put_at, run_low }
 import ./route { Terrain }
-
-fn Tour.ride_stage(edit self, is_assisted: Bool) {
-  while not @race.is_over() {
-    @direct_teams(is_assisted)
-    @ride_mile()
-  }
-}
-
-fn whole_tour(seed: Int, weeks: Weeks, is_assisted: Bool) -> Tour {
-  var tour = Tour(seed, weeks)
-  while not tour.is_over() {
-    tour.ride_stage(is_assisted)
-    tour.finish_stage()
-  }
-
-  tour
-}
 
 test "each rider takes three quarters of his fatigue into the next day, and less after a rest" {
   var tour = Tour(1, 2)
   for day in 1..=7 {
-    tour.ride_stage(is_assisted: true)
+    ride_stage(edit tour, is_assisted: true)
     evening = tour.race.racers.map(racer => racer.legs.fatigue)
     tour.finish_stage()
     for id, racer in tour.race.racers {
@@ -33,7 +17,7 @@ test "each rider takes three quarters of his fatigue into the next day, and less
 }
 
 test "the standings add up the stage results" {
-  tour = whole_tour(2, 1, is_assisted: true)
+  tour = after_stages(7, seed: 2)
   for id, record in tour.standings.records {
     expect record.total_seconds == tour.results.sum(stage => stage.seconds[id])
   }
@@ -42,14 +26,14 @@ test "the standings add up the stage results" {
 test "a team with no orders loses to one that's directed" {
   set_time_limit(120s)
   seed = each(1..=3)
-  directed = whole_tour(seed, 1, is_assisted: true).standings
-  abandoned = whole_tour(seed, 1, is_assisted: false).standings
+  directed = after_stages(7, seed).standings
+  abandoned = after_stages(7, seed, is_assisted: false).standings
   expect directed.place_of(0) < abandoned.place_of(0)
 }
 
 test "sprinters win on the flat, captains in the mountains, and sometimes a helper gets away" {
   set_time_limit(120s)
-  tour = whole_tour(1, 3, is_assisted: true)
+  tour = after_stages(21, weeks: 3)
   winners = List.filled_by(21, day => {
     (tour.stages[day].terrain, tour.riders[tour.results[day].placed[0]].role)
   })
@@ -65,7 +49,7 @@ test "sprinters win on the flat, captains in the mountains, and sometimes a help
 test "the other cars never give orders to the player's riders" {
   var tour = Tour(3, 1)
   tour.give(4, :lead)
-  tour.ride_stage(is_assisted: false)
+  ride_stage(edit tour, is_assisted: false)
   expect tour.race.racers[..7].map(racer => racer.order.name).join(" ")
     == "mark sit sit sit lead sit sit"
 }
@@ -73,7 +57,7 @@ test "the other cars never give orders to the player's riders" {
 test "the player's choice of leader lasts, and he starts each day marking" {
   var tour = Tour(3, 1)
   tour.make_leader(2)
-  tour.ride_stage(is_assisted: true)
+  ride_stage(edit tour, is_assisted: true)
   tour.finish_stage()
   expect tour.leader() == 2 and tour.race.racers[2].order == :mark
 }
@@ -97,7 +81,7 @@ test "the contenders are the overall leader, and team leaders within eight minut
 test "each day has its own stage, and form varies by up to 1.2%" {
   var tour = Tour(1, 1), forms = List<Form>()
   for day in 1..=3 {
-    tour.ride_stage(is_assisted: true)
+    ride_stage(edit tour, is_assisted: true)
     tour.finish_stage()
     expect tour.race.stage == tour.stages[day]
     forms += tour.race.racers.map(racer => racer.legs.form)
@@ -138,7 +122,7 @@ test "the leader whom the player chose starts a trial for single riders on push"
 test "a trial's times and places count overall" {
   var tour = morning_of(each(Terrain.team_trial, Terrain.solo_trial))
   day = tour.results.size
-  tour.ride_stage(is_assisted: true)
+  ride_stage(edit tour, is_assisted: true)
   tour.finish_stage()
   result = tour.results[day]
   expect Set.of(result.seconds).size >= 8
