@@ -1,8 +1,5 @@
-import ./fixtures { burn_fuel }
+import ./fixtures { burn_fuel, flat, steep }
 import ./legs { Watts }
-
-const flat = Road {}
-const climb = Road { grade: 80 }
 
 fn member(job: Job = :wheels, watts: Watts = 400, weight: Kilograms = 70) -> Member {
   Member { weight, legs: Legs(watts, 20_000), job }
@@ -43,7 +40,7 @@ test "those in the wheels work less than the one who leads them" {
 
 test "a weak volunteer doesn't slow a strong one" {
   pack = [member(:push, watts: 450), member(:push, watts: 300)]
-  expect choose_rotation(pack, climb).crew == [0]
+  expect choose_rotation(pack, steep).crew == [0]
 }
 
 test "a guard gives up some shelter to his own leader, and to nobody else's" {
@@ -67,24 +64,24 @@ test "a guard who can't hold the pace gives no cover" {
   var pack = bunch(1)
   pack[1].is_leader = true
   pack[2] = member(:guard, watts: 330).emptied()
-  moves = plan(pack, climb)
+  moves = plan(pack, steep)
   expect moves[2].place == :dropped and moves[1].shelter == 38
 
   pack[3].job = :guard
-  expect plan(pack, climb)[1].shelter == 50
+  expect plan(pack, steep)[1].shelter == 50
 }
 
 test "a weak rider hangs on with his burst, and is dropped once it's gone" {
   weak = member(watts: 330)
-  expect plan([member(:push), weak], climb)[1].place == :wheels
+  expect plan([member(:push), weak], steep)[1].place == :wheels
   expect plan([member(:push), weak.emptied()], flat)[1].place == :wheels
 
-  moves = plan([member(:push), weak.emptied()], climb)
+  moves = plan([member(:push), weak.emptied()], steep)
   expect moves[1].place == :dropped and moves[1].pace > moves[0].pace
 }
 
 test "a rider who's easing lets a hard pace go" {
-  expect plan([member(:push), member(:ease)], climb)[1].place == :dropped
+  expect plan([member(:push), member(:ease)], steep)[1].place == :dropped
   expect plan([member(:push), member(:ease)], flat)[1].place == :wheels
 }
 

@@ -1,6 +1,7 @@
 import ./fixtures { after_stages, flat, race_over, ride, watch_stage, watch_tour }
+import ./race { put_at, run_low }
 import ./route { Terrain }
-import ./tour { finish_in, morning_of, pass_mile, run_out_of_food }
+import ./tour { finish_in, morning_of, race_in }
 
 // The other cars give no orders, so the bunch only rolls along.
 fn next_mile(edit tour: Tour) -> List<News> {
@@ -115,9 +116,17 @@ test "riders who are said to be back are with the favorites, and a contender who
 
 test "a helper who rides past the favorites gets no line" {
   var tour = Tour(1, 1)
-  pass_mile(edit tour, 1, everyone().map(id => Size(if id == 3 { 130_000 } else { 120_000 })))
+  put_at(
+    edit race_in(edit tour),
+    1,
+    everyone().map(id => Size(if id == 3 { 130_000 } else { 120_000 })),
+  )
   before = copy tour.race
-  pass_mile(edit tour, 2, everyone().map(id => Size(if id == 3 { 230_000 } else { 240_000 })))
+  put_at(
+    edit race_in(edit tour),
+    2,
+    everyone().map(id => Size(if id == 3 { 230_000 } else { 240_000 })),
+  )
   expect news(before, tour) == []
 }
 
@@ -141,9 +150,9 @@ fn with_yellow_on(yellow: RiderId) -> Tour {
 }
 
 fn news_between(edit tour: Tour, was: Spots, now: Spots) -> List<News> {
-  pass_mile(edit tour, 1, was.map(spot => Size(spot * 60_000)))
+  put_at(edit race_in(edit tour), 1, was.map(spot => Size(spot * 60_000)))
   before = copy tour.race
-  pass_mile(edit tour, 2, now.map(spot => Size(300_000 + spot * 60_000)))
+  put_at(edit race_in(edit tour), 2, now.map(spot => Size(300_000 + spot * 60_000)))
   news(before, tour)
 }
 
@@ -262,7 +271,7 @@ fn at_mile_ten_of_a_team_trial() -> Tour {
   ]
   clocks += List.filled(7, 1_142_300)
   for team in 2..8 { clocks += List.filled(7, Size(1_220_000 - team * 5_000)) }
-  pass_mile(edit tour, 10, clocks)
+  put_at(edit race_in(edit tour), 10, clocks)
   tour
 }
 
@@ -287,7 +296,7 @@ test "in a team trial, a bulletin compares the fourth riders, and then lists the
 
 test "of single riders, a bulletin has the best three, the contenders and the player's riders" {
   var tour = morning_of(:solo_trial)
-  pass_mile(edit tour, 10, everyone().map(id => Size(1_255_900 - id * 1_000)))
+  put_at(edit race_in(edit tour), 10, everyone().map(id => Size(1_255_900 - id * 1_000)))
   listed = everyone().reversed().filter(id => id >= 53 or matters(tour, id))
   expect listed.has(7) and not listed.has(52)
   expect gaps(tour).lines().map(line => line.words().list().join(" ")) == listed.map(id => {
@@ -304,7 +313,11 @@ test "starters who are level share a place, and a gap agrees with the times that
   var tour = morning_of(:team_trial)
   expect gaps(tour).count("  1.  ") == 8
 
-  pass_mile(edit tour, 1, everyone().map(id => Size(if id < 7 { 119_900 } else { 120_100 })))
+  put_at(
+    edit race_in(edit tour),
+    1,
+    everyone().map(id => Size(if id < 7 { 119_900 } else { 120_100 })),
+  )
   expect gaps(tour).count("  2.  ") == 7 and gaps(tour).count("2:00  +0:01") == 7
   expect time_check(tour).text == "Kestrel is fastest, in 1:59."
 }
@@ -312,9 +325,17 @@ test "starters who are level share a place, and a gap agrees with the times that
 // The news in a trial, if only these riders were behind their teams a mile ago, and these are now.
 fn trial_news(terrain: Terrain, were_behind: [RiderId], are_behind: [RiderId]) -> List<News> {
   var tour = morning_of(terrain)
-  pass_mile(edit tour, 1, everyone().map(id => Size(if were_behind.has(id) { 9_000 } else { 0 })))
+  put_at(
+    edit race_in(edit tour),
+    1,
+    everyone().map(id => Size(if were_behind.has(id) { 9_000 } else { 0 })),
+  )
   before = copy tour.race
-  pass_mile(edit tour, 2, everyone().map(id => Size(if are_behind.has(id) { 9_000 } else { 0 })))
+  put_at(
+    edit race_in(edit tour),
+    2,
+    everyone().map(id => Size(if are_behind.has(id) { 9_000 } else { 0 })),
+  )
   news(before, tour)
 }
 
@@ -330,8 +351,8 @@ test "in a team trial, the player's riders are dropped from its first group, and
 
 test "in a trial, the radio reports the player's attacks and hunger, and no rival's" {
   var tour = morning_of(:solo_trial)
-  run_out_of_food(edit tour, 0)
-  run_out_of_food(edit tour, 7)
+  run_low(edit race_in(edit tour), 0)
+  run_low(edit race_in(edit tour), 7)
   tour.give(4, :attack)
   var before = copy tour.race
   before.give(7, :attack)

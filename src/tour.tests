@@ -1,6 +1,27 @@
 import ./fixtures { after_stages, ride_stage }
-import ./race { put_at, run_low }
+import ./race { put_at }
 import ./route { Terrain }
+
+// Only this module can change a tour's race, so this lends it to the tests of others.
+pub fn race_in(tour: Tour) -> edit Race { tour.race }
+
+// The morning of a tour's first stage of this kind. To save time, everyone has been given an hour
+// for each earlier stage.
+pub fn morning_of(terrain: Terrain, seed: Int = 1, leader: RiderId = 0) -> Tour {
+  var tour = Tour(seed, 2)
+  tour.make_leader(leader)
+  while tour.race.stage.terrain != terrain {
+    finish_in(edit tour, List.filled(field_size, 3_600_000))
+  }
+
+  tour
+}
+
+// Ends today's stage, with the riders on these clocks.
+pub fn finish_in(edit tour: Tour, clocks: [Size]) {
+  put_at(edit tour.race, tour.race.stage.miles.size, clocks)
+  tour.finish_stage()
+}
 
 test "each rider takes three quarters of his fatigue into the next day, and less after a rest" {
   var tour = Tour(1, 2)
@@ -88,29 +109,6 @@ test "each day has its own stage, and form varies by up to 1.2%" {
   }
 
   expect forms.min() == 988 and forms.max() == 1012
-}
-
-// For the tests of several modules, this is the morning of a tour's first stage of this kind. To
-// save time, everyone has been given an hour for each earlier stage.
-pub fn morning_of(terrain: Terrain, seed: Int = 1, leader: RiderId = 0) -> Tour {
-  var tour = Tour(seed, 2)
-  tour.make_leader(leader)
-  while tour.race.stage.terrain != terrain {
-    finish_in(edit tour, List.filled(field_size, 3_600_000))
-  }
-
-  tour
-}
-
-pub fn pass_mile(edit tour: Tour, mile: Int, clocks: [Size]) {
-  put_at(edit tour.race, mile, clocks)
-}
-
-pub fn run_out_of_food(edit tour: Tour, id: RiderId) { run_low(edit tour.race, id) }
-
-pub fn finish_in(edit tour: Tour, clocks: [Size]) {
-  pass_mile(edit tour, tour.race.stage.miles.size, clocks)
-  tour.finish_stage()
 }
 
 test "the leader whom the player chose starts a trial for single riders on push" {
