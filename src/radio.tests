@@ -10,6 +10,14 @@ fn next_mile(edit tour: Tour) -> List<News> {
   news(before, tour)
 }
 
+// The news of a mile that the riders begin and end with these clocks.
+fn news_between(take tour: Tour, was: [Size], now: [Size]) -> List<News> {
+  put_at(edit race_in(edit tour), 1, was)
+  before = copy tour.race
+  put_at(edit race_in(edit tour), 2, now)
+  news(before, tour)
+}
+
 test "the radio follows an attack, its gap and its end" {
   var tour = Tour(1, 1)
   expect gaps(tour) == "  A  front  56 riders, with all the contenders\n"
@@ -115,19 +123,9 @@ test "riders who are said to be back are with the favorites, and a contender who
 }
 
 test "a helper who rides past the favorites gets no line" {
-  var tour = Tour(1, 1)
-  put_at(
-    edit race_in(edit tour),
-    1,
-    everyone().map(id => Size(if id == 3 { 130_000 } else { 120_000 })),
-  )
-  before = copy tour.race
-  put_at(
-    edit race_in(edit tour),
-    2,
-    everyone().map(id => Size(if id == 3 { 230_000 } else { 240_000 })),
-  )
-  expect news(before, tour) == []
+  was = everyone().map(id => Size(if id == 3 { 130_000 } else { 120_000 }))
+  now = everyone().map(id => Size(if id == 3 { 230_000 } else { 240_000 }))
+  expect news_between(Tour(1, 1), was, now) == []
 }
 
 // Where each rider is on the road, in minutes behind the front. There are few, so that riders meet.
@@ -149,11 +147,27 @@ fn with_yellow_on(yellow: RiderId) -> Tour {
   tour
 }
 
-fn news_between(edit tour: Tour, was: Spots, now: Spots) -> List<News> {
-  put_at(edit race_in(edit tour), 1, was.map(spot => Size(spot * 60_000)))
-  before = copy tour.race
-  put_at(edit race_in(edit tour), 2, now.map(spot => Size(300_000 + spot * 60_000)))
-  news(before, tour)
+// What the radio says of a mile, and the spots that its news should go by.
+data Mile {
+  tour: Tour,
+  heard: List<News>,
+  start: Int,          // where the favorites were
+  old_favorites: Int,  // where most of those are now
+  new_favorites: Int,
+}
+
+fn mile_between(yellow: RiderId, was: Spots, now: Spots) -> Mile {
+  tour = with_yellow_on(yellow)
+  contenders = copy tour.race.contenders
+  start = fullest(was, contenders)
+  heard = news_between(
+    tour,
+    was.map(spot => Size(spot * 60_000)),
+    now.map(spot => Size(300_000 + spot * 60_000)),
+  )
+
+  old_favorites = fullest(now, contenders.filter(id => was[id] == start))
+  Mile { tour, heard, start, old_favorites, new_favorites: fullest(now, contenders) }
 }
 
 test "however the riders move in a mile, the radio says who has a gap, and who is back" (
@@ -161,22 +175,17 @@ test "however the riders move in a mile, the radio says who has a gap, and who i
   was: Spots,
   now: Spots,
 ) {
-  var tour = with_yellow_on(yellow)
-  heard = news_between(edit tour, was, now)
-  contenders = tour.race.contenders
-  start = fullest(was, contenders)
-  old_favorites = fullest(now, contenders.filter(id => was[id] == start))
-
+  Mile { tour, heard, start, old_favorites, new_favorites } = mile_between(yellow, was, now)
   gap_lines = heard.filter(item => item.text.ends_with(" a gap."))
   expect gap_lines.size <= 1 and gap_lines.all(item => item.is_urgent)
   expect gap_lines.flat_map(item => riders_named(tour, item.text))
-    == contenders.filter(id => was[id] >= start and now[id] < old_favorites)
+    == tour.race.contenders.filter(id => was[id] >= start and now[id] < old_favorites)
 
   back = heard
     .filter(item => item.text.ends_with(" back with the favorites."))
     .flat_map(item => riders_named(tour, item.text))
   rejoined = everyone().filter(id => was[id] > start and now[id] == old_favorites)
-  expect back == rejoined.filter(id => matters(tour, id) and now[id] == fullest(now, contenders))
+  expect back == rejoined.filter(id => matters(tour, id) and now[id] == new_favorites)
 }
 
 test "however the riders move in a mile, a split counts those who are now the favorites" (
@@ -184,14 +193,9 @@ test "however the riders move in a mile, a split counts those who are now the fa
   was: Spots,
   now: Spots,
 ) {
-  var tour = with_yellow_on(yellow)
-  heard = news_between(edit tour, was, now)
-  contenders = tour.race.contenders
-  start = fullest(was, contenders)
-  old_favorites = fullest(now, contenders.filter(id => was[id] == start))
-
+  Mile { heard, start, old_favorites, new_favorites, .. } = mile_between(yellow, was, now)
   dropped = everyone().count(id => was[id] <= start and now[id] > old_favorites)
-  size = now.count(spot => spot == fullest(now, contenders))
+  size = now.count(spot => spot == new_favorites)
   split = News { text: "The race splits, leaving {size} in the favorites' group." }
   expect heard.filter(item => item.text.contains("splits")) == List.filled(Int(dropped >= 8), split)
 }
@@ -313,30 +317,17 @@ test "starters who are level share a place, and a gap agrees with the times that
   var tour = morning_of(:team_trial)
   expect gaps(tour).count("  1.  ") == 8
 
-  put_at(
-    edit race_in(edit tour),
-    1,
-    everyone().map(id => Size(if id < 7 { 119_900 } else { 120_100 })),
-  )
+  clocks = everyone().map(id => Size(if id < 7 { 119_900 } else { 120_100 }))
+  put_at(edit race_in(edit tour), 1, clocks)
   expect gaps(tour).count("  2.  ") == 7 and gaps(tour).count("2:00  +0:01") == 7
   expect time_check(tour).text == "Kestrel is fastest, in 1:59."
 }
 
 // The news in a trial, if only these riders were behind their teams a mile ago, and these are now.
 fn trial_news(terrain: Terrain, were_behind: [RiderId], are_behind: [RiderId]) -> List<News> {
-  var tour = morning_of(terrain)
-  put_at(
-    edit race_in(edit tour),
-    1,
-    everyone().map(id => Size(if were_behind.has(id) { 9_000 } else { 0 })),
-  )
-  before = copy tour.race
-  put_at(
-    edit race_in(edit tour),
-    2,
-    everyone().map(id => Size(if are_behind.has(id) { 9_000 } else { 0 })),
-  )
-  news(before, tour)
+  was = everyone().map(id => Size(if were_behind.has(id) { 9_000 } else { 0 }))
+  now = everyone().map(id => Size(if are_behind.has(id) { 9_000 } else { 0 }))
+  news_between(morning_of(terrain), was, now)
 }
 
 test "in a team trial, the player's riders are dropped from its first group, and get back to it" {
