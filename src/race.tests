@@ -1,16 +1,71 @@
-import ./fixtures { flat, race_over, ride, steep }
-import ./legs { tire }
+import ./fixtures { burn_fuel, flat, race_over, ride, steep }
+import ./legs { Percent, tire }
 import ./route { Terrain }
 
-// The player's riders.
+// The player's riders, and some rivals, by their roles.
 const captain = 0
 const climber = 1
+const second_climber = 2
+const all_rounder = 3
 const engine = 4
 const sprinter = 6
 const rival_captain = 7
 const rival_climber = 8
+const rival_engine = 11
+const other_captain = 14
+const own_team: List<RiderId> = roster.members_of(0)
 
 fn Race.group_of(self, id: RiderId) -> Int { groups.find(@groups(), id) }
+
+// These riders have no food, and this percentage of their fuel.
+fn Race.starve(edit self, ids: [RiderId], fuel: Percent = 0) {
+  for id in ids {
+    burn_fuel(edit @racers[id].legs, fuel)
+    @racers[id].rations = 0
+  }
+}
+
+fn Race.give_all(edit self, ids: [RiderId], order: Order) {
+  for id in ids { @give(id, order) }
+}
+
+// These riders are a group of their own, ten minutes behind the rest.
+fn Race.leave_behind(edit self, ids: [RiderId]) {
+  for id in ids { @racers[id].clock_ms = 600_000 }
+}
+
+// Everyone starts a minute into the stage, so that a rider can be put up the road.
+fn race_under_way(road: Road, terrain: Terrain = :flat) -> Race {
+  var race = race_over([(1, road)], terrain)
+  for edit racer in race.racers { racer.clock_ms = 60_000 }
+  race
+}
+
+fn Race.on_order(self, id: RiderId, order: Order) -> Race {
+  var race = copy self
+  race.give(id, order)
+  race
+}
+
+// Whether everyone's next move is what it would be if this rider had that order instead.
+fn Race.rides_as_on(self, id: RiderId, order: Order) -> Bool {
+  @plan_furlong() == @on_order(id, order).plan_furlong()
+}
+
+// Whether a marker rides the next furlong as he would on `push`, or else as he would on `sit`.
+fn Race.chases(self, id: RiderId) -> Bool {
+  expect @rides_as_on(id, :push) != @rides_as_on(id, :sit)
+  @rides_as_on(id, :push)
+}
+
+// For the tests of other modules, this leaves a rider with no food, and about to go hungry.
+pub fn run_low(edit race: Race, id: RiderId) { race.starve([id], fuel: 31) }
+
+// For the tests of other modules, this puts the riders at a mile, with these clocks.
+pub fn put_at(edit race: Race, mile: Int, clocks: [Size]) {
+  race.furlongs_done = mile * furlongs_per_mile
+  for id, clock in clocks { race.racers[id].clock_ms = clock }
+}
 
 test "a bunch with no orders rolls to the finish together" {
   var race = race_over([(20, flat)])
@@ -107,8 +162,7 @@ test "a marker goes with a contender's attack, and lets a helper go" {
 
 test "markers don't follow a starving contender's attack out of the back of the bunch" {
   var race = race_over([(1, flat)])
-  race.racers[captain].burn_fuel(0)
-  race.racers[captain].rations = 0
+  race.starve([captain])
   race.give(engine, :push)
   race.give(rival_captain, :mark)
   race.give(captain, :attack)
@@ -188,8 +242,7 @@ test "guards wait for a dropped leader, and tow him back" {
 
 test "guards tow a starving leader at a pace that he can hold" {
   var alone = race_over([(5, flat)])
-  alone.racers[captain].burn_fuel(0)
-  alone.racers[captain].rations = 0
+  alone.starve([captain])
   alone.racers[captain].clock_ms = 120_000
 
   var towed = copy alone
@@ -214,10 +267,7 @@ test "a dropped marker chases, if the guard beside him is someone else's or is s
   marker: RiderId = each(climber, captain)
   var sitting = race_over([(5, flat)])
   for id in [marker, engine] { sitting.racers[id].clock_ms = 120_000 }
-  if marker == captain {
-    sitting.racers[engine].burn_fuel(0)
-    sitting.racers[engine].rations = 0
-  }
+  if marker == captain { sitting.starve([engine]) }
 
   sitting.give(marker, :mark)
   var guarding = copy sitting
@@ -265,14 +315,11 @@ test "food takes a mile in the wind, and reaches only teammates in the same grou
   expect race.racers[engine].order == :guard
 }
 
-fn Racer.burn_fuel(edit self, percent: Int) { fixtures.burn_fuel(edit @legs, percent) }
-
 test "a carrier's fuel comes only from the rations that he eats" {
   var race = race_over([(5, flat)])
   race.give(engine, :fetch)
   for _ in 0..7 { race.ride_furlong() }
-  race.racers[engine].burn_fuel(10)
-  race.racers[engine].rations = 0
+  race.starve([engine], fuel: 10)
   before = race.racers[engine].legs.fuel
   race.ride_furlong()
 
@@ -286,25 +333,9 @@ test "a starving team all eat when the food arrives, whoever brings it" {
   var race = race_over([(5, flat)])
   race.give(each(captain, engine, sprinter), :fetch)
   for _ in 0..7 { race.ride_furlong() }
-  for id in 0..7 {
-    race.racers[id].burn_fuel(10)
-    race.racers[id].rations = 0
-  }
-
+  race.starve(own_team, fuel: 10)
   race.ride_furlong()
   expect race.racers[..7].all(racer => racer.rations == 1 and not racer.legs.is_hungry())
-}
-
-// These riders are a group of their own, ten minutes behind the rest.
-fn Race.leave_behind(edit self, ids: [RiderId]) {
-  for id in ids { @racers[id].clock_ms = 600_000 }
-}
-
-fn Race.starve(edit self, ids: [RiderId]) {
-  for id in ids {
-    @racers[id].burn_fuel(0)
-    @racers[id].rations = 0
-  }
 }
 
 fn Race.next_pace(self, id: RiderId) -> Pace {
@@ -371,14 +402,13 @@ test "a rider alone takes the same time on sit as on lead" {
   expect race.racers[engine].clock_ms == 600_000 + lead_ms
 }
 
-type Percent = Int where 0 <= it <= 100
 type Gap = Int where 0 <= it <= 12_000
 
 // How a rider begins a generated race, if not fresh and on the line.
 data Outset { id: RiderId, behind_ms: Gap, fuel: Percent, has_food: Bool }
 
 fn Racer.set_out(edit self, start: Outset) {
-  @burn_fuel(start.fuel)
+  burn_fuel(edit @legs, start.fuel)
   @clock_ms = start.behind_ms
   @rations = Int(start.has_food)
 }
@@ -420,8 +450,8 @@ test "following an attack never costs a marker time" (
   for id in workers { sitting.give(id, :push) }
   for id in roster.captains() { sitting.give(id, :sit) }
   sitting.give(captain, :attack)
-  sitting.racers[captain].burn_fuel(fuel)
   edit legs = sitting.racers[captain].legs
+  burn_fuel(edit legs, fuel)
   work = legs.steady_joules(20_000) + legs.burst * (100 - burst) / 100
   if legs.can_spend(work, 20_000) { legs.spend(work, 20_000) }
 
@@ -453,10 +483,7 @@ test "alone, on any road and any legs, sitting and fetching go just as fast as l
 
 test "a team that's starved, split and fed again keeps the rules of the road" {
   var race = race_over([(2, flat), (2, steep), (3, Road { wind: :cross })])
-  for id in 0..14 {
-    race.racers[id].burn_fuel(id % 7 * 5)
-    race.racers[id].rations = 0
-  }
+  for id in 0..14 { race.starve([id], fuel: id % 7 * 5) }
 
   carrier: RiderId = each(climber, engine)
   race.make_leader(sprinter)
@@ -549,30 +576,13 @@ fn expect_fair_energy(before: Racer, after: Racer, move: Move, road: Road, is_fe
 
 // Marking one rival.
 
-const brandt = 1
-const costa = 2
-const duval = 3
-const rival_engine = 11
-const other_captain = 14
-
-fn Race.on_order(self, id: RiderId, order: Order) -> Race {
-  var race = copy self
-  race.give(id, order)
-  race
-}
-
-// Whether everyone's next move is what it would be if this rider had that order instead.
-fn Race.rides_as_on(self, id: RiderId, order: Order) -> Bool {
-  @plan_furlong() == @on_order(id, order).plan_furlong()
-}
-
 fn Race.goes_with_attack(self, id: RiderId) -> Bool { @jumps(id, @groups()[@group_of(id)]) }
 
 test "a marker answers a contender's attack only if his own man does" {
   his_order = each(Order.sit, Order.mark)
   var race = race_over([(5, steep)])
   race.give(captain, :mark, man: rival_captain)
-  race.give(brandt, :mark)
+  race.give(climber, :mark)
   race.give(rival_captain, his_order)
   race.give(other_captain, :attack)
   expect race.rides_as_on(captain, :sit) == (his_order == :sit)
@@ -580,37 +590,37 @@ test "a marker answers a contender's attack only if his own man does" {
   race.ride_furlong()
   expect race.groups()[0].sorted()
     == if his_order == :sit {
-      [brandt, other_captain]
+      [climber, other_captain]
     } else {
-      [captain, brandt, rival_captain, other_captain]
+      [captain, climber, rival_captain, other_captain]
     }
 }
 
 test "a marker follows a man who's no contender, and a plain marker lets him go" {
   var race = race_over([(5, flat)])
-  race.give(costa, :mark, man: rival_engine)
+  race.give(second_climber, :mark, man: rival_engine)
   race.give(captain, :mark)
   race.give(rival_engine, :attack)
   for _ in 0..3 { race.ride_furlong() }
-  expect race.groups()[0].sorted() == [costa, rival_engine]
+  expect race.groups()[0].sorted() == [second_climber, rival_engine]
 }
 
 test "a marker goes with his man after a teammate's attack, but not after one that the man lets go" {
   attacker: RiderId = each(captain, rival_captain, engine)
   var race = race_over([(5, steep)])
-  race.give(costa, :mark, man: rival_engine)
+  race.give(second_climber, :mark, man: rival_engine)
   race.give(rival_engine, :mark)
   race.give(attacker, :attack)
-  expect race.goes_with_attack(costa) == (attacker == captain)
+  expect race.goes_with_attack(second_climber) == (attacker == captain)
 }
 
 test "a marker doesn't follow his man's attack if it's slower than the rest of the group" {
   var race = race_over([(1, flat)])
   race.starve([rival_engine])
   race.give(engine, :push)
-  race.give(costa, :mark, man: rival_engine)
+  race.give(second_climber, :mark, man: rival_engine)
   race.give(rival_engine, :attack)
-  expect not race.goes_with_attack(costa) and race.rides_as_on(costa, :sit)
+  expect not race.goes_with_attack(second_climber) and race.rides_as_on(second_climber, :sit)
 }
 
 test "a marker doesn't follow anyone when his man attacks in another group" {
@@ -636,48 +646,35 @@ test "a marker who can't hold his man's attack is dropped, with no shelter" {
 test "a marker keeps his man through a fetch, and loses him with any other order" {
   order = each(Order.all)
   var race = race_over([(30, flat)])
-  race.give(costa, :mark, man: rival_captain)
-  if each(false, true) { race.give(costa, :fetch) }
-  race.give(costa, order)
+  race.give(second_climber, :mark, man: rival_captain)
+  if each(false, true) { race.give(second_climber, :fetch) }
+  race.give(second_climber, order)
   ride(edit race, 1)
-  expect race.racers[costa].man == if order == :fetch { rival_captain } else { none }
-  expect (race.racers[costa].order == :mark) == (order is :mark | :fetch)
+  expect race.racers[second_climber].man == if order == :fetch { rival_captain } else { none }
+  expect (race.racers[second_climber].order == :mark) == (order is :mark | :fetch)
 }
 
 test "a marker who's fetching doesn't follow his man" {
   var race = race_over([(5, flat)])
-  race.give(costa, :mark, man: rival_engine)
-  race.give(costa, :fetch)
+  race.give(second_climber, :mark, man: rival_engine)
+  race.give(second_climber, :fetch)
   race.give(rival_engine, :attack)
-  expect not race.goes_with_attack(costa)
-}
-
-// Everyone starts a minute into the stage, so that a rider can be put up the road.
-fn race_under_way(road: Road, terrain: Terrain = :flat) -> Race {
-  var race = race_over([(1, road)], terrain)
-  for edit racer in race.racers { racer.clock_ms = 60_000 }
-  race
-}
-
-// Whether a marker rides the next furlong as he would on `push`, or else as he would on `sit`.
-fn Race.chases(self, id: RiderId) -> Bool {
-  expect @rides_as_on(id, :push) != @rides_as_on(id, :sit)
-  @rides_as_on(id, :push)
+  expect not race.goes_with_attack(second_climber)
 }
 
 test "a marker among the favorites chases only if his man is in a group ahead" {
   ahead_ms = each(60_000, 3_001, 3_000, 0, -3_001, -60_000)
   var race = race_under_way(flat)
   race.racers[rival_engine].clock_ms -= ahead_ms
-  race.give(duval, :mark, man: rival_engine)
-  expect race.chases(duval) == (ahead_ms > 3_000)
+  race.give(all_rounder, :mark, man: rival_engine)
+  expect race.chases(all_rounder) == (ahead_ms > 3_000)
 }
 
 test "a marker doesn't chase a man who's far ahead in the same long group" {
   var race = race_under_way(flat)
   for id in 50..56 { race.racers[id].clock_ms -= (id - 49) * 3_000 }
-  race.give(duval, :mark, man: 55)
-  expect race.groups().size == 1 and not race.chases(duval)
+  race.give(all_rounder, :mark, man: 55)
+  expect race.groups().size == 1 and not race.chases(all_rounder)
 }
 
 test "behind the favorites, a marker sits in with his man, where a plain marker chases" {
@@ -700,9 +697,9 @@ test "a marker who's alone rides flat out, though he's ahead of his man" {
 test "a marker ahead of the favorites chases a man who's further ahead" {
   var race = race_under_way(flat)
   race.racers[rival_engine].clock_ms = 0
-  for id in [duval, rival_climber] { race.racers[id].clock_ms = 30_000 }
-  race.give(duval, :mark, man: rival_engine)
-  expect race.chases(duval)
+  for id in [all_rounder, rival_climber] { race.racers[id].clock_ms = 30_000 }
+  race.give(all_rounder, :mark, man: rival_engine)
+  expect race.chases(all_rounder)
 }
 
 test "a leader leaves the chase of his man to a guard only behind the favorites, off the climbs" {
@@ -744,29 +741,7 @@ test "a marker who has chased his man down sits in again" {
   expect race.groups().size == 1 and not race.chases(engine)
 }
 
-test "in a trial, a marker rides the same wherever a rival is, and chases if dropped or alone" {
-  (terrain, dropped, chases) = each(
-    (Terrain.team_trial, 0, false),
-    (Terrain.team_trial, 2, true),
-    (Terrain.team_trial, 1, true),
-    (Terrain.solo_trial, 0, true),
-  )
-
-  var race = race_under_way(flat, terrain)
-  race.leave_behind(own_team[..dropped])
-  race.racers[rival_captain].clock_ms = each(0, 60_000, 900_000)
-  race.give(rival_captain, each(Order.push, Order.attack))
-  race.give(captain, :mark)
-  expect race.chases(captain) == chases
-}
-
 // Time trials.
-
-fn Race.give_all(edit self, ids: [RiderId], order: Order) {
-  for id in ids { @give(id, order) }
-}
-
-const own_team: List<RiderId> = roster.members_of(0)
 
 test "a whole team starts a trial on push, and of single riders only the leader" {
   (terrain, orders) = each(
@@ -893,6 +868,22 @@ test "in a team trial, a marker chases only if he's behind his own team's first 
   expect race.plan_furlong() == pushing.plan_furlong()
 }
 
+test "in a trial, a marker rides the same wherever a rival is, and chases if dropped or alone" {
+  (terrain, dropped, chases) = each(
+    (Terrain.team_trial, 0, false),
+    (Terrain.team_trial, 2, true),
+    (Terrain.team_trial, 1, true),
+    (Terrain.solo_trial, 0, true),
+  )
+
+  var race = race_under_way(flat, terrain)
+  race.leave_behind(own_team[..dropped])
+  race.racers[rival_captain].clock_ms = each(0, 60_000, 900_000)
+  race.give(rival_captain, each(Order.push, Order.attack))
+  race.give(captain, :mark)
+  expect race.chases(captain) == chases
+}
+
 test "a team is slower with tired helpers, though its captain is as fresh" {
   times = [10, 40].map(percent => {
     var race = race_over([(18, flat)], :team_trial)
@@ -906,16 +897,4 @@ test "a team is slower with tired helpers, though its captain is as fresh" {
   })
 
   expect times[0] + 10_000 < times[1]
-}
-
-// For the tests of other modules, this leaves a rider with no food, and about to go hungry.
-pub fn run_low(edit race: Race, id: RiderId) {
-  race.racers[id].burn_fuel(31)
-  race.racers[id].rations = 0
-}
-
-// For the tests of other modules, this puts the riders at a mile, with these clocks.
-pub fn put_at(edit race: Race, mile: Int, clocks: [Size]) {
-  race.furlongs_done = mile * furlongs_per_mile
-  for id, clock in clocks { race.racers[id].clock_ms = clock }
 }
