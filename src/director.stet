@@ -189,10 +189,10 @@ fn View.strength(self, id: RiderId) -> Int {
 }
 
 // Shares out the jobs among the helpers who are with their leader. The rest sit in.
-fn View.escort_orders(self, edit rng: Rng, escort: [RiderId]) -> List<(RiderId, Order)> {
-  var free = escort.sorted_by(id => @strength(id)), orders = List<(RiderId, Order)>()
+fn View.helper_orders(self, edit rng: Rng, with_leader: [RiderId]) -> List<(RiderId, Order)> {
+  var free = with_leader.sorted_by(id => @strength(id)), orders = List<(RiderId, Order)>()
   if @plan == :sprint { free.retain(id => @riders[id].role != :sprinter) }
-  if @needs_food(escort) and not free.is_empty() { orders.push((free.remove(0), :fetch)) }
+  if @needs_food(with_leader) and not free.is_empty() { orders.push((free.remove(0), :fetch)) }
 
   if @place(@leader()) > @favorites() { return orders + free.map(id => (id, Order.guard)) }
 
@@ -211,12 +211,12 @@ fn View.escort_orders(self, edit rng: Rng, escort: [RiderId]) -> List<(RiderId, 
 }
 
 fn View.road_orders(self, edit rng: Rng, free: [RiderId]) -> List<(RiderId, Order)> {
-  escort = free.filter(id => id != @leader() and @place(id) == @place(@leader()))
-  jobs = Map.of_pairs(@escort_orders(edit rng, escort))
+  with_leader = free.filter(id => id != @leader() and @place(id) == @place(@leader()))
+  jobs = Map.of_pairs(@helper_orders(edit rng, with_leader))
   free.map(id => {
     order: Order = if id == @leader() {
       @leader_order(edit rng)
-    } else if escort.has(id) {
+    } else if with_leader.has(id) {
       jobs.get(id) else :sit
     } else {
       @stray_order(edit rng, id)

@@ -10,7 +10,7 @@ import ./road {
 pub table Job | effort: Int? {
   wheels      | none
   ease        | none
-  guard       | none
+  cover       | none  // for his leader
   fetch       | none
   tempo       | steady_effort
   push        | 104
@@ -24,6 +24,8 @@ const all_out = 200       // as hard as his burst allows
 const largest_rotation = 8
 const echelon_size = 8  // the riders who fit across the road in a crosswind
 
+// A guard is any rider who has orders to guard his leader. Giving cover is only one of the jobs
+// that those can come to, since he may have to chase, ease or sit in instead.
 pub data Member {
   weight: Kilograms,
   legs: Legs,
@@ -31,7 +33,7 @@ pub data Member {
   clock_ms: Size = 0,  // when he starts this furlong
   team: Int = 0,
   is_leader: Bool = false,
-  is_escort: Bool = false,  // He has orders to guard, whatever job that comes to just now.
+  is_guard: Bool = false,
 }
 
 pub type Place = front | wheels | dropped
@@ -89,8 +91,8 @@ fn effort_on(road: Road, effort: Int) -> Int {
   if road.grade >= climbing_grade and effort < 100 { effort + 10 } else { effort }
 }
 
-pub fn Member.escorts(self, other: Member) -> Bool {
-  @is_escort and other.is_leader and other.team == @team
+pub fn Member.guards(self, other: Member) -> Bool {
+  @is_guard and other.is_leader and other.team == @team
 }
 
 // The fastest pace at which a member will stay on a wheel.
@@ -102,18 +104,18 @@ fn hanging_on_pace(pack: [Member], road: Road, at: Int) -> Pace {
   pack[at].best_pace(road, wheel_shelter(pack, road, at), effort)
 }
 
-// The fastest pace that a member may set. For an escort, that's one which his leader can follow.
+// The fastest pace that a member may set. For a guard, that's one which his leader can follow.
 fn pace_limit(pack: [Member], road: Road, at: Int) -> Pace {
   require 0 <= at < pack.size
-  claim pack[at].is_escort or result == fastest_ms
+  claim pack[at].is_guard or result == fastest_ms
   claim every leader in 0..pack.size {
-    if pack[at].escorts(pack[leader]) { result >= hanging_on_pace(pack, road, leader) }
+    if pack[at].guards(pack[leader]) { result >= hanging_on_pace(pack, road, leader) }
   }
 
   var limit: Pace = fastest_ms
-  if not pack[at].is_escort { return limit }
+  if not pack[at].is_guard { return limit }
   for leader, member in pack {
-    if pack[at].escorts(member) { limit = max(limit, hanging_on_pace(pack, road, leader)) }
+    if pack[at].guards(member) { limit = max(limit, hanging_on_pace(pack, road, leader)) }
   }
 
   limit
@@ -160,7 +162,7 @@ fn crew_shelter(pack_size: Int, crew_size: Int) -> Shelter {
 
 fn is_slowed_by_hunger(pack: [Member], member: Member) -> Bool {
   member.legs.is_hungry()
-    or (member.is_escort and pack.any(leader => member.escorts(leader) and leader.legs.is_hungry()))
+    or (member.is_guard and pack.any(leader => member.guards(leader) and leader.legs.is_hungry()))
 }
 
 // The riders who may hold back a member who isn't hungry: those whom hunger doesn't slow, and if
@@ -172,9 +174,9 @@ fn company_of(pack: [Member], member: Member) -> List<Int> {
 
   positions(pack).filter(at => {
     other = pack[at]
-    is_fellow_guard = member.is_escort and other.is_escort and other.team == member.team
+    is_fellow_guard = member.is_guard and other.is_guard and other.team == member.team
     not is_slowed_by_hunger(pack, other)
-      or member.escorts(other)
+      or member.guards(other)
       or (is_fellow_guard and not other.legs.is_hungry())
   })
 }
@@ -195,7 +197,7 @@ fn idle_rotation(pack: [Member], road: Road, riders: [Int]) -> Rotation {
 
   claim every at in result.crew { result.pace >= pace_limit(pack, road, at) }
 
-  if pack is [member] and member.job != :ease and not member.is_escort {
+  if pack is [member] and member.job != :ease and not member.is_guard {
     return Rotation {
       crew: [0],
       pace: member.best_pace(road, 0, effort_on(road, member.job.effort else steady_effort)),
@@ -237,8 +239,8 @@ spec fn holds_own_pace(pack: [Member], road: Road, rotation: Rotation) -> Bool {
 
 // A hungry rider may hold back only his own guards, whether he does it himself or through a guard.
 spec fn may_hold_back(pack: [Member], other: Member, member: Member) -> Bool {
-  (not other.legs.is_hungry() or member.escorts(other)) and every leader in pack {
-    if other.escorts(leader) and leader.legs.is_hungry() { member.escorts(leader) }
+  (not other.legs.is_hungry() or member.guards(other)) and every leader in pack {
+    if other.guards(leader) and leader.legs.is_hungry() { member.guards(leader) }
   }
 }
 
@@ -335,8 +337,9 @@ pub fn choose_rotation(pack: [Member], road: Road) -> Rotation {
   best
 }
 
-fn Member.guards(self, other: Member) -> Bool {
-  @job == :guard and other.job is :wheels | :ease and other.is_leader and other.team == @team
+// He's set to give cover, and the other is his leader, who's set to take it.
+fn Member.offers_cover_to(self, other: Member) -> Bool {
+  @job == :cover and other.job is :wheels | :ease and other.is_leader and other.team == @team
 }
 
 fn is_in_gutter(pack: [Member], road: Road) -> Bool {
@@ -365,7 +368,7 @@ fn open_shelter(pack: [Member], road: Road, crew: [Int], at: Int) -> Shelter {
     wheel_shelter(pack, road, at)
   }
 
-  if member.job == :guard { open * 3 / 4 } else { open }
+  if member.job == :cover { open * 3 / 4 } else { open }
 }
 
 table cover(guards: Int, is_in_gutter: Bool) -> Shelter {
@@ -377,10 +380,10 @@ table cover(guards: Int, is_in_gutter: Bool) -> Shelter {
 }
 
 // Only a guard who holds the pace gives any cover.
-fn covers(pack: [Member], road: Road, rotation: Rotation, guard: Int, leader: Int) -> Bool {
+fn gives_cover(pack: [Member], road: Road, rotation: Rotation, guard: Int, leader: Int) -> Bool {
   require 0 <= guard < pack.size and 0 <= leader < pack.size
 
-  pack[guard].guards(pack[leader])
+  pack[guard].offers_cover_to(pack[leader])
     and pack[guard].will_ride(road, rotation.pace, open_shelter(pack, road, rotation.crew, guard))
 }
 
@@ -391,7 +394,7 @@ fn shelter_of(pack: [Member], road: Road, rotation: Rotation, at: Int) -> Shelte
   open = open_shelter(pack, road, rotation.crew, at)
   if open == 0 or not pack[at].is_leader { return open }
 
-  guards = positions(pack).count(other => covers(pack, road, rotation, other, at))
+  guards = positions(pack).count(other => gives_cover(pack, road, rotation, other, at))
   open + cover(guards, is_in_gutter(pack, road))
 }
 
@@ -442,7 +445,7 @@ fn drift_limit(pack: [Member], road: Road, crew: [Int], crew_clock_ms: Size, at:
   }
 }
 
-fn move_of(pack: [Member], road: Road, rotation: Rotation, crew_clock_ms: Size, at: Int) -> Move {
+fn plan_move(pack: [Member], road: Road, rotation: Rotation, crew_clock_ms: Size, at: Int) -> Move {
   require 0 <= at < pack.size
   claim is_paid_for(pack[at], road, result)
   claim if result.shelter > 0 { rotation.crew.any(other => other != at) }
@@ -537,12 +540,12 @@ pub spec fn is_pacesetter(pack: [Member], road: Road, moves: [Move], setter: Int
     }
 }
 
-// Whether `other` is a guard who isn't dropped, and the member at `at` is his leader.
-pub spec fn stays_to_guard(pack: [Member], moves: [Move], other: Int, at: Int) -> Bool {
+// Whether `other` is set to give cover and isn't dropped, and the member at `at` is his leader.
+pub spec fn stays_to_cover(pack: [Member], moves: [Move], other: Int, at: Int) -> Bool {
   0 <= at < pack.size
     and 0 <= other < pack.size
     and other < moves.size
-    and pack[other].job == :guard
+    and pack[other].job == :cover
     and moves[other].place != :dropped
     and pack[at].is_leader
     and pack[at].team == pack[other].team
@@ -554,7 +557,7 @@ spec fn shelter_due(pack: [Member], road: Road, crew: [Int], moves: [Move], at: 
   if at < 0 or at >= pack.size { return 0 }
 
   open = open_shelter(pack, road, crew, at)
-  guards = positions(pack).count(other => stays_to_guard(pack, moves, other, at))
+  guards = positions(pack).count(other => stays_to_cover(pack, moves, other, at))
   takes_cover = open > 0 and pack[at].job is :wheels | :ease
   if takes_cover { open + cover(guards, is_in_gutter(pack, road)) } else { open }
 }
@@ -585,10 +588,10 @@ pub fn plan(pack: [Member], road: Road) -> List<Move> {
       and result[setter].pace == choose_rotation(pack, road).pace
   }
 
-  // An escort who's at the front never drops his own leader.
+  // A guard who's at the front never drops his own leader.
   claim every at, move in result {
     every leader in 0..pack.size {
-      if move.place == :front and pack[at].escorts(pack[leader]) and pack[leader].job != :guard {
+      if move.place == :front and pack[at].guards(pack[leader]) and pack[leader].job != :cover {
         result[leader].place != :dropped
       }
     }
@@ -614,7 +617,7 @@ pub fn plan(pack: [Member], road: Road) -> List<Move> {
   // So nobody has more shelter than the largest bunch gives, unless one of his guards stays.
   claim every at, move in result {
     if move.shelter > 38 {
-      any other in 0..pack.size { stays_to_guard(pack, result, other, at) }
+      any other in 0..pack.size { stays_to_cover(pack, result, other, at) }
     }
   }
 
@@ -625,7 +628,7 @@ pub fn plan(pack: [Member], road: Road) -> List<Move> {
   rotation = choose_rotation(pack, road)
   clocks = rotation.crew.map(at => pack[at].clock_ms).sorted()
   crew_clock_ms = clocks[clocks.size / 2]
-  moves = List.filled_by(pack.size, at => move_of(pack, road, rotation, crew_clock_ms, at))
+  moves = List.filled_by(pack.size, at => plan_move(pack, road, rotation, crew_clock_ms, at))
   prove every at in rotation.crew { moves[at].place == :front } by {
     easier_is_welcome(
       pack[at],
@@ -638,7 +641,7 @@ pub fn plan(pack: [Member], road: Road) -> List<Move> {
   }
 
   prove every leader in 0..pack.size {
-    if pack[leader].job != :guard and hanging_on_pace(pack, road, leader) <= rotation.pace {
+    if pack[leader].job != :cover and hanging_on_pace(pack, road, leader) <= rotation.pace {
       moves[leader].place != :dropped
     }
   } by {
@@ -660,8 +663,8 @@ pub fn plan(pack: [Member], road: Road) -> List<Move> {
     shelter_of(pack, road, rotation, at) == shelter_due(pack, road, rotation.crew, moves, at)
   } by {
     prove every other in 0..pack.size {
-      covers(pack, road, rotation, other, at)
-        == (pack[at].job is :wheels | :ease and stays_to_guard(pack, moves, other, at))
+      gives_cover(pack, road, rotation, other, at)
+        == (pack[at].job is :wheels | :ease and stays_to_cover(pack, moves, other, at))
     }
   }
 

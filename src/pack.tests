@@ -45,7 +45,7 @@ test "a weak volunteer doesn't slow a strong one" {
 
 test "a guard gives up some shelter to his own leader, and to nobody else's" {
   var pack = bunch(1)
-  pack[1] = Member { ..member(:guard), team: 1 }
+  pack[1] = Member { ..member(:cover), team: 1 }
   pack[2] = Member { ..member(), team: 1, is_leader: true }
   pack[3] = Member { ..member(), team: 2, is_leader: true }
   expect plan(pack, flat)[1..4].map(move => move.shelter) == [28, 50, 38]
@@ -56,18 +56,18 @@ test "a second guard adds cover, and a third adds none" {
   guards = each(0..=3)
   var pack = bunch(1)
   pack[1].is_leader = true
-  for at in 2..2 + guards { pack[at].job = :guard }
+  for at in 2..2 + guards { pack[at].job = :cover }
   expect plan(pack, flat)[1].shelter == [38, 50, 56, 56][guards]
 }
 
 test "a guard who can't hold the pace gives no cover" {
   var pack = bunch(1)
   pack[1].is_leader = true
-  pack[2] = member(:guard, watts: 330).emptied()
+  pack[2] = member(:cover, watts: 330).emptied()
   moves = plan(pack, steep)
   expect moves[2].place == :dropped and moves[1].shelter == 38
 
-  pack[3].job = :guard
+  pack[3].job = :cover
   expect plan(pack, steep)[1].shelter == 50
 }
 
@@ -90,7 +90,7 @@ test "an easing leader's guards keep him in a pack, until it's too hard even wit
     each((30, 0, Place.dropped), (30, 2, Place.wheels), (80, 2, Place.dropped))
   var pack = bunch(1)
   pack[1] = Member { ..member(:ease), is_leader: true }
-  for at in 2..2 + guards { pack[at].job = :guard }
+  for at in 2..2 + guards { pack[at].job = :cover }
   expect plan(pack, Road { grade })[1].place == place
 }
 
@@ -123,15 +123,15 @@ fn leader_with_fuel(percent: Int) -> Member {
   Member { ..member(), team: 1, is_leader: true }.with_fuel(percent)
 }
 
-fn escort(job: Job) -> Member { Member { ..member(job), team: 1, is_escort: true } }
+fn guard(job: Job) -> Member { Member { ..member(job), team: 1, is_guard: true } }
 
 test "a starving leader's guard doesn't hold a rotation of others to his leader's pace" {
   others = [member(:tempo, watts: 300), member(:tempo, watts: 300), leader_with_fuel(0)]
-  expect plan(others + [escort(:push)], flat)[0].pace <= plan(others + [member()], flat)[0].pace
+  expect plan(others + [guard(:push)], flat)[0].pace <= plan(others + [member()], flat)[0].pace
 }
 
 test "a hungry leader's guard isn't held back by starving riders of another team" {
-  pair: List<Member> = [escort(:guard), leader_with_fuel(29)]
+  pair: List<Member> = [guard(:cover), leader_with_fuel(29)]
   expect plan(pair + List.filled(3, member().with_fuel(0)), flat)[0].pace
     == plan(pair, flat)[0].pace
 }
@@ -162,7 +162,7 @@ fn pack_of(entries: [Entry]) -> List<Member> {
     burn_fuel(edit rider.legs, entry.stomach.fuel)
     rider.team = entry.team
     rider.is_leader = pack.all(other => other.team != entry.team)
-    rider.is_escort = entry.is_guard and not rider.is_leader
+    rider.is_guard = entry.is_guard and not rider.is_leader
     pack.push(rider)
   }
 
@@ -185,7 +185,7 @@ fn is_hungry(rider: Member) -> Bool { rider.legs.fuel < 210_000 }
 // The hungry leader whom this rider guards, if there is one.
 fn hungry_leader_of(pack: [Member], at: Int) -> Int? {
   pack.find_where(other => {
-    pack[at].is_escort and other.is_leader and other.team == pack[at].team and is_hungry(other)
+    pack[at].is_guard and other.is_leader and other.team == pack[at].team and is_hungry(other)
   })
 }
 

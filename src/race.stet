@@ -272,7 +272,7 @@ fn Race.job_of(self, id: RiderId, group: [RiderId], is_chasing: Bool) -> Job {
     :guard if @is_leader(id) => :wheels
     :guard if not group.has(@leaders[team_of(id)]) => :ease
     :guard if is_chasing => :push
-    :guard => if racer.legs.burst_percent() >= 50 { :guard } else { :wheels }
+    :guard => if racer.legs.burst_percent() >= 50 { :cover } else { :wheels }
   }
 }
 
@@ -324,7 +324,7 @@ fn Race.members(self, ids: [RiderId], is_chasing: Bool) -> List<Member> {
     is_behind = if @racers[id].man is some(man) { @trails(id, man) } else { is_chasing }
     if is_behind and @racers[id].order == :mark and result[at].job != :push {
       any guard in result {
-        guard.escorts(result[at]) and guard.job == :push and not guard.legs.is_hungry()
+        guard.guards(result[at]) and guard.job == :push and not guard.legs.is_hungry()
       }
     }
   }
@@ -343,7 +343,7 @@ fn Race.members(self, ids: [RiderId], is_chasing: Bool) -> List<Member> {
     clock_ms: @racers[id].clock_ms,
     team: team_of(id),
     is_leader: @is_leader(id),
-    is_escort: @racers[id].order == :guard and not @is_leader(id),
+    is_guard: @racers[id].order == :guard and not @is_leader(id),
   })
 }
 

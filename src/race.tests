@@ -704,7 +704,7 @@ test "a marker ahead of the favorites chases a man who's further ahead" {
 
 test "a leader leaves the chase of his man to a guard only behind the favorites, off the climbs" {
   (road, behind_ms, jobs) =
-    each((flat, 0, "push guard"), (flat, 60_000, "wheels push"), (steep, 60_000, "push push"))
+    each((flat, 0, "push cover"), (flat, 60_000, "wheels push"), (steep, 60_000, "push push"))
 
   var race = race_under_way(road)
   race.racers[rival_engine].clock_ms = 0

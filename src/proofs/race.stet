@@ -22,8 +22,8 @@ spec fn Race.is_member(self, id: RiderId, member: Member) -> Bool {
     and member.clock_ms == racer.clock_ms
     and member.team == team_of(id)
     and member.is_leader == (@leaders[team_of(id)] == id)
-    and member.is_escort == (racer.order == :guard and not member.is_leader)
-    and (member.job != :guard or member.is_escort)
+    and member.is_guard == (racer.order == :guard and not member.is_leader)
+    and (member.job != :cover or member.is_guard)
     and (member.job != :ease or @may_ease(id))
 }
 
@@ -73,7 +73,7 @@ proof fn fair_in_pack_is_fair_in_race(
   prove every i in 0..ids.size { race.share_a_pack(id, ids[i]) }
   prove race.is_covered_by_his_guard(moves, id, planned[at]) by {
     prove every guard in 0..ids.size {
-      if pack.stays_to_guard(members, planned, guard, at) {
+      if pack.stays_to_cover(members, planned, guard, at) {
         race.is_covered_by_his_guard(moves, id, planned[at])
       }
     }
