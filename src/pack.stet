@@ -1,5 +1,7 @@
 // How riders who are together cover one furlong: who works, how fast they go, who is sheltered, and
 // who is dropped. This module sees one pack at a time, so nobody outside it can give any shelter.
+part pack/rules, proofs/pack
+
 import ./groups { contact_ms }
 import ./legs { Legs }
 import ./road {
@@ -44,21 +46,6 @@ pub data Rotation { crew: List<Int>, pace: Pace }
 
 fn Member.can_ride(self, road: Road, pace: Pace, shelter: Shelter) -> Bool {
   @legs.can_spend(road.work(@weight, pace, shelter), pace)
-}
-
-// A rider who can afford a pace can afford a slower one, or the same one with more shelter.
-proof fn easier_is_affordable(
-  member: Member,
-  road: Road,
-  fast: Pace,
-  less: Shelter,
-  slow: Pace,
-  more: Shelter,
-) {
-  require fast <= slow and less <= more and member.can_ride(road, fast, less)
-  claim member.can_ride(road, slow, more)
-
-  easier_costs_less(road, member.weight, fast, less, slow, more)
 }
 
 // Finds his fastest pace within his energy, an effort, and some joules on top of that effort.
@@ -181,10 +168,6 @@ fn company_of(pack: [Member], member: Member) -> List<Int> {
   })
 }
 
-spec fn are_among(riders: [Int], pack: [Member]) -> Bool {
-  every at in riders { 0 <= at < pack.size }
-}
-
 // The stronger half of these riders keep the pack rolling, at a pace that each of them could hold
 // alone. Those who are slowed by hunger only count if there's nobody else.
 fn idle_rotation(pack: [Member], road: Road, riders: [Int]) -> Rotation {
@@ -228,36 +211,6 @@ fn volunteers_in(pack: [Member], road: Road, riders: [Int]) -> List<Int> {
     .map(at => (offered_pace(pack, road, at, 0), at))
     .sorted()
     .map(((_, at)) => at)
-}
-
-spec fn holds_own_pace(pack: [Member], road: Road, rotation: Rotation) -> Bool {
-  rotation.crew.size > 0 and every at in rotation.crew {
-    0 <= at < pack.size
-      and pack[at].will_ride(road, rotation.pace, open_shelter(pack, road, rotation.crew, at))
-  }
-}
-
-// A hungry rider may hold back only his own guards, whether he does it himself or through a guard.
-spec fn may_hold_back(pack: [Member], other: Member, member: Member) -> Bool {
-  (not other.legs.is_hungry() or member.guards(other)) and every leader in pack {
-    if other.guards(leader) and leader.legs.is_hungry() { member.guards(leader) }
-  }
-}
-
-// Whether one of the crew who may hold this member back is behind him on the road.
-spec fn has_crew_to_wait_for(pack: [Member], crew: [Int], member: Member) -> Bool {
-  any other in 0..pack.size {
-    crew.has(other)
-      and may_hold_back(pack, pack[other], member)
-      and pack[other].clock_ms > member.clock_ms
-  }
-}
-
-// Whether a rider who may hold this member back would roll along no faster than this pace.
-spec fn is_no_hungry_pace(pack: [Member], road: Road, member: Member, pace: Pace) -> Bool {
-  any other in 0..pack.size {
-    may_hold_back(pack, pack[other], member) and pace <= idle_pace(pack, road, other)
-  }
 }
 
 // Of these riders, tries the strongest volunteer alone, then the strongest two, and so on. A
@@ -404,21 +357,6 @@ fn Member.will_ride(self, road: Road, pace: Pace, shelter: Shelter) -> Bool {
   not is_too_hard and @can_ride(road, pace, shelter)
 }
 
-// A rider who will ride a pace will ride a slower one, or the same one with more shelter.
-proof fn easier_is_welcome(
-  member: Member,
-  road: Road,
-  fast: Pace,
-  less: Shelter,
-  slow: Pace,
-  more: Shelter,
-) {
-  require fast <= slow and less <= more and member.will_ride(road, fast, less)
-  claim member.will_ride(road, slow, more)
-
-  easier_costs_less(road, member.weight, fast, less, slow, more)
-}
-
 // A rider who's off the crew's wheels closes up, and one who's just ahead of them drifts back. One
 // who's further ahead doesn't wait, so they have to ride up to him.
 fn closing_pace(pace: Pace, behind_ms: Int) -> Pace {
@@ -485,81 +423,6 @@ fn plan_move(pack: [Member], road: Road, rotation: Rotation, crew_clock_ms: Size
   pace = if member.will_ride(road, closing, shelter) { closing } else { rotation.pace }
   place: Place = if rotation.crew.has(at) { :front } else { :wheels }
   Move { place, pace, shelter, work: road.work(member.weight, pace, shelter) }
-}
-
-pub spec fn is_paid_for(member: Member, road: Road, move: Move) -> Bool {
-  move.work == road.work(member.weight, move.pace, move.shelter)
-    and member.legs.can_spend(move.work, move.pace)
-}
-
-// A rider who can't afford the pack's pace loses time and shelter. One who can afford it is only
-// dropped if he's easing.
-spec fn drops_if_unable(
-  pack: [Member],
-  road: Road,
-  rotation: Rotation,
-  at: Int,
-  move: Move,
-) -> Bool {
-  if at < 0 or at >= pack.size { return false }
-  if pack[at].can_ride(road, rotation.pace, shelter_of(pack, road, rotation, at)) {
-    move.place != :dropped or pack[at].job == :ease
-  } else {
-    move.place == :dropped and move.pace > rotation.pace and move.shelter == 0
-  }
-}
-
-// How a member fares against a rider who starts the furlong at `clock_ms`, and rides it at `pace`.
-// If he stays, he loses no time to that rider, except to drift back to him from at most three
-// seconds ahead. If he's dropped, he loses time and shelter, and he's either easing or unable to
-// ride that pace alone.
-spec fn keeps_up_or_drops(
-  member: Member,
-  road: Road,
-  move: Move,
-  clock_ms: Int,
-  pace: Pace,
-) -> Bool {
-  if move.place == :dropped {
-    move.pace > pace
-      and move.shelter == 0
-      and (member.job == :ease
-        or not member.legs.can_spend(road.work(member.weight, pace, 0), pace))
-  } else {
-    move.pace <= pace
-      or (member.clock_ms + move.pace <= clock_ms + pace and clock_ms <= member.clock_ms + 3_000)
-  }
-}
-
-pub spec fn is_pacesetter(pack: [Member], road: Road, moves: [Move], setter: Int) -> Bool {
-  moves.size == pack.size
-    and 0 <= setter < pack.size
-    and moves[setter].place == :front
-    and every at, move in moves {
-      keeps_up_or_drops(pack[at], road, move, pack[setter].clock_ms, moves[setter].pace)
-    }
-}
-
-// Whether `other` is set to give cover and isn't dropped, and the member at `at` is his leader.
-pub spec fn stays_to_cover(pack: [Member], moves: [Move], other: Int, at: Int) -> Bool {
-  0 <= at < pack.size
-    and 0 <= other < pack.size
-    and other < moves.size
-    and pack[other].job == :cover
-    and moves[other].place != :dropped
-    and pack[at].is_leader
-    and pack[at].team == pack[other].team
-}
-
-// Beyond the pack's own shelter, a leader who's sitting in or easing has the cover of just those
-// guards of his who stay, and nobody else has any.
-spec fn shelter_due(pack: [Member], road: Road, crew: [Int], moves: [Move], at: Int) -> Int {
-  if at < 0 or at >= pack.size { return 0 }
-
-  open = open_shelter(pack, road, crew, at)
-  guards = positions(pack).count(other => stays_to_cover(pack, moves, other, at))
-  takes_cover = open > 0 and pack[at].job is :wheels | :ease
-  if takes_cover { open + cover(guards, is_in_gutter(pack, road)) } else { open }
 }
 
 // Works out how each member rides the next furlong.
