@@ -1,6 +1,6 @@
 // How riders who are together cover one furlong: who works, how fast they go, who is sheltered, and
 // who is dropped. This module sees one pack at a time, so nobody outside it can give any shelter.
-part pack/rules, proofs/pack
+part pack/shelter, pack/rules, proofs/pack
 
 import ./groups { contact_ms }
 import ./legs { Legs }
@@ -24,7 +24,6 @@ const idle_effort = 68    // when nobody offers more
 const ease_limit = 88     // A rider who's easing lets the pack go rather than work harder.
 const all_out = 200       // as hard as his burst allows
 const largest_rotation = 8
-const echelon_size = 8  // the riders who fit across the road in a crosswind
 
 // A guard is any rider who has orders to guard his leader. Giving cover is only one of the jobs
 // that those can come to, since he may have to chase, ease or sit in instead.
@@ -130,21 +129,6 @@ fn offered_pace(pack: [Member], road: Road, at: Int, shelter: Shelter) -> Pace {
   pace = max(own, pace_limit(pack, road, at))
   proof easier_is_affordable(member, road, own, shelter, pace, shelter)
   pace
-}
-
-table draft(pack_size: Int) -> Shelter {
-  2      => 26
-  3..=5  => 30
-  6..=11 => 34
-  else   => 38
-}
-
-// Each of the crew is in the wind for his share of the time.
-fn crew_shelter(pack_size: Int, crew_size: Int) -> Shelter {
-  require crew_size >= 1
-  claim if crew_size == 1 { result == 0 }
-
-  draft(pack_size) * (crew_size - 1) / crew_size
 }
 
 fn is_slowed_by_hunger(pack: [Member], member: Member) -> Bool {
@@ -288,67 +272,6 @@ pub fn choose_rotation(pack: [Member], road: Road) -> Rotation {
   }
 
   best
-}
-
-// He's set to give cover, and the other is his leader, who's set to take it.
-fn Member.offers_cover_to(self, other: Member) -> Bool {
-  @job == :cover and other.job is :wheels | :ease and other.is_leader and other.team == @team
-}
-
-fn is_in_gutter(pack: [Member], road: Road) -> Bool {
-  road.wind == :cross and pack.size > echelon_size
-}
-
-// The shelter that a member has on the wheel of another.
-fn wheel_shelter(pack: [Member], road: Road, at: Int) -> Shelter {
-  require 0 <= at < pack.size
-
-  if pack[at].job == :fetch { return 0 }
-  if is_in_gutter(pack, road) { 20 } else { draft(pack.size) }
-}
-
-// The shelter that a member has from the pack itself, without any guard's cover.
-fn open_shelter(pack: [Member], road: Road, crew: [Int], at: Int) -> Shelter {
-  require 0 <= at < pack.size
-  claim result <= 38
-
-  member = pack[at]
-  if member.job == :fetch or not crew.any(other => other != at) { return 0 }
-
-  open = if crew.has(at) {
-    crew_shelter(pack.size, crew.size)
-  } else {
-    wheel_shelter(pack, road, at)
-  }
-
-  if member.job == :cover { open * 3 / 4 } else { open }
-}
-
-table cover(guards: Int, is_in_gutter: Bool) -> Shelter {
-  0 | _     => 0
-  1 | false => 12
-  1 | true  => 18
-  _ | false => 18
-  _ | true  => 27
-}
-
-// Only a guard who holds the pace gives any cover.
-fn gives_cover(pack: [Member], road: Road, rotation: Rotation, guard: Int, leader: Int) -> Bool {
-  require 0 <= guard < pack.size and 0 <= leader < pack.size
-
-  pack[guard].offers_cover_to(pack[leader])
-    and pack[guard].will_ride(road, rotation.pace, open_shelter(pack, road, rotation.crew, guard))
-}
-
-// The shelter that a member has for as long as he holds the pace.
-fn shelter_of(pack: [Member], road: Road, rotation: Rotation, at: Int) -> Shelter {
-  require 0 <= at < pack.size
-
-  open = open_shelter(pack, road, rotation.crew, at)
-  if open == 0 or not pack[at].is_leader { return open }
-
-  guards = positions(pack).count(other => gives_cover(pack, road, rotation, other, at))
-  open + cover(guards, is_in_gutter(pack, road))
 }
 
 fn Member.will_ride(self, road: Road, pace: Pace, shelter: Shelter) -> Bool {
