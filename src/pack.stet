@@ -84,6 +84,19 @@ fn Member.best_pace(self, road: Road, shelter: Shelter, effort: Int, extra: Int 
   best
 }
 
+// The crew may be strung out, and the pack needs one clock to gather on. It's the middle one, so
+// that one worker at either end of the line neither hurries the rest nor holds them up. Unlike an
+// average, it's also a real rider's, and he's the pacesetter.
+fn middle_clock_ms(pack: [Member], crew: [Int]) -> Size {
+  proved require crew.size > 0 and are_among(crew, pack)
+  claim any at in crew { pack[at].clock_ms == result }
+
+  clocks = crew.map(at => pack[at].clock_ms).sorted()
+  middle = clocks[clocks.size / 2]
+  prove clocks.has(middle)
+  middle
+}
+
 // A rider who's off the crew's wheels closes up, and one who's just ahead of them drifts back. One
 // who's further ahead doesn't wait, so they have to ride up to him.
 fn closing_pace(pace: Pace, behind_ms: Int) -> Pace {
@@ -110,6 +123,7 @@ fn drift_limit(pack: [Member], road: Road, crew: [Int], crew_clock_ms: Size, at:
   }
 }
 
+// A member stays with the pack if he'll ride its pace in his shelter, and otherwise drops back.
 fn plan_move(pack: [Member], road: Road, rotation: Rotation, crew_clock_ms: Size, at: Int) -> Move {
   require 0 <= at < pack.size
   claim is_paid_for(pack[at], road, result)
@@ -216,47 +230,10 @@ pub fn plan(pack: [Member], road: Road) -> List<Move> {
   }
 
   rotation = choose_rotation(pack, road)
-  clocks = rotation.crew.map(at => pack[at].clock_ms).sorted()
-  crew_clock_ms = clocks[clocks.size / 2]
+  crew_clock_ms = middle_clock_ms(pack, rotation.crew)
   moves = List.filled_by(pack.size, at => plan_move(pack, road, rotation, crew_clock_ms, at))
-  prove every at in rotation.crew { moves[at].place == :front } by {
-    easier_is_welcome(
-      pack[at],
-      road,
-      rotation.pace,
-      open_shelter(pack, road, rotation.crew, at),
-      rotation.pace,
-      shelter_of(pack, road, rotation, at),
-    )
-  }
-
-  prove every leader in 0..pack.size {
-    if pack[leader].job != :cover and hanging_on_pace(pack, road, leader) <= rotation.pace {
-      moves[leader].place != :dropped
-    }
-  } by {
-    if not rotation.crew.has(leader) {
-      easier_is_welcome(
-        pack[leader],
-        road,
-        hanging_on_pace(pack, road, leader),
-        wheel_shelter(pack, road, leader),
-        rotation.pace,
-        shelter_of(pack, road, rotation, leader),
-      )
-    }
-  }
-
-  prove clocks.has(crew_clock_ms)
-  prove any at in rotation.crew { pack[at].clock_ms == crew_clock_ms }
-  prove every at in 0..pack.size {
-    shelter_of(pack, road, rotation, at) == shelter_due(pack, road, rotation.crew, moves, at)
-  } by {
-    prove every other in 0..pack.size {
-      gives_cover(pack, road, rotation, other, at)
-        == (pack[at].job is :wheels | :ease and stays_to_cover(pack, moves, other, at))
-    }
-  }
-
+  proof crew_stays(pack, road, rotation, moves)
+  proof towed_leader_stays(pack, road, rotation, moves)
+  proof shelter_is_as_due(pack, road, rotation, moves)
   moves
 }

@@ -82,8 +82,15 @@ fn company_of(pack: [Member], member: Member) -> List<Int> {
   })
 }
 
+// A rider alone has no wheel to follow, so he rides as if he were leading, unless his job asks for
+// more.
+fn Member.lone_pace(self, road: Road) -> Pace {
+  @best_pace(road, 0, effort_on(road, @job.effort else steady_effort))
+}
+
 // The stronger half of these riders keep the pack rolling, at a pace that each of them could hold
-// alone. Those who are slowed by hunger only count if there's nobody else.
+// alone. Those who are slowed by hunger only count if there's nobody else. A pack of one doesn't
+// idle, unless he's easing, or is a guard and so has no leader to ride for.
 fn idle_rotation(pack: [Member], road: Road, riders: [Int]) -> Rotation {
   proved require riders.size > 0 and are_among(riders, pack)
   claim result.crew.size > 0
@@ -95,10 +102,7 @@ fn idle_rotation(pack: [Member], road: Road, riders: [Int]) -> Rotation {
   claim every at in result.crew { result.pace >= pace_limit(pack, road, at) }
 
   if pack is [member] and member.job != :ease and not member.is_guard {
-    return Rotation {
-      crew: [0],
-      pace: member.best_pace(road, 0, effort_on(road, member.job.effort else steady_effort)),
-    }
+    return Rotation { crew: [0], pace: member.lone_pace(road) }
   }
 
   var counted = riders.filter(at => not is_slowed_by_hunger(pack, pack[at]))
