@@ -121,7 +121,7 @@ fn View.leader_order(self, edit rng: Rng) -> Order {
   group = @on_road[@place(leader)]
   if @place(leader) > @favorites() { return :mark }
   if @race.racers[leader].rations == 0
-      and @race.miles_to_go() > finale_miles
+      and not @race.is_in_finale()
       and group.all(id => id == leader or team_of(id) != @team) {
     return :fetch
   }
@@ -131,7 +131,7 @@ fn View.leader_order(self, edit rng: Rng) -> Order {
     if @burst(leader) >= 60 and rng.chance(if is_near_top { 0.35 } else { 0.02 }) { return :attack }
   }
 
-  is_finale = @race.miles_to_go() <= finale_miles
+  is_finale = @race.is_in_finale()
   has_gapped_a_rival =
     @race.contenders.count(id => @place(id) > @place(leader)) * 2 >= @race.contenders.size
   takes_over = @plan == :overall and @is_on_last_climb() and group.size <= 16
@@ -157,7 +157,7 @@ fn View.stray_order(self, edit rng: Rng, id: RiderId) -> Order {
   if is_escaping {
     has_company = @on_road[@place(id)].size > 1
     if to_go <= 6 and has_company and @burst(id) >= 60 and rng.chance(0.2) { return :attack }
-    return if to_go <= finale_miles { :push } else { :lead }
+    return if @race.is_in_finale() { :push } else { :lead }
   }
 
   if ahead > 0 {

@@ -94,6 +94,7 @@ pub fn Race.new(take stage: Stage, riders: [Rider], take contenders: List<RiderI
 
 pub fn Race.mile(self) -> Int { @furlongs_done / furlongs_per_mile }
 pub fn Race.miles_to_go(self) -> Int { @stage.miles.size - @mile() }
+pub fn Race.is_in_finale(self) -> Bool { @miles_to_go() <= finale_miles }
 pub fn Race.is_over(self) -> Bool { @miles_to_go() <= 0 }
 
 // The road under the riders' wheels.
@@ -154,7 +155,7 @@ pub fn Race.find_favorites(self, on_road: [Group]) -> Int { @find_most_of(on_roa
 
 // For each group, whether it's behind the favorites. In a time trial, each starter's first group
 // takes their place.
-fn Race.are_chasing(self, on_road: [Group]) -> List<Bool> {
+fn Race.are_behind_favorites(self, on_road: [Group]) -> List<Bool> {
   if @stage.is_trial() {
     return List.filled_by(on_road.size, place => {
       place > 0 and @start().joins(on_road[place - 1][0], on_road[place][0])
@@ -171,12 +172,7 @@ pub fn Racer.standing_order(self) -> Order { @resumes?.order else @order }
 pub fn Race.give(edit self, id: RiderId, order: Order, man: RiderId? = none) {
   require is_allowed(order, @start()) and may_have_man(id, order, man, @start())
 
-  follow_through: Order = if @stage.is_trial() or @miles_to_go() <= finale_miles {
-    :push
-  } else {
-    :lead
-  }
-
+  follow_through: Order = if @stage.is_trial() or @is_in_finale() { :push } else { :lead }
   edit racer = @racers[id]
   if order != :fetch { racer.man = man }
   if racer.order == order { return }
@@ -239,10 +235,10 @@ fn Race.is_towed(self, id: RiderId, group: [RiderId]) -> Bool {
 }
 
 // Whether a marker has anyone to chase: his man if he has one, and otherwise the favorites.
-fn Race.has_gap_to_close(self, id: RiderId, is_chasing: Bool) -> Bool {
-  claim result == if @racers[id].man is some(his) { @trails(id, his) } else { is_chasing }
+fn Race.has_gap_to_close(self, id: RiderId, is_behind_favorites: Bool) -> Bool {
+  claim result == if @racers[id].man is some(his) { @trails(id, his) } else { is_behind_favorites }
 
-  man = @racers[id].man else return is_chasing
+  man = @racers[id].man else return is_behind_favorites
   on_road = @groups()
   proof groups_match_the_road(
     on_road,
@@ -256,8 +252,8 @@ fn Race.has_gap_to_close(self, id: RiderId, is_chasing: Bool) -> Bool {
   groups.find(on_road, man) < groups.find(on_road, id)
 }
 
-// What a rider's order comes to just now. `is_chasing` says that his group is behind the favorites.
-fn Race.job_of(self, id: RiderId, group: [RiderId], is_chasing: Bool) -> Job {
+// What a rider's order comes to just now.
+fn Race.job_of(self, id: RiderId, group: [RiderId], is_behind_favorites: Bool) -> Job {
   racer = @racers[id]
   match racer.order {
     :sit => :wheels
@@ -267,11 +263,11 @@ fn Race.job_of(self, id: RiderId, group: [RiderId], is_chasing: Bool) -> Job {
     :fetch => :fetch
     :attack => :attack
     :mark if group.size == 1 => :push
-    :mark if is_chasing and @is_towed(id, group) => :wheels
-    :mark => if @has_gap_to_close(id, is_chasing) { :push } else { :wheels }
+    :mark if is_behind_favorites and @is_towed(id, group) => :wheels
+    :mark => if @has_gap_to_close(id, is_behind_favorites) { :push } else { :wheels }
     :guard if @is_leader(id) => :wheels
     :guard if not group.has(@leaders[team_of(id)]) => :ease
-    :guard if is_chasing => :push
+    :guard if is_behind_favorites => :push
     :guard => if racer.legs.burst_percent() >= 50 { :cover } else { :wheels }
   }
 }
@@ -282,8 +278,11 @@ fn Race.is_attack_getting_away(self, id: RiderId) -> Bool {
   place = groups.find(on_road, id)
   attackers = on_road[place].filter(other => @racers[other].order == :attack)
   others = on_road[place].filter(other => @racers[other].order != :attack)
-  attack = pack.choose_rotation(@members(attackers, is_chasing: false), @road())
-  chase = pack.choose_rotation(@members(others, is_chasing: @are_chasing(on_road)[place]), @road())
+  attack = pack.choose_rotation(@members(attackers, is_behind_favorites: false), @road())
+  chase = pack.choose_rotation(
+    @members(others, is_behind_favorites: @are_behind_favorites(on_road)[place]),
+    @road(),
+  )
   attack.pace < chase.pace
 }
 
@@ -312,7 +311,7 @@ fn Race.jumps(self, id: RiderId, group: [RiderId]) -> Bool {
   wants_to and @is_attack_getting_away(id)
 }
 
-fn Race.members(self, ids: [RiderId], is_chasing: Bool) -> List<Member> {
+fn Race.members(self, ids: [RiderId], is_behind_favorites: Bool) -> List<Member> {
   claim result.size == ids.size
   claim if @is_pack(ids) {
     every at, id in ids { @is_member(id, result[at]) }
@@ -321,7 +320,7 @@ fn Race.members(self, ids: [RiderId], is_chasing: Bool) -> List<Member> {
   // A marker who's behind chases, unless a guard of his own is chasing for him, and isn't hungry.
   // If he has a man, it's that man that he has to be behind.
   claim every at, id in ids {
-    is_behind = if @racers[id].man is some(man) { @trails(id, man) } else { is_chasing }
+    is_behind = if @racers[id].man is some(man) { @trails(id, man) } else { is_behind_favorites }
     if is_behind and @racers[id].order == :mark and result[at].job != :push {
       any guard in result {
         guard.guards(result[at]) and guard.job == :push and not guard.legs.is_hungry()
@@ -339,7 +338,7 @@ fn Race.members(self, ids: [RiderId], is_chasing: Bool) -> List<Member> {
   ids.map(id => Member {
     weight: @racers[id].weight,
     legs: @racers[id].legs,
-    job: @job_of(id, ids, is_chasing),
+    job: @job_of(id, ids, is_behind_favorites),
     clock_ms: @racers[id].clock_ms,
     team: team_of(id),
     is_leader: @is_leader(id),
@@ -348,7 +347,7 @@ fn Race.members(self, ids: [RiderId], is_chasing: Bool) -> List<Member> {
 }
 
 // Fills in the moves of riders who cover the next furlong together.
-fn Race.plan_pack(self, edit moves: Moves, ids: [RiderId], is_chasing: Bool) {
+fn Race.plan_pack(self, edit moves: Moves, ids: [RiderId], is_behind_favorites: Bool) {
   require not @is_over()
   proved require @is_pack(ids) and moves.size == field_size
   proved require every id in ids { moves[id] is none }
@@ -358,7 +357,7 @@ fn Race.plan_pack(self, edit moves: Moves, ids: [RiderId], is_chasing: Bool) {
 
   if ids.is_empty() { return }
 
-  members = @members(ids, is_chasing)
+  members = @members(ids, is_behind_favorites)
   planned = pack.plan(members, @road())
   for at, id in ids { moves[id] = planned[at] }
 
@@ -374,7 +373,7 @@ fn Race.plan_furlong(self) -> Moves {
   claim every id: RiderId { @is_fair(result, id) }
 
   on_road = @groups()
-  are_chasing = @are_chasing(on_road)
+  are_behind_favorites = @are_behind_favorites(on_road)
   var moves: Moves = List.filled(field_size, none)
   for place, group in on_road {
     // The groups ahead of this one have fair moves, and the rest have none yet.
@@ -395,10 +394,10 @@ fn Race.plan_furlong(self) -> Moves {
     others = group.filter(id => not jumpers.has(id))
     proof group_makes_two_packs(self, on_road, place, jumpers, others)
     spec first = moves
-    @plan_pack(edit moves, jumpers, is_chasing: false)
+    @plan_pack(edit moves, jumpers, is_behind_favorites: false)
     proof stays_fair(self, first, moves, jumpers)
     spec second = moves
-    @plan_pack(edit moves, others, is_chasing: are_chasing[place])
+    @plan_pack(edit moves, others, is_behind_favorites: are_behind_favorites[place])
     proof stays_fair(self, second, moves, others)
     prove every id: RiderId { group.has(id) or moves[id] == first[id] }
   }

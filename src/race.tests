@@ -717,7 +717,7 @@ test "a leader leaves the chase of his man to a guard only behind the favorites,
 fn Race.jobs_of(self, ids: [RiderId]) -> Text {
   on_road = @groups()
   place = @group_of(ids[0])
-  ids.map(id => @job_of(id, on_road[place], @are_chasing(on_road)[place]).name).join(" ")
+  ids.map(id => @job_of(id, on_road[place], @are_behind_favorites(on_road)[place]).name).join(" ")
 }
 
 test "behind the favorites, a guard tows a leader who's sitting in with his man" {
@@ -860,7 +860,7 @@ test "in a team trial, a marker chases only if he's behind his own team's first 
   race.give_all(team, :mark)
   race.racers[team[5]].clock_ms += 10_000
   race.racers[team[6]].clock_ms += 10_000
-  expect race.are_chasing(race.groups()).count(is_chasing => is_chasing) == 1
+  expect race.are_behind_favorites(race.groups()).count(is_behind => is_behind) == 1
 
   var pushing = copy race
   pushing.give_all(team[..5], :sit)

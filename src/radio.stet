@@ -2,7 +2,7 @@
 import unicode
 import ./briefing { group_letter }
 import ./groups { Group }
-import ./race { Race, finale_miles }
+import ./race { Race }
 import ./roster { RiderId, everyone, player_team, team_of }
 import ./splits
 import ./tour { Tour }
@@ -202,7 +202,7 @@ fn food_news(before: Race, tour: Tour) -> List<News> {
   leader = tour.leader()
   if before.racers[leader].rations > 0
       and tour.race.racers[leader].rations == 0
-      and tour.race.miles_to_go() > finale_miles {
+      and not tour.race.is_in_finale() {
     news.push(News {
       text: "{name(tour, leader)} eats the last of his food. Who will fetch more?",
       is_urgent: true,
