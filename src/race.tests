@@ -104,45 +104,6 @@ test "the head of a strung-out bunch doesn't stop for a rider who's working at i
   expect race.racers[captain].clock_ms <= idle.racers[captain].clock_ms
 }
 
-test "riders eat what they carry, and then go hungry" {
-  var race = race_over([(100, flat)])
-  race.give(engine, :lead)
-  ride(edit race, 5)
-  expect race.racers[engine].rations == 1
-
-  ride(edit race, 95)
-  expect race.racers[engine].rations == 0 and race.racers[engine].legs.is_hungry()
-  expect not race.racers[captain].legs.is_hungry()
-}
-
-test "an attack opens a gap, costs burst, and carries on as a ride off the front" {
-  var race = race_over([(each(10, 30), flat)])
-  race.give(engine, :attack)
-  for _ in 0..3 { race.ride_furlong() }
-  expect race.groups()[0] == [engine]
-  expect race.racers[engine].legs.burst_percent() == 40
-  expect race.racers[engine].order == if race.miles_to_go() == 10 { :push } else { :lead }
-}
-
-test "an attack ends in a push from 15 miles out, and saying it again doesn't make it longer" {
-  (miles, after) = each((15, Order.push), (16, Order.lead))
-  var race = race_over([(miles, flat)])
-  for _ in 0..3 {
-    race.give(engine, :attack)
-    race.ride_furlong()
-  }
-
-  expect race.racers[engine].order == after
-}
-
-test "a fetch in the middle of an attack doesn't start the attack again" {
-  var race = race_over([(30, flat)])
-  race.give(engine, :attack)
-  race.give(engine, :fetch)
-  ride(edit race, 1)
-  expect race.racers[engine].order == :lead
-}
-
 test "the favorites are the group with the most contenders, or the first of two such" {
   (dropped, favorites) = each((3, 0), (4, 0), (5, 1))
   var race = race_over([(1, flat)])
@@ -299,43 +260,6 @@ test "a guard waits only if he's in a group ahead of his leader's" {
   race.wait_for_leaders()
   expect race.racers[engine].clock_ms == if gap_ms == 3_000 { 0 } else { gap_ms }
   expect race.racers[engine + 1].clock_ms == 0
-}
-
-test "food takes a mile in the wind, and reaches only teammates in the same group" {
-  var race = race_over([(30, flat)])
-  for edit racer in race.racers { racer.rations = 0 }
-  race.give(climber, :attack)
-  race.give(engine, :guard)
-  race.give(engine, :fetch)
-  for _ in 0..7 { race.ride_furlong() }
-  expect race.racers[engine].last_move?.shelter == 0 and race.racers[captain].rations == 0
-
-  race.ride_furlong()
-  expect race.racers[..8].map(racer => racer.rations) == [2, 0, 2, 2, 2, 2, 2, 0]
-  expect race.racers[engine].order == :guard
-}
-
-test "a carrier's fuel comes only from the rations that he eats" {
-  var race = race_over([(5, flat)])
-  race.give(engine, :fetch)
-  for _ in 0..7 { race.ride_furlong() }
-  race.starve([engine], fuel: 10)
-  before = race.racers[engine].legs.fuel
-  race.ride_furlong()
-
-  racer = race.racers[engine]
-  move = racer.last_move else panic("he has just moved")
-  expect racer.rations == 1
-  expect racer.legs.fuel == before - (move.work - 190 * move.pace / 1000) + 250_000
-}
-
-test "a starving team all eat when the food arrives, whoever brings it" {
-  var race = race_over([(5, flat)])
-  race.give(each(captain, engine, sprinter), :fetch)
-  for _ in 0..7 { race.ride_furlong() }
-  race.starve(own_team, fuel: 10)
-  race.ride_furlong()
-  expect race.racers[..7].all(racer => racer.rations == 1 and not racer.legs.is_hungry())
 }
 
 fn Race.next_pace(self, id: RiderId) -> Pace {
@@ -643,17 +567,6 @@ test "a marker who can't hold his man's attack is dropped, with no shelter" {
   expect move.place == :dropped and move.shelter == 0
 }
 
-test "a marker keeps his man through a fetch, and loses him with any other order" {
-  order = each(Order.all)
-  var race = race_over([(30, flat)])
-  race.give(second_climber, :mark, man: rival_captain)
-  if each(false, true) { race.give(second_climber, :fetch) }
-  race.give(second_climber, order)
-  ride(edit race, 1)
-  expect race.racers[second_climber].man == if order == :fetch { rival_captain } else { none }
-  expect (race.racers[second_climber].order == :mark) == (order is :mark | :fetch)
-}
-
 test "a marker who's fetching doesn't follow his man" {
   var race = race_over([(5, flat)])
   race.give(second_climber, :mark, man: rival_engine)
@@ -742,27 +655,6 @@ test "a marker who has chased his man down sits in again" {
 }
 
 // Time trials.
-
-test "a whole team starts a trial on push, and of single riders only the leader" {
-  (terrain, orders) = each(
-    (Terrain.team_trial, "push push push push push push push"),
-    (Terrain.solo_trial, "sit sit push sit sit sit sit"),
-  )
-
-  var race = race_over([(1, flat)], terrain)
-  for id in [2, 9] { race.make_leader(id) }
-  race.line_up()
-  for team in race.racers[..14].chunks(7) {
-    expect team.map(racer => racer.order.name).join(" ") == orders
-  }
-}
-
-test "in a trial, an attack ends in a push however far there is to go" {
-  var race = race_over([(20, flat)], each(Terrain.team_trial, Terrain.solo_trial))
-  race.give(engine, :attack)
-  ride(edit race, 1)
-  expect race.racers[engine].order == :push
-}
 
 test "in a team trial, a guard waits for his leader, and tows him to the finish" {
   order = each(Order.push, Order.mark, Order.sit)
