@@ -1,6 +1,6 @@
 // One stage, as it's ridden. Every rider covers the same furlong in each step, and keeps his own
 // clock, so a gap is the difference between two clocks.
-part race/orders, race/food, race/rules, proofs/race
+part race/orders, race/marking, race/food, race/rules, proofs/race
 
 import ./groups {
   Clocks, Group, Start, are_together, group_is_those_together, groups_match_the_road,
@@ -163,32 +163,6 @@ fn Race.wait_for_leaders(edit self) {
   }
 }
 
-// Whether a rider who has been dropped can leave the chase to his guards.
-fn Race.is_towed(self, id: RiderId, group: [RiderId]) -> Bool {
-  guards = group.filter(other => team_of(other) == team_of(id) and @racers[other].order == :guard)
-  @is_leader(id)
-    and @road().grade < climbing_grade
-    and guards.any(guard => not @racers[guard].legs.is_hungry())
-}
-
-// Whether a marker has anyone to chase: his man if he has one, and otherwise the favorites.
-fn Race.has_gap_to_close(self, id: RiderId, is_behind_favorites: Bool) -> Bool {
-  claim result == if @racers[id].man is some(his) { @trails(id, his) } else { is_behind_favorites }
-
-  man = @racers[id].man else return is_behind_favorites
-  on_road = @groups()
-  proof groups_match_the_road(
-    on_road,
-    @clocks(),
-    @start(),
-    groups.find(on_road, man),
-    man,
-    groups.find(on_road, id),
-    id,
-  )
-  groups.find(on_road, man) < groups.find(on_road, id)
-}
-
 // What a rider's order comes to just now.
 fn Race.job_of(self, id: RiderId, group: [RiderId], is_behind_favorites: Bool) -> Job {
   racer = @racers[id]
@@ -199,9 +173,7 @@ fn Race.job_of(self, id: RiderId, group: [RiderId], is_behind_favorites: Bool) -
     :ease => :ease
     :fetch => :fetch
     :attack => :attack
-    :mark if group.size == 1 => :push
-    :mark if is_behind_favorites and @is_towed(id, group) => :wheels
-    :mark => if @has_gap_to_close(id, is_behind_favorites) { :push } else { :wheels }
+    :mark => @marker_job(id, group, is_behind_favorites)
     :guard if @is_leader(id) => :wheels
     :guard if not group.has(@leaders[team_of(id)]) => :ease
     :guard if is_behind_favorites => :push
@@ -209,43 +181,12 @@ fn Race.job_of(self, id: RiderId, group: [RiderId], is_behind_favorites: Bool) -
   }
 }
 
-// Whether the attackers in a rider's group are faster than the rest of it, if nobody follows them.
-fn Race.is_attack_getting_away(self, id: RiderId) -> Bool {
-  on_road = @groups()
-  place = groups.find(on_road, id)
-  attackers = on_road[place].filter(other => @racers[other].order == :attack)
-  others = on_road[place].filter(other => @racers[other].order != :attack)
-  attack = pack.choose_rotation(@members(attackers, is_behind_favorites: false), @road())
-  chase = pack.choose_rotation(
-    @members(others, is_behind_favorites: @are_behind_favorites(on_road)[place]),
-    @road(),
-  )
-  attack.pace < chase.pace
-}
-
-// Whether a rider is attacking, or is marking while another team's contender attacks in his group.
-fn Race.wants_to_jump(self, id: RiderId, group: [RiderId]) -> Bool {
-  if @racers[id].order != :mark { return @racers[id].order == :attack }
-
-  group.any(other => {
-    @racers[other].order == :attack and @contenders.has(other) and team_of(other) != team_of(id)
-  })
-}
-
-// Attackers leave their group. If they're getting away, so does a plain marker who sees a contender
-// among them, and a marker whose man is going.
+// Attackers leave their group, and so do the markers who follow them.
 fn Race.jumps(self, id: RiderId, group: [RiderId]) -> Bool {
   claim if @is_group_of(id, group) { result == @goes_clear(id) }
 
-  if @racers[id].order != :mark { return @racers[id].order == :attack }
-
-  wants_to = if @racers[id].man is some(man) {
-    group.has(man) and @wants_to_jump(man, group)
-  } else {
-    @wants_to_jump(id, group)
-  }
-
-  wants_to and @is_attack_getting_away(id)
+  order = @racers[id].order
+  order == :attack or (order == :mark and @follows_attack(id, group))
 }
 
 fn Race.members(self, ids: [RiderId], is_behind_favorites: Bool) -> List<Member> {
