@@ -1,6 +1,6 @@
 // One stage, as it's ridden. Every rider covers the same furlong in each step, and keeps his own
 // clock, so a gap is the difference between two clocks.
-part race/orders, race/marking, race/food, race/rules, proofs/race
+part race/orders, race/marking, race/guarding, race/food, race/rules, proofs/race
 
 import ./groups {
   Clocks, Group, Start, are_together, group_is_those_together, groups_match_the_road,
@@ -132,37 +132,6 @@ fn Race.are_behind_favorites(self, on_road: [Group]) -> List<Bool> {
   List.filled_by(on_road.size, place => place > favorites)
 }
 
-// A guard who is up the road from his leader sits up until the leader reaches him.
-fn Race.wait_for_leaders(edit self) {
-  claim identical(self, (old self).after_waiting())
-
-  // Nobody is lifted up the road.
-  claim every id in 0..field_size { @racers[id].clock_ms >= (old @racers)[id].clock_ms }
-
-  on_road = @groups()
-  spec before = self
-  for id in 0..field_size {
-    invariant every other in 0..field_size {
-      @racers[other]
-        == if other < id { before.after_waiting().racers[other] } else { before.racers[other] }
-    }
-
-    leader = @leaders[team_of(id)]
-    proof groups_match_the_road(
-      on_road,
-      before.clocks(),
-      before.start(),
-      groups.find(on_road, id),
-      id,
-      groups.find(on_road, leader),
-      leader,
-    )
-    if @racers[id].order == :guard and groups.find(on_road, id) < groups.find(on_road, leader) {
-      @racers[id].clock_ms = @racers[leader].clock_ms
-    }
-  }
-}
-
 // What a rider's order comes to just now.
 fn Race.job_of(self, id: RiderId, group: [RiderId], is_behind_favorites: Bool) -> Job {
   racer = @racers[id]
@@ -174,10 +143,7 @@ fn Race.job_of(self, id: RiderId, group: [RiderId], is_behind_favorites: Bool) -
     :fetch => :fetch
     :attack => :attack
     :mark => @marker_job(id, group, is_behind_favorites)
-    :guard if @is_leader(id) => :wheels
-    :guard if not group.has(@leaders[team_of(id)]) => :ease
-    :guard if is_behind_favorites => :push
-    :guard => if racer.legs.burst_percent() >= 50 { :cover } else { :wheels }
+    :guard => @guard_job(id, group, is_behind_favorites)
   }
 }
 
