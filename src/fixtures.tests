@@ -1,11 +1,11 @@
 // Races on made-up roads, for the tests of several modules.
 import random
 import ./legs { Legs }
-import ./race { Race }
+import ./race { Race, put_at }
 import ./road { Road, furlongs_per_mile }
 import ./roster { Rider }
 import ./route { Stage, Terrain, Weeks }
-import ./tour { Tour }
+import ./tour { Tour, morning_of, race_in }
 
 pub const flat = Road {}
 pub const steep = Road { grade: 80 }
@@ -62,5 +62,17 @@ pub fn after_stages(count: Int, seed: Int = 1, weeks: Weeks = 1, is_assisted: Bo
     tour.finish_stage()
   }
 
+  tour
+}
+
+// Bianco's fourth rider has 19:02.3, and Kestrel's 19:14.8, though their first has 19:00.0.
+pub fn at_mile_ten_of_a_team_trial() -> Tour {
+  var tour = morning_of(:team_trial)
+  var clocks: List<Size> = [
+    1_154_800, 1_154_800, 1_154_000, 1_154_800, 1_140_000, 1_154_800, 1_190_000,
+  ]
+  clocks += List.filled(7, 1_142_300)
+  for team in 2..8 { clocks += List.filled(7, Size(1_220_000 - team * 5_000)) }
+  put_at(edit race_in(edit tour), 10, clocks)
   tour
 }

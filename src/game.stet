@@ -56,7 +56,7 @@ fn evening(edit tour: Tour) -> Text {
   day = tour.results.size
   tour.finish_stage()
   [
-    radio.finish_line(tour, day),
+    scoreboard.finish_line(tour, day),
     scoreboard.stage_result(tour, day, top_riders),
     scoreboard.overall(tour, top_riders),
     if tour.is_over() { scoreboard.farewell(tour) } else { briefing.morning(tour) },

@@ -1,4 +1,6 @@
-// Race radio: the gaps between the groups, and the news from each mile.
+// Race radio: the news from each mile.
+part radio/gaps
+
 import unicode
 import ./briefing { group_letter }
 import ./groups { Group }
@@ -6,104 +8,13 @@ import ./race { Race }
 import ./roster { RiderId, everyone, player_team, team_of }
 import ./splits
 import ./tour { Tour }
-import ./wording { duration, miles, name, names, series, starter_name }
+import ./wording { duration, miles, name, names, series }
 
-const most_names = 4  // in the list of groups
 const most_names_in_news = 6
 const split_size = 8  // Fewer riders than this going out of the back isn't news.
 
 // Urgent news stops the race for new orders.
 pub data News { text: Text, is_urgent: Bool = false }
-
-fn seconds_behind_front(race: Race, on_road: [Group], place: Int) -> Int {
-  (race.racers[on_road[place][0]].clock_ms - race.racers[on_road[0][0]].clock_ms) / 1000
-}
-
-// A small group is named in full. Of a large one, the radio picks out the contenders.
-fn who_is_in(tour: Tour, group: [RiderId]) -> Text {
-  if group.size <= most_names { return names(tour, group) }
-
-  contenders = tour.standings.ranking().filter(id => group.has(id) and tour.race.contenders.has(id))
-  if contenders.is_empty() { return "{group.size} riders" }
-  if contenders.size > most_names and contenders.size == tour.race.contenders.size {
-    return "{group.size} riders, with all the contenders"
-  }
-
-  "{group.size} riders, with {names(tour, contenders)}"
-}
-
-fn took_a_turn(race: Race, id: RiderId) -> Bool { race.racers[id].last_move?.place == :front }
-
-// Riders in a bunch share one clock, and then the first is one who's in the wind.
-fn first_on_the_road(race: Race) -> RiderId {
-  everyone().min_by(id => (race.racers[id].clock_ms, not took_a_turn(race, id)))
-    else panic("there are riders")
-}
-
-fn who_is_working(race: Race, group: [RiderId]) -> Text {
-  var teams = List<Text>()
-  for id in group.sorted() {
-    if race.racers[id].order is :lead | :push and took_a_turn(race, id) {
-      teams.push_unique(wording.team_name(id))
-    }
-  }
-
-  if group.size <= most_names or teams.is_empty() { return "" }
-  "; " + (if teams.size > 2 { "{teams.size} teams" } else { series(teams) }) + " working"
-}
-
-// Reports each group as far back as the favorites, and any later one that the player cares about.
-fn list_of_groups(tour: Tour) -> Text {
-  on_road = tour.race.groups_around(tour.leader())
-  favorites = tour.race.find_favorites(on_road)
-  var rows = List<List<Text>>(), unlisted = 0
-  for place, group in on_road {
-    if place > favorites and not group.any(id => tour.is_followed(id)) {
-      unlisted += group.size
-      continue
-    }
-
-    gap = if place == 0 {
-      "front"
-    } else {
-      "+" + duration(seconds_behind_front(tour.race, on_road, place))
-    }
-
-    rows.push([
-      "  " + group_letter(place),
-      gap,
-      who_is_in(tour, group) + who_is_working(tour.race, group),
-    ])
-  }
-
-  if unlisted > 0 {
-    rows.push(["", "", "and {unlisted.with_noun("other", "others")} off the back"])
-  }
-
-  unicode.format_table(rows, [:left, :right])
-}
-
-pub fn gaps(tour: Tour) -> Text {
-  match tour.race.start() {
-    :mass => list_of_groups(tour)
-    :teams => splits.comparison(tour) + list_of_groups(tour)
-    :singles => splits.comparison(tour)
-  }
-}
-
-// The gap in one line, for a long stretch with no bulletin.
-pub fn time_check(tour: Tour) -> News {
-  if tour.race.stage.is_trial() { return News { text: splits.summary(tour) } }
-
-  on_road = tour.race.groups()
-  favorites = tour.race.find_favorites(on_road)
-  if favorites == 0 {
-    return News { text: "The favorites are at the front, in a group of {on_road[0].size}." }
-  }
-
-  gap = duration(seconds_behind_front(tour.race, on_road, favorites))
-  News { text: "{say(tour, on_road[0], "leads", "lead")} the favorites by {gap}." }
-}
 
 // Of many riders, the radio names those that it follows, and counts the rest.
 fn roll_call(tour: Tour, ids: [RiderId]) -> Text {
@@ -223,6 +134,14 @@ fn hunger_news(before: Race, tour: Tour) -> List<News> {
   [News { text, is_urgent: hungry.has(tour.leader()) }]
 }
 
+fn took_a_turn(race: Race, id: RiderId) -> Bool { race.racers[id].last_move?.place == :front }
+
+// Riders in a bunch share one clock, and then the first is one who's in the wind.
+fn first_on_the_road(race: Race) -> RiderId {
+  everyone().min_by(id => (race.racers[id].clock_ms, not took_a_turn(race, id)))
+    else panic("there are riders")
+}
+
 fn road_news(tour: Tour) -> List<News> {
   climbs = tour.race.stage.climbs
   var news = List<News>()
@@ -254,35 +173,4 @@ pub fn news(before: Race, tour: Tour) -> List<News> {
     + food_news(before, tour)
     + hunger_news(before, tour)
     + road_news(tour)
-}
-
-fn trial_finish_line(tour: Tour, day: Int) -> Text {
-  stage = tour.stages[day]
-  finish = tour.results[day]
-  starters = if stage.terrain.start == :teams {
-    finish.first_of_each_team()
-  } else {
-    copy finish.placed
-  }
-
-  margin = finish.seconds[starters[1]] - finish.seconds[starters[0]]
-  "{starter_name(tour, stage.terrain.start, starters[0])} wins the {stage.terrain.title} in {stage.to} by "
-    + if margin == 0 { "less than a second!\n" } else { "{duration(margin)}!\n" }
-}
-
-pub fn finish_line(tour: Tour, day: Int) -> Text {
-  if tour.stages[day].is_trial() { return trial_finish_line(tour, day) }
-
-  finish = tour.results[day]
-  winner = finish.placed[0]
-  together = finish.seconds.count(seconds => seconds == finish.seconds[winner])
-  manner = if together == 1 {
-    "alone, by {duration(finish.seconds[finish.placed[1]] - finish.seconds[winner])}"
-  } else if together < 20 {
-    "from a group of {together}"
-  } else {
-    "in a bunch sprint"
-  }
-
-  "{name(tour, winner)} wins in {tour.stages[day].to} {manner}!\n"
 }

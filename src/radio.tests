@@ -18,6 +18,14 @@ fn news_between(take tour: Tour, was: [Size], now: [Size]) -> List<News> {
   news(before, tour)
 }
 
+fn matters(tour: Tour, id: RiderId) -> Bool { id < 7 or tour.race.contenders.has(id) }
+
+fn riders_named(tour: Tour, line: Str) -> List<RiderId> {
+  line.words().filter_map(word => {
+    everyone().first_where(id => name(tour, id) == word.trim_chars(ascii_set(",.!")))
+  })
+}
+
 test "the radio follows an attack, its gap and its end" {
   var tour = Tour(1, 1)
   expect gaps(tour) == "  A  front  56 riders, with all the contenders\n"
@@ -70,13 +78,6 @@ test "the rider who leads over a hill is first over it, and not one in his wheel
   expect heard.any(item => item.text.starts_with("Duval* is first over"))
 }
 
-test "a team whose volunteer is too spent to take a turn isn't said to be working" {
-  var tour = Tour(1, 1)
-  tour.give(1, :push)
-  while tour.race.racers[1].last_move?.place != :wheels { tour.ride_mile() }
-  expect gaps(tour) == "  A  front  56 riders, with all the contenders\n"
-}
-
 fn was_in_the_wind(tour: Tour, id: RiderId) -> Bool {
   tour.race.racers[id].last_move?.place == :front
 }
@@ -99,11 +100,6 @@ test "all through a tour, whoever the radio puts at the front was there" {
       }
     }
   })
-}
-
-test "the finish names the winner" {
-  tour = after_stages(1)
-  expect finish_line(tour, 0).starts_with(name(tour, tour.results[0].placed[0]) + " wins in")
 }
 
 // When two contenders behind came together, the radio used to say that they had all got back.
@@ -233,14 +229,6 @@ test "six riders are all named, and a seventh is counted unless he matters" {
     == "Arden*, Brandt*, Costa*, Duval*, Eklund*, Ferro* and {name(tour, 7)} are caught."
 }
 
-fn matters(tour: Tour, id: RiderId) -> Bool { id < 7 or tour.race.contenders.has(id) }
-
-fn riders_named(tour: Tour, line: Str) -> List<RiderId> {
-  line.words().filter_map(word => {
-    everyone().first_where(id => name(tour, id) == word.trim_chars(ascii_set(",.!")))
-  })
-}
-
 test "a line about any riders names those who matter, in order, and counts the rest" (
   first: RiderId,
   others: List<RiderId>,
@@ -265,62 +253,6 @@ test "all through a tour, a line about more than six riders names only those who
       }
     }
   })
-}
-
-// Bianco's fourth rider has 19:02.3, and Kestrel's 19:14.8, though their first has 19:00.0.
-fn at_mile_ten_of_a_team_trial() -> Tour {
-  var tour = morning_of(:team_trial)
-  var clocks: List<Size> = [
-    1_154_800, 1_154_800, 1_154_000, 1_154_800, 1_140_000, 1_154_800, 1_190_000,
-  ]
-  clocks += List.filled(7, 1_142_300)
-  for team in 2..8 { clocks += List.filled(7, Size(1_220_000 - team * 5_000)) }
-  put_at(edit race_in(edit tour), 10, clocks)
-  tour
-}
-
-test "in a team trial, a bulletin compares the fourth riders, and then lists the player's groups" {
-  tour = at_mile_ten_of_a_team_trial()
-  expect gaps(tour) == """
-      1.  Bianco   19:02
-      2.  Kestrel  19:14  +0:12
-      3.  Marlin   19:45  +0:43
-      4.  Orchard  19:50  +0:48
-      5.  Vulcan   19:55  +0:53
-      6.  Tramway  20:00  +0:58
-      7.  Solara   20:05  +1:03
-      8.  Nordlys  20:10  +1:08
-      A  front  Eklund*
-      B  +0:14  5 riders, with Arden*
-      C  +0:50  Garay*
-
-    """
-  expect time_check(tour) == News { text: "Bianco is fastest, in 19:02. Kestrel is 2nd, at +0:12." }
-}
-
-test "of single riders, a bulletin has the best three, the contenders and the player's riders" {
-  var tour = morning_of(:solo_trial)
-  put_at(edit race_in(edit tour), 10, everyone().map(id => Size(1_255_900 - id * 1_000)))
-  listed = everyone().reversed().filter(id => id >= 53 or matters(tour, id))
-  expect listed.has(7) and not listed.has(52)
-  expect gaps(tour).lines().map(line => line.words().list().join(" ")) == listed.map(id => {
-    gap = if id == 55 { "" } else { " +{duration(55 - id)}" }
-    "{56 - id}. {name(tour, id)} {duration(1_255 - id)}{gap}"
-  })
-
-  tour.make_leader(4)
-  expect time_check(tour).text
-    == "{name(tour, 55)} is fastest, in 20:00. Eklund* is 52nd, at +0:51."
-}
-
-test "starters who are level share a place, and a gap agrees with the times that are shown" {
-  var tour = morning_of(:team_trial)
-  expect gaps(tour).count("  1.  ") == 8
-
-  clocks = everyone().map(id => Size(if id < 7 { 119_900 } else { 120_100 }))
-  put_at(edit race_in(edit tour), 1, clocks)
-  expect gaps(tour).count("  2.  ") == 7 and gaps(tour).count("2:00  +0:01") == 7
-  expect time_check(tour).text == "Kestrel is fastest, in 1:59."
 }
 
 // The news in a trial, if only these riders were behind their teams a mile ago, and these are now.
@@ -362,23 +294,4 @@ test "all through a trial, the radio has no other news" {
       expect ["dropped.", "first group.", "fading."].any(ending => item.text.ends_with(ending))
     }
   })
-}
-
-test "a team that wins a trial is named by the radio, and in the list of stages" {
-  var tour = at_mile_ten_of_a_team_trial()
-  day = tour.results.size
-  finish_in(edit tour, copy tour.race.clocks())
-  expect finish_line(tour, day)
-    == "Bianco wins the team time trial in {tour.stages[day].to} by 0:12!\n"
-  expect briefing.itinerary(tour).lines()[day].ends_with("team time trial  won by Bianco")
-}
-
-test "a single rider who wins a trial has won no sprint, however close it was" {
-  (second, margin) = each((2_467_900, "less than a second"), (2_469_000, "0:02"))
-  var tour = morning_of(:solo_trial)
-  day = tour.results.size
-  finish_in(edit tour, [Size(second), 2_467_200] + List.filled(54, 2_500_000))
-  expect finish_line(tour, day)
-    == "Brandt* wins the time trial in {tour.stages[day].to} by {margin}!\n"
-  expect briefing.itinerary(tour).contains("  time trial       won by Brandt*")
 }

@@ -3,7 +3,39 @@ import unicode
 import ./finish { StageResult }
 import ./roster { RiderId, player_team, team_of }
 import ./tour { Tour }
-import ./wording { duration, name, ordinal, team_name }
+import ./wording { duration, name, ordinal, starter_name, team_name }
+
+fn trial_finish_line(tour: Tour, day: Int) -> Text {
+  stage = tour.stages[day]
+  finish = tour.results[day]
+  starters = if stage.terrain.start == :teams {
+    finish.first_of_each_team()
+  } else {
+    copy finish.placed
+  }
+
+  margin = finish.seconds[starters[1]] - finish.seconds[starters[0]]
+  "{starter_name(tour, stage.terrain.start, starters[0])} wins the {stage.terrain.title} in {stage.to} by "
+    + if margin == 0 { "less than a second!\n" } else { "{duration(margin)}!\n" }
+}
+
+// Says who won the stage, and how.
+pub fn finish_line(tour: Tour, day: Int) -> Text {
+  if tour.stages[day].is_trial() { return trial_finish_line(tour, day) }
+
+  finish = tour.results[day]
+  winner = finish.placed[0]
+  together = finish.seconds.count(seconds => seconds == finish.seconds[winner])
+  manner = if together == 1 {
+    "alone, by {duration(finish.seconds[finish.placed[1]] - finish.seconds[winner])}"
+  } else if together < 20 {
+    "from a group of {together}"
+  } else {
+    "in a bunch sprint"
+  }
+
+  "{name(tour, winner)} wins in {tour.stages[day].to} {manner}!\n"
+}
 
 // Lists the first `top` riders, and the player's riders wherever they are.
 fn classification(tour: Tour, placed: [RiderId], seconds: [Int], top: Int) -> Text {

@@ -1,4 +1,5 @@
-import ./fixtures { after_stages }
+import ./briefing
+import ./fixtures { after_stages, at_mile_ten_of_a_team_trial }
 import ./tour { finish_in, morning_of }
 
 test "a short list has the top riders, and all of the player's" {
@@ -69,4 +70,28 @@ test "a result for single riders lists no teams" {
   var tour = morning_of(:solo_trial)
   finish_in(edit tour, roster.everyone().map(id => Size(2_000_000 + id)))
   expect stage_result(tour, tour.results.size - 1, top: 10).lines().size == 11
+}
+
+test "the finish names the winner" {
+  tour = after_stages(1)
+  expect finish_line(tour, 0).starts_with(name(tour, tour.results[0].placed[0]) + " wins in")
+}
+
+test "a team that wins a trial is named at the finish, and in the list of stages" {
+  var tour = at_mile_ten_of_a_team_trial()
+  day = tour.results.size
+  finish_in(edit tour, copy tour.race.clocks())
+  expect finish_line(tour, day)
+    == "Bianco wins the team time trial in {tour.stages[day].to} by 0:12!\n"
+  expect briefing.itinerary(tour).lines()[day].ends_with("team time trial  won by Bianco")
+}
+
+test "a single rider who wins a trial has won no sprint, however close it was" {
+  (second, margin) = each((2_467_900, "less than a second"), (2_469_000, "0:02"))
+  var tour = morning_of(:solo_trial)
+  day = tour.results.size
+  finish_in(edit tour, [Size(second), 2_467_200] + List.filled(54, 2_500_000))
+  expect finish_line(tour, day)
+    == "Brandt* wins the time trial in {tour.stages[day].to} by {margin}!\n"
+  expect briefing.itinerary(tour).contains("  time trial       won by Brandt*")
 }
