@@ -30,20 +30,32 @@ fn say(tour: Tour, ids: [RiderId], singular: Str, plural: Str) -> Text {
   "{roll_call(tour, ids)} {if ids.size == 1 { singular } else { plural }}"
 }
 
-// For each rider, -1 if he's ahead of the group with most of these riders, 0 if he's in it, and 1
-// if he's behind it.
-fn sides(race: Race, riders: [RiderId]) -> List<Int> {
-  on_road = race.groups()
-  place = race.find_most_of(on_road, riders)
-  everyone().map(id => (groups.find(on_road, id) - place).sign())
-}
-
 fn attack_news(before: Race, tour: Tour, riders: [RiderId]) -> List<News> {
   attackers = riders.filter(id => before.racers[id].order == :attack)
   if attackers.is_empty() { return [] }
 
   is_urgent = attackers.any(id => before.contenders.has(id) and team_of(id) != player_team)
   [News { text: say(tour, attackers, "attacks!", "attack!"), is_urgent }]
+}
+
+fn gap_news(tour: Tour, ids: [RiderId]) -> List<News> {
+  if ids.is_empty() { return [] }
+  [News { text: "{say(tour, ids, "has", "have")} a gap.", is_urgent: true }]
+}
+
+fn catch_news(tour: Tour, take ids: List<RiderId>) -> List<News> {
+  if ids.is_empty() { return [] }
+
+  // A short line names everyone, team by team, as other news does. A long one picks a few out of a
+  // crowd, and for a catch the rule in NOTES.md is to give those in their order on the road.
+  if ids.size > most_names_in_news { ids.sort_by(id => tour.race.racers[id].clock_ms) }
+  is_urgent = ids.any(id => team_of(id) == player_team)
+  [News { text: "{say(tour, ids, "is", "are")} caught.", is_urgent }]
+}
+
+fn split_news(dropped: [RiderId], new_favorites: [RiderId]) -> List<News> {
+  if dropped.size < split_size { return [] }
+  [News { text: "The race splits, leaving {new_favorites.size} in the favorites' group." }]
 }
 
 fn drop_news(tour: Tour, ids: [RiderId]) -> List<News> {
@@ -56,40 +68,52 @@ fn return_news(tour: Tour, ids: [RiderId], group: Str) -> List<News> {
   [News { text: "{say(tour, ids, "is", "are")} back with {group}." }]
 }
 
-fn group_news(before: Race, tour: Tour) -> List<News> {
-  // Follow the riders who were the favorites a mile ago. If the title passes to another group, that
-  // doesn't mean that anyone got clear, or was caught or dropped. But a line that names the
-  // favorites has to be true of those who hold it now.
-  was = sides(before, before.contenders)
-  now = sides(tour.race, before.contenders.filter(id => was[id] == 0))
-  on_road = tour.race.groups()
-  favorites = on_road[tour.race.find_favorites(on_road)]
-  var news = List<News>()
+type Side = ahead | among | behind
 
-  clear = before.contenders.filter(id => was[id] >= 0 and now[id] < 0)
-  if not clear.is_empty() {
-    news.push(News { text: "{say(tour, clear, "has", "have")} a gap.", is_urgent: true })
-  }
-
-  var caught = everyone().filter(id => was[id] < 0 and now[id] >= 0)
-  if caught.size > most_names_in_news { caught.sort_by(id => tour.race.racers[id].clock_ms) }
-  if not caught.is_empty() {
-    is_urgent = caught.any(id => team_of(id) == player_team)
-    news.push(News { text: "{say(tour, caught, "is", "are")} caught.", is_urgent })
-  }
-
-  dropped = everyone().filter(id => was[id] <= 0 and now[id] > 0)
-  if dropped.size >= split_size {
-    news.push(News { text: "The race splits, leaving {favorites.size} in the favorites' group." })
-  }
-
-  back = everyone().filter(id => {
-    was[id] > 0 and now[id] == 0 and favorites.has(id) and tour.is_followed(id)
+// Where each rider is, by id, compared with the group that has most of these riders.
+fn sides(race: Race, riders: [RiderId]) -> List<Side> {
+  on_road = race.groups()
+  theirs = race.find_most_of(on_road, riders)
+  everyone().map(id => {
+    his = groups.find(on_road, id)
+    if his < theirs { Side.ahead } else if his == theirs { Side.among } else { Side.behind }
   })
+}
 
-  news
+// A rider's side of the old favorites, a mile ago and now. Those are the contenders who were in the
+// favorites' group a mile ago. The news follows them and not the title, since that can pass to
+// another group while nobody gets clear, or is caught or dropped.
+data Shift { was: Side, now: Side }
+
+fn Shift.got_clear(self) -> Bool { @was != :ahead and @now == :ahead }
+fn Shift.got_caught(self) -> Bool { @was == :ahead and @now != :ahead }
+fn Shift.got_dropped(self) -> Bool { @was != :behind and @now == :behind }
+fn Shift.got_back(self) -> Bool { @was == :behind and @now == :among }
+
+// By id.
+fn shifts_between(before: Race, after: Race) -> List<Shift> {
+  was = sides(before, before.contenders)
+  old_favorites = before.contenders.filter(id => was[id] == :among)
+  now = sides(after, old_favorites)
+  everyone().map(id => Shift { was: was[id], now: now[id] })
+}
+
+fn group_news(before: Race, tour: Tour) -> List<News> {
+  shifts = shifts_between(before, tour.race)
+  clear = before.contenders.filter(id => shifts[id].got_clear())
+  caught = everyone().filter(id => shifts[id].got_caught())
+  dropped = everyone().filter(id => shifts[id].got_dropped())
+
+  // A line that names the favorites has to be true of the group that holds the title now.
+  on_road = tour.race.groups()
+  new_favorites = on_road[tour.race.find_favorites(on_road)]
+  back = everyone().filter(id => shifts[id].got_back() and new_favorites.has(id))
+
+  gap_news(tour, clear)
+    + catch_news(tour, caught)
+    + split_news(dropped, new_favorites)
     + drop_news(tour, dropped.filter(id => tour.is_followed(id)))
-    + return_news(tour, back, "the favorites")
+    + return_news(tour, back.filter(id => tour.is_followed(id)), "the favorites")
 }
 
 // In a time trial, each starter's first group takes the place of the favorites.
