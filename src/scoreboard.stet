@@ -3,7 +3,7 @@ import unicode
 import ./finish { StageResult }
 import ./roster { RiderId, player_team, team_of }
 import ./tour { Tour }
-import ./wording { duration, name, ordinal, starter_name, team_name }
+import ./wording { Placing, duration, name, ordinal, placings_table, starter_name, team_name }
 
 fn trial_finish_line(tour: Tour, day: Int) -> Text {
   stage = tour.stages[day]
@@ -39,33 +39,23 @@ pub fn finish_line(tour: Tour, day: Int) -> Text {
 
 // Lists the first `top` riders, and the player's riders wherever they are.
 fn classification(tour: Tour, placed: [RiderId], seconds: [Int], top: Int) -> Text {
-  var rows = List<List<Text>>()
+  var placings = List<Placing>()
   for at, id in placed {
     if at >= top and team_of(id) != player_team { continue }
-    gap = if at == 0 { "" } else { "+" + duration(seconds[id] - seconds[placed[0]]) }
-    role = tour.riders[id].role.title
-    rows.push([
-      "{at + 1}.".pad_start(4),
-      name(tour, id),
-      team_name(id),
-      role,
-      duration(seconds[id]),
-      gap,
-    ])
+    who: List<Text> = [name(tour, id), team_name(id), tour.riders[id].role.title]
+    placings.push(Placing { place: at + 1, who, seconds: seconds[id] })
   }
 
-  unicode.format_table(rows, [:right, :left, :left, :left, :right, :right])
+  placings_table(placings)
 }
 
 fn team_classification(finish: StageResult) -> Text {
-  var rows = List<List<Text>>()
+  var placings = List<Placing>()
   for at, id in finish.first_of_each_team() {
-    seconds = finish.seconds[id]
-    gap = if at == 0 { "" } else { "+" + duration(seconds - finish.seconds[finish.placed[0]]) }
-    rows.push(["{at + 1}.".pad_start(4), team_name(id), duration(seconds), gap])
+    placings.push(Placing { place: at + 1, who: [team_name(id)], seconds: finish.seconds[id] })
   }
 
-  unicode.format_table(rows, [:right, :left, :right, :right])
+  placings_table(placings)
 }
 
 // `day` counts from 0.

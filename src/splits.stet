@@ -1,15 +1,14 @@
 // How the starters in a time trial compare, at the mile that they've reached.
-import unicode
 import ./finish { starter_ms }
 import ./race { Race }
 import ./roster { RiderId, everyone }
 import ./tour { Tour }
-import ./wording { duration, ordinal, starter_name }
+import ./wording { Placing, duration, ordinal, placings_table, starter_name }
 
 const top_riders = 3
 
-// A team is known by its leader. The gap is to the best starter, in seconds.
-data Split { id: RiderId, place: Int, seconds: Int, gap: Int }
+// A team is known by its leader.
+data Split { id: RiderId, place: Int, seconds: Int }
 
 // From the best down. Starters who are exactly level share a place.
 fn splits(race: Race) -> List<Split> {
@@ -19,26 +18,21 @@ fn splits(race: Race) -> List<Split> {
     id,
     place: 1 + times.count(((other, _)) => other < ms),
     seconds: ms / 1000,
-    gap: ms / 1000 - times[0].0 / 1000,
   })
 }
 
 // Lists all the teams, or else the best riders, the contenders and the player's riders.
 pub fn comparison(tour: Tour) -> Text {
-  var rows = List<List<Text>>()
+  var placings = List<Placing>()
   for at, split in splits(tour.race) {
     is_listed = at < top_riders or tour.race.start() == :teams or tour.is_followed(split.id)
     if not is_listed { continue }
 
-    rows.push([
-      "{split.place}.".pad_start(4),
-      starter_name(tour, tour.race.start(), split.id),
-      duration(split.seconds),
-      if at == 0 { "" } else { "+" + duration(split.gap) },
-    ])
+    who = starter_name(tour, tour.race.start(), split.id)
+    placings.push(Placing { place: split.place, who: [who], seconds: split.seconds })
   }
 
-  unicode.format_table(rows, [:right, :left, :right, :right])
+  placings_table(placings)
 }
 
 // The best starter, and the player's team or leader, in one line.
@@ -49,5 +43,6 @@ pub fn summary(tour: Tour) -> Text {
   best = "{starter_name(tour, start, ranked[0].id)} is fastest, in {duration(ranked[0].seconds)}."
   if own.id == ranked[0].id { return best }
 
-  "{best} {starter_name(tour, start, own.id)} is {ordinal(own.place)}, at +{duration(own.gap)}."
+  gap = duration(own.seconds - ranked[0].seconds)
+  "{best} {starter_name(tour, start, own.id)} is {ordinal(own.place)}, at +{gap}."
 }

@@ -1,4 +1,5 @@
 // How times, names and lists are written.
+import unicode
 import ./groups { Start }
 import ./race { Order }
 import ./roster { RiderId, player_team, team_names, team_of }
@@ -48,6 +49,24 @@ pub fn order_name(tour: Tour, order: Order, man: RiderId?) -> Text {
 // In a team trial, a rider's place is credited to his team.
 pub fn starter_name(tour: Tour, start: Start, id: RiderId) -> Text {
   if start == :teams { team_name(id) } else { name(tour, id) }
+}
+
+// One row of a result. `who` has a column for each thing that's said of the rider or the team.
+pub data Placing { place: Int, who: List<Text>, seconds: Int }
+
+// Gives each row its place and its time, and all but the first their gap to it.
+pub fn placings_table(take placings: List<Placing>) -> Text {
+  require placings.size > 0
+
+  best = placings[0].seconds
+  columns = List.filled(placings[0].who.size, unicode.Align.left)
+  var rows = List<List<Text>>()
+  for placing in take placings {
+    gap = if rows.is_empty() { "" } else { "+" + duration(placing.seconds - best) }
+    rows.push(["{placing.place}.".pad_start(4)] + placing.who + [duration(placing.seconds), gap])
+  }
+
+  unicode.format_table(rows, [unicode.Align.right] + columns + [:right, :right])
 }
 
 expect [0, 59, 750, 3599, 3600, 300_069].map(s => duration(s)).join(" ")
