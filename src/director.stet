@@ -3,8 +3,9 @@
 import random { Rng }
 import ./finish { counting_rider }
 import ./groups { Group }
+import ./legs { Legs }
 import ./race { Order, Race, finale_miles }
-import ./road { climbing_grade }
+import ./road { Kilograms, climbing_grade }
 import ./roster { Rider, RiderId, Role, TeamId, player_team, team_of }
 import ./route { Terrain }
 import ./standings { Standings }
@@ -12,6 +13,8 @@ import ./standings { Standings }
 // What a team wants from the day.
 pub type Plan = breakaway | sprint | overall | quiet
 
+// A team trial's plan is never read, since every team rides one to win. It's still drawn, because
+// leaving out a draw would change the rest of every seed's tour.
 table plan_for(terrain: Terrain, roll: Int) -> Plan {
   :flat       | 0..=3 => :sprint
   :flat       | 4     => :overall
@@ -55,6 +58,14 @@ fn View.burst(self, id: RiderId) -> Int { @race.racers[id].legs.burst_percent() 
 
 fn View.seconds_ahead(self, id: RiderId, other: RiderId) -> Int {
   (@race.racers[other].clock_ms - @race.racers[id].clock_ms) / 1000
+}
+
+fn View.leaders_group(self) -> [RiderId] { @on_road[@place(@leader())] }
+fn View.is_leader_dropped(self) -> Bool { @place(@leader()) > @favorites() }
+
+// He has no teammate in his group.
+fn View.is_leader_isolated(self) -> Bool {
+  @leaders_group().all(id => id == @leader() or team_of(id) != @team)
 }
 
 fn View.up_the_road(self) -> List<RiderId> {
@@ -116,35 +127,46 @@ fn View.work(self) -> Work? {
   planned
 }
 
+// With nobody to send for food, a leader goes himself, while there's time for it to help.
+fn View.leader_should_fetch(self) -> Bool {
+  @race.racers[@leader()].rations == 0 and not @race.is_in_finale() and @is_leader_isolated()
+}
+
+// A leader attacks on the last climb, and mostly near its top.
+fn View.leader_attacks(self, edit rng: Rng) -> Bool {
+  can_attack = @is_on_last_climb()
+    and @race.miles_to_go() <= finale_miles + 3
+    and @leaders_group().size > 1
+    and @burst(@leader()) >= 60
+  if not can_attack { return false }
+
+  is_near_top = @race.stage.climb_at(@race.mile() + 3) is none
+  rng.chance(if is_near_top { 0.35 } else { 0.02 })
+}
+
+// In the finale, a leader does his own work if there's time to gain or to save, and he has no
+// teammate to do it, or is on a climb, where a wheel is little help.
+fn View.leader_should_push(self) -> Bool {
+  if not @race.is_in_finale() { return false }
+  if not @is_climbing() and not @is_leader_isolated() { return false }
+
+  gapped = @race.contenders.count(id => @place(id) > @place(@leader()))
+  has_gapped_half = gapped * 2 >= @race.contenders.size
+  takes_over = @plan == :overall and @is_on_last_climb() and @leaders_group().size <= 16
+  has_gapped_half or @is_threatened() or takes_over
+}
+
+// A rider who's ahead of the favorites keeps something back until the finale.
+fn View.escape_order(self) -> Order {
+  if @race.is_in_finale() { :push } else { :lead }
+}
+
 fn View.leader_order(self, edit rng: Rng) -> Order {
-  leader = @leader()
-  group = @on_road[@place(leader)]
-  if @place(leader) > @favorites() { return :mark }
-  if @race.racers[leader].rations == 0
-      and not @race.is_in_finale()
-      and group.all(id => id == leader or team_of(id) != @team) {
-    return :fetch
-  }
-
-  if @is_on_last_climb() and @race.miles_to_go() <= finale_miles + 3 and group.size > 1 {
-    is_near_top = @race.stage.climb_at(@race.mile() + 3) is none
-    if @burst(leader) >= 60 and rng.chance(if is_near_top { 0.35 } else { 0.02 }) { return :attack }
-  }
-
-  is_finale = @race.is_in_finale()
-  has_gapped_a_rival =
-    @race.contenders.count(id => @place(id) > @place(leader)) * 2 >= @race.contenders.size
-  takes_over = @plan == :overall and @is_on_last_climb() and group.size <= 16
-  is_isolated = @is_climbing() or group.all(id => id == leader or team_of(id) != @team)
-  if is_finale and is_isolated and (has_gapped_a_rival or @is_threatened() or takes_over) {
-    return :push
-  }
-
-  if @place(leader) < @favorites() {
-    if is_finale { :push } else { :lead }
-  } else {
-    :mark
-  }
+  if @is_leader_dropped() { return :mark }
+  if @leader_should_fetch() { return :fetch }
+  if @leader_attacks(edit rng) { return :attack }
+  if @leader_should_push() { return :push }
+  if @place(@leader()) < @favorites() { @escape_order() } else { :mark }
 }
 
 // The order for a helper who isn't in his leader's group.
@@ -157,7 +179,7 @@ fn View.stray_order(self, edit rng: Rng, id: RiderId) -> Order {
   if is_escaping {
     has_company = @on_road[@place(id)].size > 1
     if to_go <= 6 and has_company and @burst(id) >= 60 and rng.chance(0.2) { return :attack }
-    return if @race.is_in_finale() { :push } else { :lead }
+    return @escape_order()
   }
 
   if ahead > 0 {
@@ -182,10 +204,14 @@ fn View.wants_to_join_break(self) -> Bool {
     and escapees.all(id => team_of(id) != @team and @seconds_ahead(id, @leader()) < 30)
 }
 
-// What a rider can do on this road now. Weight counts fully only on a climb.
+// What these legs can do for a rider of this weight, on no particular scale.
+fn power_for_weight(legs: Legs, weight: Kilograms, is_climbing: Bool) -> Int {
+  legs.threshold_watts() * 1000 / road.load_kg(weight, is_climbing)
+}
+
+// What a rider can do on this road now.
 fn View.strength(self, id: RiderId) -> Int {
-  racer = @race.racers[id]
-  racer.legs.threshold_watts() * 1000 / (racer.weight + if @is_climbing() { 8 } else { 120 })
+  power_for_weight(@race.racers[id].legs, @race.racers[id].weight, @is_climbing())
 }
 
 // Shares out the jobs among the helpers who are with their leader. The rest sit in.
@@ -194,7 +220,7 @@ fn View.helper_orders(self, edit rng: Rng, with_leader: [RiderId]) -> List<(Ride
   if @plan == :sprint { free.retain(id => @riders[id].role != :sprinter) }
   if @needs_food(with_leader) and not free.is_empty() { orders.push((free.remove(0), :fetch)) }
 
-  if @place(@leader()) > @favorites() { return orders + free.map(id => (id, Order.guard)) }
+  if @is_leader_dropped() { return orders + free.map(id => (id, Order.guard)) }
 
   if @wants_to_join_break() and rng.chance(0.6) and not free.is_empty() {
     orders.push((free.remove(rng.below(free.size)), :attack))
@@ -254,9 +280,12 @@ fn View.team_trial_order(self, id: RiderId) -> Order {
 fn View.best_helper_against_the_clock(self) -> RiderId? {
   roster.members_of(@team)
     .filter(id => id != @leader() and not @race.contenders.has(id))
-    .max_by(id => @riders[id].legs.threshold_watts() * 1000 / (@riders[id].weight + 120))
+    .max_by(id => power_for_weight(@riders[id].legs, @riders[id].weight, is_climbing: false))
 }
 
+// A rival leader who's no contender has nothing to ride for, so he saves his legs. The player's
+// leader pushes anyway: whether he's worth the effort is the player's choice and not the
+// assistant's, and the contenders were named before any change of leader today.
 fn View.solo_trial_order(self, id: RiderId) -> Order {
   tries_for_stage = @plan == :breakaway and @best_helper_against_the_clock() == id
   is_players_leader = @team == player_team and id == @leader()

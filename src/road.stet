@@ -5,6 +5,7 @@ pub const furlongs_per_mile = 8
 pub const climbing_grade = 30  // From here up, weight matters more than wind.
 const furlong_mm = 201_168
 const bike_kg = 8
+const drag_kg = 120           // Air drag is in proportion to a rider's weight plus this.
 const rolling_resistance = 4  // in thousandths of the weight, like a grade
 
 pub const fastest_ms = 8_000    // 56 mph
@@ -32,10 +33,16 @@ pub fn Road.work(self, weight: Kilograms, pace: Pace, shelter: Shelter) -> Joule
   claim if pace == slowest_ms { result <= 30_000 }
 
   air_speed = max(furlong_mm * 1000 / pace + @wind.against_mm_per_second, 0)
-  drag_millinewtons = (120 + weight) * (air_speed * air_speed / 1000) / 1000
+  drag_millinewtons = (drag_kg + weight) * (air_speed * air_speed / 1000) / 1000
   slope_millinewtons = (weight + bike_kg) * (@grade + rolling_resistance) * 981 / 100
   force = drag_millinewtons * (100 - shelter) / 100 + slope_millinewtons
   max(force, 0) * furlong_mm / 1_000_000
+}
+
+// What most of a rider's work is in proportion to: lifting himself and his bike on a climb, and
+// air drag elsewhere. So weight counts fully only on a climb.
+pub fn load_kg(weight: Kilograms, is_climbing: Bool) -> Int {
+  weight + if is_climbing { bike_kg } else { drag_kg }
 }
 
 // Slowing down or taking shelter never costs more.
