@@ -26,6 +26,7 @@ table plan_for(terrain: Terrain, roll: Int) -> Plan {
   _           | _     => :breakaway
 }
 
+// Each roll is one chance in ten.
 pub fn draw_plan(edit rng: Rng, terrain: Terrain) -> Plan { plan_for(terrain, rng.below(10)) }
 
 // The seconds that a rider can be allowed to gain, since he'll lose them again in the mountains.
@@ -35,6 +36,49 @@ table leeway(role: Role) -> Int {
   :all_rounder         => 240
   :engine or :sprinter => 360
 }
+
+// The tactics' numbers. A name that ends in "to_go" is in miles from the finish.
+
+// Controlling the race.
+const chasers = 3          // off the climbs, when the leader is threatened
+const echelon_helpers = 4  // to split the bunch in a crosswind
+const echelon_to_go = 35
+const tempo_to_go = 45        // to wear the others down in the hills and mountains
+const largest_idle_gap = 200  // in seconds. Beyond it, the team in charge goes to work.
+
+// Riding for a sprint. The leash is the gap that a break is allowed, and it shrinks to nothing.
+const longest_leash = 240  // in seconds
+const leash_seconds_per_mile = 7
+const catch_to_go = 4
+const build_up_to_go = 10
+const lead_out_to_go = 3
+
+// Attacking. Each chance is for one mile.
+const least_burst_to_attack = 60  // percent
+const leader_attack_to_go = finale_miles + 3
+const near_top_miles = 3
+const chance_near_top = 0.35
+const chance_lower_down = 0.02
+const largest_group_to_drive = 16  // on the last climb, by a leader who's riding for overall time
+const escapee_attack_to_go = 6
+const escapee_chance = 0.2
+
+// Joining the day's break.
+const first_break_mile = 2
+const last_break_mile = 19
+const full_break = 6  // riders
+const bridging_seconds = 30
+const chance_to_join = 0.6
+
+// Helpers who are away from their leader.
+const waiting_seconds = 90     // One who's less far ahead than this waits for him.
+const regaining_seconds = 120  // One who's less far behind than this rides to get back.
+const give_up_to_go = 5
+
+// Food.
+const empty_helpers_to_fetch = 2  // or just the leader
+const team_fetch_to_go = 6
+const stray_fetch_to_go = 10
 
 // The race as one team car sees it.
 pub data View {
@@ -54,7 +98,10 @@ fn View.place(self, id: RiderId) -> Int { groups.find(@on_road, id) }
 fn View.favorites(self) -> Int { @race.find_favorites(@on_road) }
 fn View.is_climbing(self) -> Bool { @race.road().grade >= climbing_grade }
 fn View.is_level(self) -> Bool { @race.road().grade.abs() < climbing_grade }
-fn View.burst(self, id: RiderId) -> Int { @race.racers[id].legs.burst_percent() }
+
+fn View.has_burst_to_attack(self, id: RiderId) -> Bool {
+  @race.racers[id].legs.burst_percent() >= least_burst_to_attack
+}
 
 fn View.seconds_ahead(self, id: RiderId, other: RiderId) -> Int {
   (@race.racers[other].clock_ms - @race.racers[id].clock_ms) / 1000
@@ -82,7 +129,8 @@ fn View.is_in_charge(self) -> Bool {
     == @leader()
 }
 
-// Whether a rival up the road is taking time that the leader can't spare.
+// Whether a rival up the road is taking time that the leader can't spare. He can have half of what
+// he's down overall, and his leeway too unless he's a contender.
 fn View.is_threatened(self) -> Bool {
   @race.contenders.has(@leader()) and @up_the_road().any(id => {
     cushion = max(@standings.seconds_behind(id, @leader()), 0)
@@ -93,24 +141,32 @@ fn View.is_threatened(self) -> Bool {
 
 fn View.work_for_sprint(self, gap: Int) -> Work? {
   to_go = @race.miles_to_go()
-  leash = min(240, 7 * (to_go - 4))
+  leash = min(longest_leash, leash_seconds_per_mile * (to_go - catch_to_go))
   if @is_climbing() or @up_the_road().any(id => team_of(id) == @team) { return none }
-  if to_go <= 3 or gap > leash { return Work { helpers: 2, order: :push } }
-  if to_go <= 10 or gap > leash * 2 / 3 { return Work { helpers: 1, order: :lead } }
+  if to_go <= lead_out_to_go or gap > leash { return Work { helpers: 2, order: :push } }
+
+  is_nearly_taut = gap > leash * 2 / 3
+  if to_go <= build_up_to_go or is_nearly_taut { return Work { helpers: 1, order: :lead } }
   none
 }
 
 fn View.work_for_overall(self) -> Work? {
   to_go = @race.miles_to_go()
   if @is_on_last_climb() { return Work { helpers: 1, order: :push } }
-  if @race.road().wind == :cross and to_go <= 35 { return Work { helpers: 4, order: :push } }
-  if @race.stage.terrain != :flat and to_go <= 45 { return Work { helpers: 1, order: :lead } }
+  if @race.road().wind == :cross and to_go <= echelon_to_go {
+    return Work { helpers: echelon_helpers, order: :push }
+  }
+
+  if @race.stage.terrain != :flat and to_go <= tempo_to_go {
+    return Work { helpers: 1, order: :lead }
+  }
+
   none
 }
 
 fn View.work(self) -> Work? {
   if @is_threatened() {
-    return Work { helpers: if @is_climbing() { 1 } else { 3 }, order: :push }
+    return Work { helpers: if @is_climbing() { 1 } else { chasers }, order: :push }
   }
 
   gap = @seconds_ahead(@on_road[0][0], @leader())
@@ -120,7 +176,7 @@ fn View.work(self) -> Work? {
     :breakaway | :quiet => none
   }
 
-  if planned is none and (gap > 200 or @is_on_last_climb()) and @is_in_charge() {
+  if planned is none and (gap > largest_idle_gap or @is_on_last_climb()) and @is_in_charge() {
     return Work { helpers: 2, order: :lead }
   }
 
@@ -135,13 +191,13 @@ fn View.leader_should_fetch(self) -> Bool {
 // A leader attacks on the last climb, and mostly near its top.
 fn View.leader_attacks(self, edit rng: Rng) -> Bool {
   can_attack = @is_on_last_climb()
-    and @race.miles_to_go() <= finale_miles + 3
+    and @race.miles_to_go() <= leader_attack_to_go
     and @leaders_group().size > 1
-    and @burst(@leader()) >= 60
+    and @has_burst_to_attack(@leader())
   if not can_attack { return false }
 
-  is_near_top = @race.stage.climb_at(@race.mile() + 3) is none
-  rng.chance(if is_near_top { 0.35 } else { 0.02 })
+  is_near_top = @race.stage.climb_at(@race.mile() + near_top_miles) is none
+  rng.chance(if is_near_top { chance_near_top } else { chance_lower_down })
 }
 
 // In the finale, a leader does his own work if there's time to gain or to save, and he has no
@@ -152,7 +208,8 @@ fn View.leader_should_push(self) -> Bool {
 
   gapped = @race.contenders.count(id => @place(id) > @place(@leader()))
   has_gapped_half = gapped * 2 >= @race.contenders.size
-  takes_over = @plan == :overall and @is_on_last_climb() and @leaders_group().size <= 16
+  takes_over =
+    @plan == :overall and @is_on_last_climb() and @leaders_group().size <= largest_group_to_drive
   has_gapped_half or @is_threatened() or takes_over
 }
 
@@ -174,34 +231,37 @@ fn View.stray_order(self, edit rng: Rng, id: RiderId) -> Order {
   to_go = @race.miles_to_go()
   ahead = @seconds_ahead(id, @leader())
   is_escaping = @place(id) < min(@favorites(), @place(@leader()))
-  if @race.racers[id].rations == 0 and to_go > 10 and @is_level() { return :fetch }
+  if @race.racers[id].rations == 0 and to_go > stray_fetch_to_go and @is_level() { return :fetch }
 
   if is_escaping {
     has_company = @on_road[@place(id)].size > 1
-    if to_go <= 6 and has_company and @burst(id) >= 60 and rng.chance(0.2) { return :attack }
-    return @escape_order()
+    can_attack = to_go <= escapee_attack_to_go and has_company and @has_burst_to_attack(id)
+    return if can_attack and rng.chance(escapee_chance) { :attack } else { @escape_order() }
   }
 
   if ahead > 0 {
-    return if ahead < 90 and not @is_climbing() { :guard } else { :sit }
+    return if ahead < waiting_seconds and not @is_climbing() { :guard } else { :sit }
   }
 
-  if ahead > -120 and to_go > 5 and not @is_climbing() { :lead } else { :ease }
+  can_get_back = -ahead < regaining_seconds and to_go > give_up_to_go and not @is_climbing()
+  if can_get_back { :lead } else { :ease }
 }
 
 fn View.needs_food(self, helpers: [RiderId]) -> Bool {
-  is_out =
-    @race.racers[@leader()].rations == 0 or helpers.count(id => @race.racers[id].rations == 0) >= 2
+  is_out = @race.racers[@leader()].rations == 0
+    or helpers.count(id => @race.racers[id].rations == 0) >= empty_helpers_to_fetch
   is_on_its_way = roster.members_of(@team).any(id => @race.racers[id].order == :fetch)
-  is_out and not is_on_its_way and @race.miles_to_go() > 6 and @is_level()
+  is_out and not is_on_its_way and @race.miles_to_go() > team_fetch_to_go and @is_level()
 }
 
 fn View.wants_to_join_break(self) -> Bool {
   escapees = @up_the_road()
   @plan == :breakaway
-    and 2 <= @race.mile() < 20
-    and escapees.size < 6
-    and escapees.all(id => team_of(id) != @team and @seconds_ahead(id, @leader()) < 30)
+    and first_break_mile <= @race.mile() <= last_break_mile
+    and escapees.size < full_break
+    and escapees.all(
+      id => team_of(id) != @team and @seconds_ahead(id, @leader()) < bridging_seconds
+    )
 }
 
 // What these legs can do for a rider of this weight, on no particular scale.
@@ -222,7 +282,7 @@ fn View.helper_orders(self, edit rng: Rng, with_leader: [RiderId]) -> List<(Ride
 
   if @is_leader_dropped() { return orders + free.map(id => (id, Order.guard)) }
 
-  if @wants_to_join_break() and rng.chance(0.6) and not free.is_empty() {
+  if @wants_to_join_break() and rng.chance(chance_to_join) and not free.is_empty() {
     orders.push((free.remove(rng.below(free.size)), :attack))
   }
 
