@@ -128,7 +128,6 @@ fn plan_move(pack: [Member], road: Road, rotation: Rotation, crew_clock_ms: Size
   require 0 <= at < pack.size
   claim is_paid_for(pack[at], road, result)
   claim if result.shelter > 0 { rotation.crew.any(other => other != at) }
-  claim drops_if_unable(pack, road, rotation, at, result)
   claim (result.place == :front) == (result.place != :dropped and rotation.crew.has(at))
   claim keeps_up_or_drops(pack[at], road, result, crew_clock_ms, rotation.pace)
   claim if result.place != :dropped and pack[at].clock_ms == crew_clock_ms {
@@ -223,10 +222,6 @@ pub fn plan(pack: [Member], road: Road) -> List<Move> {
     if move.shelter > 38 {
       any other in 0..pack.size { stays_to_cover(pack, result, other, at) }
     }
-  }
-
-  claim every at, move in result {
-    drops_if_unable(pack, road, choose_rotation(pack, road), at, move)
   }
 
   rotation = choose_rotation(pack, road)

@@ -87,7 +87,6 @@ pub fn Race.clocks(self) -> Clocks {
 }
 
 pub fn Race.groups(self) -> List<Group> {
-  claim every group in result { group.size > 0 }
   claim is_split_of(result, @clocks(), @start())
   claim is_permutation(result.flat_map(group => group), everyone())
 

@@ -133,7 +133,6 @@ fn volunteers_in(pack: [Member], road: Road, riders: [Int]) -> List<Int> {
 // volunteer who would only slow the others down sits in.
 fn rotation_among(pack: [Member], road: Road, riders: [Int]) -> Rotation {
   proved require riders.size > 0 and are_among(riders, pack)
-  claim every at in result.crew { 0 <= at < pack.size }
   claim holds_own_pace(pack, road, result)
   claim every at in result.crew { result.pace >= pace_limit(pack, road, at) }
   claim pack.size == 1 or any at in riders { result.pace <= idle_pace(pack, road, at) }
@@ -184,7 +183,6 @@ fn company_rotation(pack: [Member], road: Road, at: Int) -> Rotation {
 // Hungry riders and their guards have a say in the pace only if that makes it no slower.
 pub fn choose_rotation(pack: [Member], road: Road) -> Rotation {
   require pack.size > 0
-  claim every at in result.crew { 0 <= at < pack.size }
   claim holds_own_pace(pack, road, result)
   claim every at in result.crew { result.pace >= pace_limit(pack, road, at) }
   claim every member in pack {

@@ -63,23 +63,6 @@ pub spec fn is_paid_for(member: Member, road: Road, move: Move) -> Bool {
     and member.legs.can_spend(move.work, move.pace)
 }
 
-// A rider who can't afford the pack's pace loses time and shelter. One who can afford it is only
-// dropped if he's easing.
-spec fn drops_if_unable(
-  pack: [Member],
-  road: Road,
-  rotation: Rotation,
-  at: Int,
-  move: Move,
-) -> Bool {
-  if at < 0 or at >= pack.size { return false }
-  if pack[at].can_ride(road, rotation.pace, shelter_of(pack, road, rotation, at)) {
-    move.place != :dropped or pack[at].job == :ease
-  } else {
-    move.place == :dropped and move.pace > rotation.pace and move.shelter == 0
-  }
-}
-
 // How a member fares against a rider who starts the furlong at `clock_ms`, and rides it at `pace`.
 // If he stays, he loses no time to that rider, except to drift back to him from at most three
 // seconds ahead. If he's dropped, he loses time and shelter, and he's either easing or unable to

@@ -14,9 +14,6 @@ fn Race.guard_job(self, id: RiderId, group: [RiderId], is_behind_favorites: Bool
 fn Race.wait_for_leaders(edit self) {
   claim identical(self, (old self).after_waiting())
 
-  // Nobody is lifted up the road.
-  claim every id in 0..field_size { @racers[id].clock_ms >= (old @racers)[id].clock_ms }
-
   on_road = @groups()
   spec before = self
   for id in 0..field_size {

@@ -1,6 +1,10 @@
 // The rules of the road, in the words that the claims on `Race.ride_furlong` use. None of this
 // runs, and it's kept apart from the code that it judges. It does take that code's word for whether
 // an attack is getting away, which only the tests check.
+//
+// Here and in every other module, a claim's bare number is deliberate: 7 riders to a team, 8
+// furlongs to a mile, a bunch's 38% shelter and 3_000 ms of contact. A claim that used the code's
+// own constant would still hold after a slip in it.
 part of race
 
 // Each rider is just as he was, apart from his orders.
