@@ -3,7 +3,7 @@ import unicode
 import ./finish { StageResult }
 import ./roster { RiderId, player_team, team_of }
 import ./tour { Tour }
-import ./wording { Placing, duration, name, ordinal, placings_table, starter_name, team_name }
+import ./wording { Placings, duration, name, ordinal, starter_name, team_name }
 
 fn trial_finish_line(tour: Tour, day: Int) -> Text {
   stage = tour.stages[day]
@@ -39,23 +39,22 @@ pub fn finish_line(tour: Tour, day: Int) -> Text {
 
 // Lists the first `top` riders, and the player's riders wherever they are.
 fn classification(tour: Tour, placed: [RiderId], seconds: [Int], top: Int) -> Text {
-  var placings = List<Placing>()
+  var placings = Placings<3>()
   for at, id in placed {
     if at >= top and team_of(id) != player_team { continue }
-    who: List<Text> = [name(tour, id), team_name(id), tour.riders[id].role.title]
-    placings.push(Placing { place: at + 1, who, seconds: seconds[id] })
+    placings.add(at + 1, [name(tour, id), team_name(id), tour.riders[id].role.title], seconds[id])
   }
 
-  placings_table(placings)
+  placings.text()
 }
 
 fn team_classification(finish: StageResult) -> Text {
-  var placings = List<Placing>()
+  var placings = Placings<1>()
   for at, id in finish.first_of_each_team() {
-    placings.push(Placing { place: at + 1, who: [team_name(id)], seconds: finish.seconds[id] })
+    placings.add(at + 1, [team_name(id)], finish.seconds[id])
   }
 
-  placings_table(placings)
+  placings.text()
 }
 
 // `day` counts from 0.

@@ -3,7 +3,7 @@ import ./finish { starter_ms }
 import ./race { Race }
 import ./roster { RiderId, everyone }
 import ./tour { Tour }
-import ./wording { Placing, duration, ordinal, placings_table, starter_name }
+import ./wording { Placings, duration, ordinal, starter_name }
 
 const top_riders = 3
 
@@ -23,16 +23,16 @@ fn splits(race: Race) -> List<Split> {
 
 // Lists all the teams, or else the best riders, the contenders and the player's riders.
 pub fn comparison(tour: Tour) -> Text {
-  var placings = List<Placing>()
+  var placings = Placings<1>()
   for at, split in splits(tour.race) {
     is_listed = at < top_riders or tour.race.start() == :teams or tour.is_followed(split.id)
     if not is_listed { continue }
 
     who = starter_name(tour, tour.race.start(), split.id)
-    placings.push(Placing { place: split.place, who: [who], seconds: split.seconds })
+    placings.add(split.place, [who], split.seconds)
   }
 
-  placings_table(placings)
+  placings.text()
 }
 
 // The best starter, and the player's team or leader, in one line.

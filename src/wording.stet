@@ -1,5 +1,5 @@
 // How times, names and lists are written.
-import unicode
+import unicode { Align }
 import ./groups { Start }
 import ./race { Order }
 import ./roster { RiderId, player_team, team_names, team_of }
@@ -51,22 +51,30 @@ pub fn starter_name(tour: Tour, start: Start, id: RiderId) -> Text {
   if start == :teams { team_name(id) } else { name(tour, id) }
 }
 
-// One row of a result. `who` has a column for each thing that's said of the rider or the team.
-pub data Placing { place: Int, who: List<Text>, seconds: Int }
+// A table of places, times and gaps, from the first place down. Between its place and its time,
+// each row has `n` columns that say who it is.
+pub type Placings<n> { rows: List<List<Text>> = [], best_seconds: Int = 0 }
 
-// Gives each row its place and its time, and all but the first their gap to it.
-pub fn placings_table(take placings: List<Placing>) -> Text {
-  require placings.size > 0
+pub fn Placings.new() -> Placings<n> { Placings {} }
 
-  best = placings[0].seconds
-  columns = List.filled(placings[0].who.size, unicode.Align.left)
-  var rows = List<List<Text>>()
-  for placing in take placings {
-    gap = if rows.is_empty() { "" } else { "+" + duration(placing.seconds - best) }
-    rows.push(["{placing.place}.".pad_start(4)] + placing.who + [duration(placing.seconds), gap])
+// The first row has no gap, and the others have theirs to it.
+pub fn Placings.add(edit self, place: Int, take who: [Text; n], seconds: Int) {
+  var row = List<Text>()
+  row.reserve(n + 3)
+  row.push("{place}.".pad_start(4))
+  for edit column in who { row.push(replace(edit column, "")) }
+  row.push(duration(seconds))
+  if @rows.is_empty() {
+    @best_seconds = seconds
+  } else {
+    row.push("+" + duration(seconds - @best_seconds))
   }
 
-  unicode.format_table(rows, [unicode.Align.right] + columns + [:right, :right])
+  @rows.push(row)
+}
+
+pub fn Placings.text(self) -> Text {
+  unicode.format_table(@rows, [Align.right] + List.filled(n, Align.left) + [:right, :right])
 }
 
 expect [0, 59, 750, 3599, 3600, 300_069].map(s => duration(s)).join(" ")
