@@ -1,65 +1,113 @@
 # Seven Riders, Three Weeks
 
-Direct a cycling team through a generated tour of 21 stages, at a terminal. Your captain is the third strongest of eight for his weight, so to win you have to spend his six helpers: to shelter him, feed him, chase his rivals and set up his attacks. What they spend today, they'll miss tomorrow.
+This is a game for the terminal, in which you direct a cycling team through a generated tour of 21 stages. Eight teams of seven take part, and the rider with the lowest total time wins. Your captain, Arden, is only the third strongest of the eight captains for his weight. To win, you have to spend his six helpers: to shelter him, feed him, chase his rivals and set up his attacks. What they spend today, they'll miss tomorrow.
 
-    stet build
-    tmp/main                       # a new tour
-    tmp/main --seed 7 --weeks 1    # a short one, which is the same each time
+## How to play
+Build the game with `stet build`, and run `tmp/main` to start a new tour. Add `--weeks 1` or `--weeks 2` for a shorter one. There are no saved games, but the same `--seed`, the same length and the same lines of input replay a tour exactly.
 
-Type an order on each line, and an empty line to ride to the next radio bulletin. `help` lists them all. This plays a first stage:
+You type one line at a time. An order names some of your riders, in full or by their initials, or as `helpers` or `all`.
+
+| Type | To have them |
+|-|-|
+| `sit WHO` | shelter behind others, and hold the pace for as long as they can |
+| `guard WHO` | take the wind for your leader, and tow him back if he's dropped |
+| `lead WHO` or `push WHO` | take turns at the front, steadily or flat out |
+| `attack WHO` | jump clear of their group |
+| `mark WHO` | sit in, but follow a rival contender's attack, and chase if they're dropped |
+| `mark WHO on NAME` | watch just that rival, contender or not: follow him when he attacks or follows an attack, and chase when he's in a group ahead |
+| `fetch WHO` | ride a mile with no shelter, and then feed the teammates in their group |
+| `ease WHO` | let a hard pace go, and save their legs for tomorrow |
+
+An empty line rides to the next radio bulletin, and `go 10` rides ten miles, though urgent news cuts either short. `auto` hands the rest of the stage to your assistant, who is competent but seldom wins a tour. `leader costa` has your guards work for Costa instead. `help` lists everything that you can type, and `quit` or the end of input ends the game.
+
+Each week has a time trial, where fresh legs are worth seconds. The first is for teams, which are timed on their fourth rider, and the others are for single riders.
+
+### An example
+Run `tmp/main --seed 7 --weeks 1`, and type these four lines. They give Arden two guards, ride 40 miles, send Garay for food and ride ten more.
 
     guard eklund ferro
     go 40
     fetch g
     go 10
-    auto
 
-`auto` hands the rest of the stage to your assistant. He's competent, but he seldom wins a tour.
+The last line prints this:
 
-A rider on `mark` answers every contender's attack. To watch just one rival, contender or not, say `mark costa on simonet`. Costa then goes with Simonet when he attacks or follows an attack, chases when he's up the road, and otherwise sits in. That's refused in a time trial, since rivals start apart.
+    Radio, mile 41: Garay* brings food for 6 teammates.
 
-Each week has a time trial, where fresh legs are worth seconds. The first is for teams, which are timed on their fourth rider, and the others are for single riders.
+    --- Stage 1, mile 50, 52 to go ---
+      A  front  Sandoval, Reyes and Walsh
+      B  +2:14  53 riders, with all the contenders; 4 teams working
+    Road: level, tailwind. In 49 miles: crosswind for 3 miles.
+      Rider                Grp  Order  Shelter  Burst      Fuel       Food  Fatigue
+    > Arden   captain      B    mark       56%  ##### 100  ####.  74     2       2%
+      Brandt  climber      B    sit        38%  ##### 100  ####.  87     2       6%
+      Costa   climber      B    sit        38%  ##### 100  ####.  87     2       6%
+      Duval   all-rounder  B    sit        38%  ##### 100  ####.  79     2       5%
+      Eklund  engine       B    guard      28%  ####.  78  ####.  84     1       8%
+      Ferro   engine       B    guard      28%  ####.  77  ####.  81     1       8%
+      Garay   sprinter     B    sit        38%  ####.  88  ####.  73     2       8%
+
+The radio's news comes first, and marks your riders with a star. Then the bulletin lists the groups, which are lettered from the front, each with its gap to the first. A gap of more than three seconds ends a group. Here three riders have broken away, and lead the bunch by 2 minutes and 14 seconds, while four teams work to catch them. The *contenders* are the riders who might still win the tour, and the group with most of them is called the *favorites*.
+
+The table shows your own riders, with `>` beside your leader. Grp is each rider's group, and Order is what he's doing.
+- **Shelter** is the share of the air's drag that he's spared. A large bunch gives 38%. Eklund and Ferro give up some of theirs to raise Arden's to 56%, and that extra is called *cover*.
+- **Burst** is his short reserve, out of 100. Attacks and hard paces drain it, and it refills when the pace eases. Without it, he's dropped from any pace that he can't hold steadily.
+- **Fuel** is his energy for the day, out of 100. Below 30 he's *hungry* and fades, and with none he crawls.
+- **Food** is the number of rations in his pocket. He starts with one, carries at most two, and eats them without being told. Only a fetch brings more.
+- **Fatigue** costs him power, and a night takes away only a quarter of it. Arden has 2% so far, and his guards have 8%.
+
+Type `auto` to let the assistant finish the stage. You'll see its result, the overall standings and the next day's road.
 
 ## What's proved
-A stage is ridden a furlong at a time, and each rider has his own clock. A *group* is riders who started together, with no gap of more than three seconds, so it can be a long line. It rides as one *pack*, apart from its attackers and those who follow them, who make a second. A rider is *easing* if he's on `ease`, or is a guard whose leader isn't in his pack.
+`stet prove` shows that these rules hold for any orders on any road. A stage is ridden a furlong (an eighth of a mile) at a time. Each group rides as one *pack*, except that its attackers and those who follow them make a second. A rider is *easing* if he's on `ease`, or is a guard whose leader isn't in his pack.
 
-**In every furlong,** for any orders on any road (`Race.ride_furlong`, in the terms of src/rules.stet):
-- **Time passes only by riding.** A rider's clock goes on by just the time that the furlong takes him, except that a guard in a group ahead of his leader's first waits for him. Nobody is lifted up the road, and no order changes a rider's clock, energy or food.
-- **Nobody spends more energy than he has.** All work above a crawl comes out of his fuel, and all work above his threshold also comes out of his burst. Neither goes below zero. Below his threshold, burst refills by no more than he holds back.
-- **Fuel comes only from food.** A rider eats one ration whenever he has one and has room. He gets more only when a teammate in his group finishes a fetch.
-- **Shelter comes from the same group.** Each rider is in exactly one group, and in a time trial no group spans two teams or two single riders. He's sheltered only if another of his pack takes turns in the wind and stays with it, though that rider may be behind him. He has more than a bunch's 38% only if one of his own guards stays too.
-- **A rider who can't afford the pace drops back.** One rider in the wind sets a pack's pace. Each of the others keeps up and pays for it, or else loses time and has no shelter. But one who's up to three seconds ahead may drift back to him. Unless he's easing, nobody is dropped from a pace that he could ride alone.
-- **A guard never drops his own leader.** While he's taking turns in the wind in his leader's pack, the leader stays with it.
-- **A marker who has a man follows only him.** He joins an attack just when it's fast enough to follow, and his man is in his group and is making it or following it. Only the player's riders have a man. He's always a rival who started with them, so nobody has one in a time trial.
+**Energy**
+- Nobody spends more than he has. Work above a crawl comes out of fuel, and work above a rider's steady limit also comes out of burst. Burst refills by no more than he holds back.
+- On the road, fuel comes only from eating. A rider eats a ration whenever he has one and has room, and gets more only when a teammate in his group finishes a fetch.
+- Nothing lowers fatigue during a stage, and more than half of it carries into the next.
 
-**In the plan for each pack** (`Race.members` and `pack.plan`), which is made from each rider's true weight, legs, clock and team:
-- **A leader has the same cover when he's easing as when he's sitting in.** If he has any shelter from the pack, he also has the cover of just those guards of his who are set to give it, and who stay. A leader who's set to do anything else has none, and nor does any other rider.
-- **Shelter keeps a rider in the pack.** He's dropped only from a pace that he can't afford in his shelter, cover included, or, if he's easing, one that's too hard for him in it.
-- **A marker who's behind is set to chase,** as if on `push`, unless a guard of his who isn't hungry is chasing. For a plain marker, that's when his group counts as behind the favorites. For one with a man, it's when that man is in a group ahead. At any other time, a marker with a man is set to sit in, or to push if he's alone in his pack.
-- **A hungry rider doesn't hold others to his crawl, apart from his own guards.** Leave out the hungry and their guards, and a pack goes at least as fast as the slowest of the rest would roll along. A rider who isn't hungry drifts back below that pace only if one of the rest is working behind him. If he's a guard, "the rest" includes his leader and fellow guards.
+**Shelter and pace**
+- Each rider is in exactly one group. In a time trial, it holds only riders who started with him.
+- He's sheltered only if another rider of his pack takes turns in the wind and stays with it. He has more than 38% only if one of his own guards stays too.
+- A leader who's set to sit in or ease, and has any shelter, has the cover of just those guards of his who are set to give it, and who stay. Nobody else has any.
+- One rider in the wind sets a pack's pace. Each of the others keeps up and pays for it, or else loses time and has no shelter. One who's up to three seconds ahead may drift back to him.
+- A rider is dropped only if he can't afford the pace in his shelter, cover included, or if he's easing and it's too hard for him there.
+- A guard who's taking turns in the wind never drops his own leader from their pack.
+- The hungry don't hold others to their crawl, apart from their own guards. A rider who isn't hungry, and who stays in a pack with others, goes at least as fast as the slowest of his company would roll along, unless one of them is working behind him. His company is all of the pack but the hungry and their guards. If he's a guard, it also has his own leader, and his fellow guards who aren't hungry.
 
-**Over the tour:**
-- **Overall times are the exact sum of stage times.** Clocks start each stage at zero, and each rider gets one time for it, rounded down to whole seconds. A stage's result never changes once it's in, and the standings list everyone in the order of the sums.
-- **On a road stage, a group shares its first rider's time,** and is placed behind all earlier groups.
-- **In a team trial, nobody gets a better time than his team's.** That's its fourth rider's, and it goes to him, to those ahead of him and to the rest of his group. A later group gets its first rider's time.
-- **In a trial for single riders, each gets his own time.** In both kinds of trial, places go by the times before rounding, and then by each rider's own clock.
-- **Fatigue carries over.** Nothing lowers it during a stage, and a rider starts each stage with more than half of what he finished the last one with.
-- **Looking at the race doesn't change it,** and nor does a line that's refused.
+**Marking**
+- A marker who has a man joins an attack just when it's fast enough to follow, and his man is in his group and is making it or following it. Only your riders have a man, and he's always a rival who started with them.
+- A marker who's behind is set to chase, unless a guard of his who isn't hungry is chasing. That means behind his man's group if he has one, and otherwise in a group that counts as behind the favorites. At any other time, a marker with a man is set to sit in, or to push if he's alone in his pack.
 
-The proofs say nothing about a call that panics. They also take these formulas as they're written: the cost of the road, a rider's threshold, what he can afford, what's too hard when he's easing, when he's hungry or has room to eat, the amounts of shelter, the pace at which he'd roll along, and whether an attack is fast enough to follow.
+**Times and results**
+- A rider's clock goes on by just the time that each furlong takes him, except that a guard in a group ahead of his leader's first waits for him.
+- Overall times are the exact sum of stage times, which are read off the clocks and rounded down to whole seconds. A result never changes once it's in, and the standings list everyone in the order of the sums.
+- On a road stage, a group shares its first rider's time, and is placed behind all earlier groups.
+- In a team trial, the fourth rider's time goes to him, to those ahead of him and to the rest of his group. A later group gets its first rider's time. In the other kind of trial, each rider gets his own. In both, places go by the times before rounding, and then by each rider's own clock.
+- No order changes a rider's clock, energy or food. Looking at the race changes nothing, and nor does a line that's refused.
+
+The proofs say nothing about a call that panics. They also take the formulas as they're written: the cost of the road, a rider's steady limit, what he can afford, what's too hard when he's easing, when he's hungry or has room to eat, the amounts of shelter, the pace at which he'd roll along, and whether an attack is fast enough to follow.
 
 ## What's only tested
-- **Those formulas,** and that riding tires a rider and a night eases him.
-- **Your lines.** That an order reaches the riders you name, with the man you name; how long it lasts; and which lines count as looking.
-- **What else each order does.** That includes when a leader is set to sit in or ease and a guard to give cover, how hard a rider goes when he's set to chase, which groups count as behind the favorites, and that a guard takes over his leader's chase only there, and off the climbs.
-- **How fast a pack chooses to go,** beyond the rules above: that it rolls at its middle rider's pace, that the hungry don't slow a faster rotation of others, and that a rider alone is no faster on `sit` than on `lead`.
-- **That in a time trial,** a rider's clock and energy depend on nobody who didn't start with him.
-- **Sprints and ties.** The order of places within a group on a road stage, the fairness of the draw in a dead heat, and ties overall.
-- **The contenders, form, the route, the tactics of the rivals and the assistant, and all that's printed.** The radio's news of who has a gap, who is back with the favorites and how many are in their group is tested on generated groups.
+`stet test --scripts` runs examples, generated races and whole tours. These things rest on those tests alone:
+- those formulas, and that riding tires a rider and a night eases him;
+- that an order reaches the riders you name, with the man you name, how long it lasts, and which lines count as looking;
+- what an order sets a rider to do, beyond the rules above, such as when a leader sits in or eases, when a guard gives cover or takes over a chase, how hard a chase is, and which groups count as behind the favorites;
+- how fast a pack chooses to go, beyond the rules above, and that a rider alone is no faster on `sit` than on `lead`;
+- that in a time trial, a rider's clock and energy depend on nobody who didn't start with him;
+- sprints, dead heats and ties overall;
+- the contenders, form, the route, the tactics of the rivals and the assistant, and all that's printed, including the radio's news.
 
-src/race.tests also checks most of the rules of a furlong on generated races, and test/run.sh plays whole tours, and adds up the printed times. test/ties.sh counts how many of 100 tours end with the first two level, and test/same_tours.sh checks that 20 tours on `auto` print what they did when their checksums were taken.
-
-The ranges of numbers and indexes are checked at run time wherever they aren't proved. So is each order that a car gives, since a trial allows no `fetch`, one for single riders allows no `guard`, and only the player's `mark` on a road stage can name a man.
+Wherever the range of a number or an index isn't proved, it's checked as the game runs. So is the rule that a car gives only the orders that the stage allows.
 
 ## The code
-From the road up, in src/: `road` and `legs` are the physics and a rider's energy, `groups` says who is with whom, `pack` plans one pack's furlong, `race` is a stage, `director` is the rival cars, and `tour` joins the days. `command` and `game` talk to the player, through `radio`, `splits`, `briefing` and `scoreboard`. The longer lemmas are in src/proofs/.
+NOTES.md has the finer rules. These are the modules in src/, from the road up:
+- `road` and `legs` are the physics and a rider's energy, and `groups` says who is with whom.
+- `pack` plans one pack's furlong, with its pace and its shelter in src/pack/.
+- `race` is a stage. Its orders, marking, guarding, planning and food each have a file in src/race/.
+- `director` is the rival cars and the assistant, `finish` judges a stage, and `tour` joins the days.
+- `command` and `game` talk to the player, through `radio`, `splits`, `briefing` and `scoreboard`.
+
+The main claims are on `Race.ride_furlong`, `Race.members`, `pack.plan`, `finish.judge` and `Tour`. To read them, start with src/race/rules.stet and src/pack/rules.stet, which define their terms. The longer lemmas are in src/proofs/.
+
+Tests sit beside the code that they check, and share src/fixtures.tests. src/race/referee.tests is a slow model of most of a furlong's rules. The scripts in test/ play whole tours: they add up the printed times, count how many tours end level, and check that 20 tours on `auto` still print the same text.

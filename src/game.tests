@@ -307,14 +307,26 @@ test "naming a man is refused from the morning of a trial to its finish" {
   }
 }
 
-test "a bulletin gives the break, its gap and the teams that are chasing it" {
+// README.md shows this as its example.
+test "a bulletin gives the break, the teams that are chasing it, and the player's riders" {
   var tour = Tour(7, 1)
-  expect say_all(edit tour, ["guard eklund ferro", "go 40", "fetch g", "go 10"]).contains("""
+  expect say_all(edit tour, ["guard eklund ferro", "go 40", "fetch g", "go 10"]) == """
+    Radio, mile 41: Garay* brings food for 6 teammates.
+
     --- Stage 1, mile 50, 52 to go ---
       A  front  Sandoval, Reyes and Walsh
       B  +2:14  53 riders, with all the contenders; 4 teams working
+    Road: level, tailwind. In 49 miles: crosswind for 3 miles.
+      Rider                Grp  Order  Shelter  Burst      Fuel       Food  Fatigue
+    > Arden   captain      B    mark       56%  ##### 100  ####.  74     2       2%
+      Brandt  climber      B    sit        38%  ##### 100  ####.  87     2       6%
+      Costa   climber      B    sit        38%  ##### 100  ####.  87     2       6%
+      Duval   all-rounder  B    sit        38%  ##### 100  ####.  79     2       5%
+      Eklund  engine       B    guard      28%  ####.  78  ####.  84     1       8%
+      Ferro   engine       B    guard      28%  ####.  77  ####.  81     1       8%
+      Garay   sprinter     B    sit        38%  ####.  88  ####.  73     2       8%
 
-    """)
+    """
 }
 
 // A rider's row in the team's table, word by word and without its gauges.
