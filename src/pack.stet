@@ -92,9 +92,7 @@ fn middle_clock_ms(pack: [Member], crew: [Int]) -> Size {
   claim any at in crew { pack[at].clock_ms == result }
 
   clocks = crew.map(at => pack[at].clock_ms).sorted()
-  middle = clocks[clocks.size / 2]
-  prove clocks.has(middle)
-  middle
+  clocks[clocks.size / 2]
 }
 
 // A rider who's off the crew's wheels closes up, and one who's just ahead of them drifts back. One
